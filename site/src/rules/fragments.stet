@@ -1,0 +1,93 @@
+// The pieces that switches report, and the rule that tells a resent one from a new one.
+
+// Each switch numbers its own calls, so a reference means nothing without its switch.
+pub data CallId { switch: Text, reference: Text }
+
+// No switch lets a week pass without a report, so a longer fragment is a misread column.
+pub const max_fragment_seconds = 7 * 86_400
+
+pub type Length = Int where 0 <= it <= max_fragment_seconds
+pub type Ordinal = Int where 1 <= it <= 1_000_000
+
+// `start` is on the switch's own clock, so a fragment stays the same when that clock's correction
+// is changed.
+pub data Fragment {
+  call: CallId,
+  number: Ordinal,
+  is_last: Bool,
+  start: Int,
+  seconds: Length,
+  caller: Text = "",
+  called: Text = "",
+}
+
+pub data Origin { batch: Text, line: Int }
+
+pub fn Origin.label(self) -> Text { "{@batch}, line {@line}" }
+
+// One arrival of a fragment.
+pub data Record { fragment: Fragment, origin: Origin }
+
+pub fn total_seconds(records: [Record]) -> Int {
+  records.sum(record => Int(record.fragment.seconds))
+}
+
+// The calls that closed runs have billed, each with its run's number.
+pub data Settled { run: Int, fragments: List<Fragment> }
+pub type Register = Map<CallId, Settled>
+
+// Where a repeated fragment was seen first.
+pub type Original = in_this_run(Origin) | billed_in_run(Int)
+
+pub data Repeat { record: Record, original: Original }
+pub data Sifted { kept: List<Record>, repeats: List<Repeat> }
+
+pub spec fn was_billed(fragment: Fragment, register: Register) -> Bool {
+  register.get(fragment.call) is some(settled) and settled.fragments.has(fragment)
+}
+
+// Keeps the first arrival of each fragment that hasn't been billed. A repeat has to match in every
+// field, so two versions of one fragment are both kept, and their call is held later.
+pub fn sift(records: [Record], register: Register) -> Sifted {
+  claim records.sum(record => Int(record.fragment.seconds))
+    == result.kept.sum(record => Int(record.fragment.seconds))
+      + result.repeats.sum(repeat => Int(repeat.record.fragment.seconds))
+  claim every kept in result.kept {
+    records.has(kept) and not was_billed(kept.fragment, register)
+  }
+
+  claim every later in 0..result.kept.size {
+    every earlier in 0..later { result.kept[earlier].fragment != result.kept[later].fragment }
+  }
+
+  // The only copy of a fragment is never discarded.
+  claim every record in records {
+    was_billed(record.fragment, register)
+      or any kept in result.kept { kept.fragment == record.fragment }
+  }
+
+  var kept = List<Record>(), repeats = List<Repeat>()
+  var places = Map<Fragment, Int>()
+  for at, record in records {
+    invariant every seen, place in places {
+      0 <= place < kept.size and kept[place].fragment == seen
+    }
+
+    invariant every first in kept { places.has(first.fragment) }
+    invariant every done in records[..at] {
+      was_billed(done.fragment, register) or places.has(done.fragment)
+    }
+
+    fragment = record.fragment
+    if register.get(fragment.call) is some(settled) and settled.fragments.has(fragment) {
+      repeats.push(Repeat { record, original: :billed_in_run(settled.run) })
+    } else if places.get(fragment) is some(place) {
+      repeats.push(Repeat { record, original: :in_this_run(kept[place].origin) })
+    } else {
+      places[fragment] = kept.size
+      kept.push(record)
+    }
+  }
+
+  Sifted { kept, repeats }
+}

@@ -1,0 +1,21 @@
+import ./examples { call_a, piece }
+
+test "a resent fragment points to its first arrival" {
+  (first, other, again) = (piece(1, 0, 60, line: 2), piece(2, 60, 5), piece(1, 0, 60, line: 9))
+  sifted = sift([other, first, again], Map())
+  expect sifted.kept == [other, first]
+  expect sifted.repeats == [Repeat { record: again, original: :in_this_run(first.origin) }]
+}
+
+test "a fragment that differs in its length or its switch is no repeat" {
+  elsewhere = CallId { ..call_a, switch: "South" }
+  sifted = sift([piece(1, 0, 60), piece(1, 0, 61), piece(1, 0, 60, call: elsewhere)], Map())
+  expect sifted.repeats.is_empty()
+}
+
+test "a fragment that an earlier run billed is a repeat" {
+  record = piece(1, 0, 60, is_last: true)
+  var register: Register = Map()
+  register[call_a] = Settled { run: 3, fragments: [record.fragment] }
+  expect sift([record], register).repeats == [Repeat { record, original: :billed_in_run(3) }]
+}
