@@ -8,21 +8,19 @@ pub type Carrier = first_line | last_line
 
 pub data Rounding { first: Increment = 60, next: Increment = 60, carrier: Carrier = :last_line }
 
-// Whether the rule allows a call to be billed for this long.
-pub spec fn Rounding.allows(self, seconds: Int) -> Bool {
-  seconds >= @first and (seconds - @first) % @next == 0
+// `billable` is the shortest length that the rule allows and that covers the call.
+pub spec fn Rounding.rounds(self, seconds: Int, billable: Int) -> Bool {
+  if seconds == 0 { return billable == 0 }
+  is_allowed = billable >= @first and (billable - @first) % @next == 0
+  is_allowed and billable >= seconds and (billable == @first or billable - @next < seconds)
 }
 
-// Returns the shortest length that the rule allows and that covers the call.
 pub fn Rounding.apply(self, seconds: Int) -> Int {
   require seconds >= 0
-  claim if seconds > 0 {
-    @allows(result) and (result == @first or result - @next < seconds)
-  }
+  claim @rounds(seconds, result)
 
-  // No second is rounded away, and nobody pays for a call that never connected.
-  claim result >= seconds
-  claim if seconds == 0 { result == 0 }
+  // No second is rounded away, and nobody pays for a whole increment that they didn't begin.
+  claim seconds <= result < seconds + max(@first, @next)
 
   if seconds == 0 { return 0 }
   if seconds <= @first { return @first }
