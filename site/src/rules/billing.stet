@@ -1,7 +1,7 @@
 // Turns a whole call into billable lines.
 import ./bands { Band, Schedule }
 import ./chain { WholeCall }
-import ./fragments { total_seconds }
+import ./fragments { Record, total_seconds }
 import ./rounding { Rounding }
 
 pub type Tolerance = Int where 0 <= it <= 3600, "Enter from 0 to 3,600 seconds."
@@ -17,7 +17,7 @@ pub fn Line.billable(self) -> Int { @to - @from + @added }
 
 // The call runs from the corrected start of its first fragment, for the sum of all their lengths.
 pub fn lines_for(call: WholeCall, correction: Int, tariff: Tariff) -> List<Line> {
-  claim bills_exactly(result, call, correction, tariff)
+  claim bills_exactly(result, call.records, correction, tariff)
 
   start = call.records[0].fragment.start + correction
   seconds = total_seconds(call.records)
@@ -38,10 +38,15 @@ pub fn lines_for(call: WholeCall, correction: Int, tariff: Tariff) -> List<Line>
 
 // The lines cover the call's seconds in order, each in its own band, and they come to the call's
 // whole length rounded once.
-pub spec fn bills_exactly(lines: [Line], call: WholeCall, correction: Int, tariff: Tariff) -> Bool {
-  seconds = call.records.sum(record => Int(record.fragment.seconds))
+pub spec fn bills_exactly(
+  lines: [Line],
+  records: [Record],
+  correction: Int,
+  tariff: Tariff,
+) -> Bool {
+  seconds = records.sum(record => Int(record.fragment.seconds))
   lines.size > 0
-    and lines[0].from == call.records[0].fragment.start + correction
+    and lines[0].from == records[0].fragment.start + correction
     and (every i in 1..lines.size { lines[i - 1].to == lines[i].from })
     and (every line in lines { line.added >= 0 and is_in_its_band(line, tariff.schedule) })
     and lines.sum(line => line.to - line.from) == seconds

@@ -1,5 +1,5 @@
 // The rule for when a call's fragments make a whole call.
-import ./fragments { CallId, Fragment, Record }
+import ./fragments { Fragment, Record }
 
 // Why a call is held.
 pub type Flaw =
@@ -33,8 +33,6 @@ pub spec fn joins_up(records: [Record], tolerance: Int) -> Bool {
 pub type WholeCall { pub readonly records: List<Record> }
   claim is_unbroken(@records)
 
-pub fn WholeCall.id(self) -> CallId { @records[0].fragment.call }
-
 pub type Verdict = whole(WholeCall) | held(Flaw)
 
 // Some switches name the parties in just one fragment, so a blank agrees with anything.
@@ -50,11 +48,14 @@ pub spec fn parties_agree(records: [Record]) -> Bool {
   }
 }
 
+pub spec fn is_whole(records: [Record], tolerance: Int) -> Bool {
+  is_unbroken(records) and joins_up(records, tolerance) and parties_agree(records)
+}
+
 // Judges the fragments of one call, which are given in the order of their numbers. The checks on
 // times and parties keep apart two calls to which a switch has given the same reference.
 pub fn judge(records: [Record], tolerance: Int) -> Verdict {
-  claim (result is :whole(_))
-    == (is_unbroken(records) and joins_up(records, tolerance) and parties_agree(records))
+  claim (result is :whole(_)) == is_whole(records, tolerance)
   claim if result is :whole(call) { call.records == records }
 
   if numbering_flaw(records) is some(flaw) { return :held(flaw) }

@@ -1,0 +1,123 @@
+// A whole run, from the records that were read to the calls that are billed or held.
+import ./billing { Line, Tariff }
+import ./chain { Flaw }
+import ./fragments { CallId, Length, Ordinal, Origin, Record, Register, Repeat }
+
+// A row that isn't a fragment, with as much of it as could be read. `text` is the row as it came.
+pub data Unreadable {
+  call: CallId,
+  origin: Origin,
+  problem: Text,
+  text: Text,
+  number: Ordinal? = none,
+  is_last: Bool = false,
+  start: Int? = none,
+  seconds: Length? = none,
+  caller: Text = "",
+  called: Text = "",
+}
+
+// `corrections` has the seconds to add to each switch's clock.
+pub data Input {
+  records: List<Record> = [],
+  unreadable: List<Unreadable> = [],
+  corrections: Map<Text, Int> = Map(),
+  register: Register = Map(),
+}
+
+pub type Fate = billed(List<Line>) | held(Flaw)
+
+// `records` are in the order of their numbers, without repeats.
+pub data Call { id: CallId, records: List<Record>, correction: Int, fate: Fate }
+
+pub data Outcome { calls: List<Call>, repeats: List<Repeat>, unreadable: List<Unreadable> }
+
+// A billed call accounts for the seconds on its lines, and a held one for those in its fragments.
+pub spec fn Call.accounted(self) -> Int {
+  match @fate {
+    :billed(lines) => lines.sum(line => line.to - line.from)
+    :held(_) => @records.sum(record => Int(record.fragment.seconds))
+  }
+}
+
+// What has to be true of a call before it's billed.
+spec fn Call.is_sound(self, input: Input, tariff: Tariff) -> Bool {
+  :billed(lines) = @fate else return true
+  chain.is_unbroken(@records)
+    and not input.register.has(@id)
+    and billing.bills_exactly(lines, @records, input.corrections.get(@id.switch) else 0, tariff)
+}
+
+pub fn stitch(input: Input, tariff: Tariff) -> Outcome {
+  // Every second is billed, held or a duplicate.
+  claim input.records.sum(record => Int(record.fragment.seconds))
+    == result.calls.sum(call => call.accounted())
+      + result.repeats.sum(repeat => Int(repeat.record.fragment.seconds))
+  claim result.unreadable == input.unreadable
+  claim every call in result.calls { call.is_sound(input, tariff) }
+
+  // Nobody is billed for another call's fragment, or twice for one call.
+  claim every call in result.calls {
+    every record in call.records {
+      record.fragment.call == call.id and input.records.has(record)
+    }
+  }
+
+  claim every later in 0..result.calls.size {
+    every earlier in 0..later { result.calls[earlier].id != result.calls[later].id }
+  }
+
+  // No fragment is left out of its call.
+  claim every call in result.calls {
+    every record in input.records {
+      record.fragment.call != call.id
+        or fragments.was_billed(record.fragment, input.register)
+        or any kept in call.records { kept.fragment == record.fragment }
+    }
+  }
+
+  sifted = fragments.sift(input.records, input.register)
+  groups = sifted.kept.group_by(record => record.fragment.call)
+  proof sum_by_groups(
+    sifted.kept,
+    record => record.fragment.call,
+    groups,
+    record => Int(record.fragment.seconds),
+  )
+  doubted = Set.of(input.unreadable.map(row => row.call))
+
+  var calls = List<Call>()
+  for id, group in groups {
+    calls.push(settle(id, group, doubted.has(id), input, tariff))
+  }
+
+  Outcome { calls, repeats: sifted.repeats, unreadable: input.unreadable }
+}
+
+// An unreadable row might be one more fragment, so a call that has one `is_doubted`, and is held.
+fn settle(id: CallId, group: [Record], is_doubted: Bool, input: Input, tariff: Tariff) -> Call {
+  claim result.id == id and is_permutation(result.records, group)
+  claim result.accounted() == group.sum(record => Int(record.fragment.seconds))
+  claim result.is_sound(input, tariff)
+
+  // No call is held without a reason.
+  claim (result.fate is :billed(_))
+    == (chain.is_whole(result.records, tariff.tolerance)
+      and not is_doubted
+      and not input.register.has(id))
+
+  records = group.sorted_by(record => record.fragment.number)
+  correction = input.corrections.get(id.switch) else 0
+  fate: Fate = if input.register.get(id) is some(settled) {
+    :held(:already_billed(settled.run))
+  } else if is_doubted {
+    :held(:unreadable_row)
+  } else {
+    match chain.judge(records, tariff.tolerance) {
+      :whole(call) => :billed(billing.lines_for(call, correction, tariff))
+      :held(flaw) => :held(flaw)
+    }
+  }
+
+  Call { id, records, correction, fate }
+}
