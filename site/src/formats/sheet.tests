@@ -1,0 +1,22 @@
+test "any usual separator and line ending will do" {
+  (separator, ending) = (each(",", ";", "\t", "|"), each("\n", "\r\n", "\r"))
+  sheet = Sheet.parse("\u{feff}id, secs\n\nA, 5\n".replace(",", separator).replace("\n", ending))
+  expect sheet.columns == ["id", "secs"]
+  expect sheet.rows.size == 1 and sheet.rows[0].line == 3 and sheet.rows[0].cells == ["A", "5"]
+}
+
+test "a first record isn't mistaken for a header" {
+  sheet = Sheet.parse("A,5\nA,5")
+  expect sheet.columns == ["Column 1", "Column 2"] and sheet.rows.size == 2
+}
+
+test "a header that comes again is passed over" {
+  expect Sheet.parse("id,secs\nA,5\nid,secs\nA,5").rows.map(row => row.line) == [2, 4]
+}
+
+test "a stray quote spoils only its own line" {
+  expect Sheet.parse("id,secs\nA,4\n\"B,5\nC,6").rows.map(row => row.cells.size) == [2, 0, 2]
+}
+
+expect Sheet.parse("time,,time\n1,2,3").columns == ["time", "Column 2", "Column 3"]
+expect Sheet.parse(" \n").rows.is_empty()

@@ -1,0 +1,66 @@
+// Instants and lengths of time, as switches write them and as the page shows them.
+import zone
+
+pub table DateOrder | label: Str {
+  year_first        | "Year first (2027-01-31 or 20270131)"
+  day_first         | "Day first (31/01/2027)"
+  month_first       | "Month first (01/31/2027)"
+  unix              | "Unix seconds"
+}
+
+// Each pattern is for a text whose slashes and dots have been turned into hyphens.
+fn DateOrder.patterns(self) -> List<Text> {
+  match self {
+    :year_first => [
+      "%F %T", "%FT%T", "%FT%T%z", "%F %T %z", "%Y%m%d %H%M%S", "%Y%m%d%H%M%S", "%Y%m%d %T",
+    ]
+    :day_first => ["%d-%m-%Y %T", "%d-%m-%y %T"]
+    :month_first => ["%m-%d-%Y %T", "%m-%d-%y %T"]
+    :unix => ["%s"]
+  }
+}
+
+// A start outside the years 1971 to 2999 comes from a misread column or a clock that was never set.
+const earliest = 31_536_000
+const latest = 32_503_679_999
+
+// A time that states its offset from UTC is converted to UTC.
+pub fn read_instant(text: Str, order: DateOrder) -> Int? {
+  plain = text.replace("/", "-").replace(".", "-")
+  for pattern in order.patterns() {
+    parsed = zone.parse(pattern, plain) else continue
+
+    // Without this, the fraction in 09:30:00.0100 would pass for an offset.
+    if parsed.offset is not none and text.has('.') { return none }
+    local = parsed.local_time()
+    instant = local.date.at(local.time).seconds() - (parsed.offset else 0)
+    if earliest <= instant <= latest { return instant }
+  }
+
+  none
+}
+
+// Reads "95", "1:35" or "0:01:35". A fraction is refused, since to drop it would round a fragment.
+pub fn read_length(text: Str) -> Int? {
+  parts = text.split(':').list()
+  if parts.size > 3 { return none }
+  var seconds = 0
+  for i, part in parts {
+    count = try u32.of(try part.parse_digits(10))
+    if i > 0 and (part.size != 2 or count > 59) { return none }
+    seconds = seconds * 60 + count
+  }
+
+  seconds
+}
+
+pub fn stamp(instant: Int) -> Text { zone.format("%F %T", Moment.from_seconds(instant)) }
+pub fn time_of_day(instant: Int) -> Text { zone.format("%T", Moment.from_seconds(instant)) }
+pub fn day(instant: Int) -> Text { zone.format("%a %-d %b %Y", Moment.from_seconds(instant)) }
+
+// Writes a length as 0:01:35.
+pub fn clock_length(seconds: Int) -> Text {
+  "{seconds / 3600}:{(seconds / 60 % 60).zero_pad(2)}:{(seconds % 60).zero_pad(2)}"
+}
+
+pub fn in_seconds(seconds: Int) -> Text { "{seconds.with_commas()} s" }
