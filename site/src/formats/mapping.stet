@@ -1,0 +1,111 @@
+// How one switch's columns become fragments.
+import ../rules/fragments { CallId, Fragment, Length, Ordinal, Origin, Record }
+import ../rules/stitch { Unreadable }
+import ./sheet { Row, Sheet }
+import ./times { DateOrder }
+
+pub table Field | label: Str              | is_required: Bool {
+  reference     | "Call reference"        | true
+  number        | "Fragment number"       | true
+  ending        | "End marker"            | true
+  start         | "Start"                 | true
+  start_time    | "Time of day, if apart" | false
+  seconds       | "Duration"              | true
+  caller        | "Caller"                | false
+  called        | "Called number"         | false
+}
+
+// A fragment is its call's last if its end marker is one of `last_marks`. Any other value means
+// that more will follow, so a marker that nobody has seen before holds its call.
+pub data Mapping {
+  columns: Map<Field, Text> = Map(),
+  date_order: DateOrder = :year_first,
+  counts_from_zero: Bool = false,
+  last_marks: List<Text> = [],
+}
+
+pub type Entry = record(Record) | unreadable(Unreadable)
+
+pub fn Entry.origin(self) -> Origin {
+  match self {
+    :record(record) => record.origin
+    :unreadable(row) => row.origin
+  }
+}
+
+// Returns "" if the field isn't mapped, or the row has no such cell.
+pub fn Mapping.cell(self, sheet: Sheet, row: Row, field: Field) -> Text {
+  name = @columns.get(field) else return ""
+  row.cells.get(sheet.columns.find(name) else return "") else ""
+}
+
+// Returns the first field that the sheet has to have, and doesn't.
+pub fn Mapping.lacking(self, sheet: Sheet) -> Field? {
+  for field in Field.all {
+    is_found = @columns.get(field) is some(name) and sheet.columns.has(name)
+    if field.is_required and not is_found { return field }
+  }
+
+  none
+}
+
+pub fn Mapping.read(self, sheet: Sheet, switch: Str, batch: Str) -> List<Entry> {
+  // No row is dropped, however little sense it makes.
+  claim result.size == sheet.rows.size
+
+  sheet.rows.map(row => @read_row(sheet, row, switch, batch))
+}
+
+pub fn Mapping.read_row(self, sheet: Sheet, row: Row, switch: Str, batch: Str) -> Entry {
+  var found = Unreadable {
+    call: CallId { switch, reference: @cell(sheet, row, :reference) },
+    origin: Origin { batch, line: row.line },
+    problem: "",
+    text: row.text,
+    seconds: read_seconds(@cell(sheet, row, :seconds)),
+  }
+
+  // Cells may have slipped into the wrong columns, so no more of them are trusted.
+  if @shape_problem(sheet, row) is some(problem) { return refuse(found, problem) }
+
+  found.number = @read_number(@cell(sheet, row, :number))
+  found.is_last = @last_marks.has(@cell(sheet, row, :ending))
+  found.start = times.read_instant(@start_text(sheet, row), @date_order)
+  found.caller = @cell(sheet, row, :caller)
+  found.called = @cell(sheet, row, :called)
+  complete(found)
+}
+
+pub fn Mapping.start_text(self, sheet: Sheet, row: Row) -> Text {
+  "{@cell(sheet, row, :start)} {@cell(sheet, row, :start_time)}".trim()
+}
+
+fn Mapping.shape_problem(self, sheet: Sheet, row: Row) -> Text? {
+  if row.cells.is_empty() { return "A quote is out of place" }
+  if @lacking(sheet) is some(field) { return "No column is mapped to “{field.label}”" }
+  if row.cells.size == sheet.columns.size { return none }
+  "The row has {row.cells.size.with_noun("cell", "cells")}, not {sheet.columns.size}"
+}
+
+fn Mapping.read_number(self, text: Str) -> Ordinal? {
+  number = try u32.of(try text.parse_digits(10))
+  Ordinal.of(if @counts_from_zero { Int(number) + 1 } else { Int(number) })
+}
+
+fn read_seconds(text: Str) -> Length? { Length.of(try times.read_length(text)) }
+
+// Makes a record of a row, if all that a fragment needs was found in it.
+fn complete(take found: Unreadable) -> Entry {
+  if found.call.switch.is_empty() { return refuse(found, "The switch is blank") }
+  if found.call.reference.is_empty() { return refuse(found, "The call reference is blank") }
+  number = found.number else return refuse(found, "The fragment number can't be read")
+  start = found.start else return refuse(found, "The start can't be read")
+  seconds =
+    found.seconds else return refuse(found, "The duration isn't whole seconds, up to 7 days")
+
+  Unreadable { call, is_last, caller, called, origin, .. } = take found
+  fragment = Fragment { call, number, is_last, start, seconds, caller, called }
+  :record(Record { fragment, origin })
+}
+
+fn refuse(found: Unreadable, problem: Str) -> Entry { :unreadable(Unreadable { ..found, problem }) }

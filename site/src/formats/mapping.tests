@@ -1,0 +1,52 @@
+fn plain_mapping() -> Mapping {
+  Mapping { columns: Map.of(Field.all, field => (field, "{field.name}")), last_marks: ["Y"] }
+}
+
+fn read_line(line: Str, mapping: Mapping) -> Entry {
+  sheet = Sheet.parse("reference,number,ending,start,seconds,caller\n{line}")
+  mapping.read(sheet, "North", "n.csv")[0]
+}
+
+fn refusal(line: Str, mapping: Mapping) -> (Text, Int) {
+  :unreadable(row) = read_line(line, mapping) else panic("the row was read")
+  (row.problem, row.seconds else 0)
+}
+
+test "a row becomes a fragment" {
+  call = CallId { switch: "North", reference: "A" }
+  fragment = Fragment {
+    call,
+    number: 2,
+    is_last: true,
+    start: 1_799_055_005,
+    seconds: 95,
+    caller: "0100",
+  }
+
+  expect read_line("A,2,Y,2027-01-04 09:30:05,1:35,0100", plain_mapping())
+    == :record(Record { fragment, origin: Origin { batch: "n.csv", line: 2 } })
+}
+
+test "a switch may count from zero, and an unknown marker isn't an ending" {
+  entry =
+    read_line("A,0,?,2027-01-04 09:30:05,5,", Mapping { ..plain_mapping(), counts_from_zero: true })
+  expect entry is :record(Record { fragment: Fragment { number: 1, is_last: false, .. }, .. })
+}
+
+test "an unreadable row says why, and keeps its seconds" {
+  (line, problem, seconds) = each(
+    (",1,Y,2027-01-04 09:30:05,5,", "The call reference is blank", 5),
+    ("A,0,Y,2027-01-04 09:30:05,5,", "The fragment number can't be read", 5),
+    ("A,1,Y,noon,5,", "The start can't be read", 5),
+    ("A,1,Y,2027-01-04 09:30:05,5.5,", "The duration isn't whole seconds, up to 7 days", 0),
+    ("A,1,Y,2027-01-04 09:30:05,604801,", "The duration isn't whole seconds, up to 7 days", 0),
+    ("A,1,Y,2027-01-04 09:30:05,5", "The row has 5 cells, not 6", 5),
+  )
+  expect refusal(line, plain_mapping()) == ("{problem}", seconds)
+}
+
+test "a missing column is named" {
+  var mapping = plain_mapping()
+  mapping.columns[:ending] = "flag"
+  expect refusal("A,1,Y,2027-01-04 09:30:05,5,", mapping).0 == "No column is mapped to “End marker”"
+}
