@@ -39,6 +39,11 @@ pub fn Mapping.cell(self, sheet: Sheet, row: Row, field: Field) -> Text {
   row.cells.get(sheet.columns.find(name) else return "") else ""
 }
 
+// The different values in the end marker's column.
+pub fn Mapping.markers_in(self, sheet: Sheet) -> List<Text> {
+  Set.of(sheet.rows.map(row => @cell(sheet, row, :ending))).keys()
+}
+
 // Returns the first field that the sheet has to have, and doesn't.
 pub fn Mapping.lacking(self, sheet: Sheet) -> Field? {
   for field in Field.all {
