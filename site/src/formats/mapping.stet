@@ -35,8 +35,7 @@ pub fn Entry.origin(self) -> Origin {
 
 // Returns "" if the field isn't mapped, or the row has no such cell.
 pub fn Mapping.cell(self, sheet: Sheet, row: Row, field: Field) -> Text {
-  name = @columns.get(field) else return ""
-  row.cells.get(sheet.columns.find(name) else return "") else ""
+  sheet.cell(row, @columns.get(field) else return "")
 }
 
 // The different values in the end marker's column.

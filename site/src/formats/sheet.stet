@@ -25,6 +25,11 @@ pub fn Sheet.parse(text: Str) -> Sheet {
   Sheet { columns: told_apart(first), rows }
 }
 
+// Returns "" if there's no such column, or the row is too short to have it.
+pub fn Sheet.cell(self, row: Row, column: Str) -> Text {
+  row.cells.get(@columns.find(column) else return "") else ""
+}
+
 fn split(line: Str, separator: csv.Separator) -> List<Text> {
   var reader = csv.reader(line, separator)
   _ = reader.next() catch _ { return [] }

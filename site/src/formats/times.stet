@@ -64,3 +64,10 @@ pub fn clock_length(seconds: Int) -> Text {
 }
 
 pub fn in_seconds(seconds: Int) -> Text { "{seconds.with_commas()} s" }
+
+// The seconds to add to a switch's clock. The range is 68 years each way.
+pub type Correction = Int where -(1 << 31) < it < 1 << 31
+
+pub fn signed_length(seconds: Int) -> Text {
+  "{if seconds < 0 { "−" } else { "+" }}{clock_length(seconds.abs())}"
+}

@@ -30,6 +30,14 @@ pub type Fate = billed(List<Line>) | held(Flaw)
 // `records` are in the order of their numbers, without repeats.
 pub data Call { id: CallId, records: List<Record>, correction: Int, fate: Fate }
 
+pub fn Call.caller(self) -> Text {
+  @records.first_where(record => not record.fragment.caller.is_empty())?.fragment.caller else ""
+}
+
+pub fn Call.called(self) -> Text {
+  @records.first_where(record => not record.fragment.called.is_empty())?.fragment.called else ""
+}
+
 pub data Outcome { calls: List<Call>, repeats: List<Repeat>, unreadable: List<Unreadable> }
 
 // A billed call accounts for the seconds on its lines, and a held one for those in its fragments.
