@@ -30,6 +30,12 @@ pub type Fate = billed(List<Line>) | held(Flaw)
 // `records` are in the order of their numbers, without repeats.
 pub data Call { id: CallId, records: List<Record>, correction: Int, fate: Fate }
 
+pub fn Call.is_billed(self) -> Bool { @fate is :billed(_) }
+
+pub fn Call.lines(self) -> List<Line> {
+  if @fate is :billed(lines) { lines } else { [] }
+}
+
 pub fn Call.caller(self) -> Text {
   @records.first_where(record => not record.fragment.caller.is_empty())?.fragment.caller else ""
 }

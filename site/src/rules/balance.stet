@@ -1,0 +1,60 @@
+// The figures that show where a run's seconds went.
+import ./billing { Tariff }
+import ./fragments { total_seconds }
+import ./stitch { Call, Input, Outcome, Unreadable, stitch }
+
+pub data Balance { input: Int = 0, billed: Int = 0, held: Int = 0, duplicate: Int = 0 }
+
+pub data Run { outcome: Outcome, balance: Balance }
+
+// Each figure is added up by itself, and none is what's left over from the others.
+pub fn Run.of(input: Input, tariff: Tariff) -> Run {
+  claim result.balance.input
+    == result.balance.billed + result.balance.held + result.balance.duplicate
+
+  outcome = stitch(input, tariff)
+  var billed = 0, held = 0
+  for at, call in outcome.calls {
+    invariant billed + held == outcome.calls[..at].sum(done => done.accounted())
+
+    match call.fate {
+      :billed(lines) => billed += lines.sum(line => line.to - line.from)
+      :held(_) => held += total_seconds(call.records)
+    }
+  }
+
+  balance = Balance {
+    input: total_seconds(input.records) + known_seconds(input.unreadable),
+    billed,
+    held: held + known_seconds(outcome.unreadable),
+    duplicate: outcome.repeats.sum(repeat => Int(repeat.record.fragment.seconds)),
+  }
+
+  Run { outcome, balance }
+}
+
+fn known_seconds(rows: [Unreadable]) -> Int { rows.sum(row => Int(row.seconds else 0)) }
+
+// The same figures for each batch, by its name.
+pub fn by_batch(outcome: Outcome) -> Map<Text, Balance> {
+  var batches = Map<Text, Balance>()
+  for call in outcome.calls {
+    for record in call.records {
+      edit batch = batches.get_or_insert(record.origin.batch, Balance {})
+      edit share = if call.is_billed() { batch.billed } else { batch.held }
+      share += record.fragment.seconds
+    }
+  }
+
+  for row in outcome.unreadable {
+    batches.get_or_insert(row.origin.batch, Balance {}).held += (row.seconds else 0)
+  }
+
+  for repeat in outcome.repeats {
+    record = repeat.record
+    batches.get_or_insert(record.origin.batch, Balance {}).duplicate += record.fragment.seconds
+  }
+
+  for _, edit batch in batches { batch.input = batch.billed + batch.held + batch.duplicate }
+  batches
+}
