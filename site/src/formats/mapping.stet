@@ -1,4 +1,5 @@
 // How one switch's columns become fragments.
+import json { Json }
 import ../rules/fragments { CallId, Fragment, Length, Ordinal, Origin, Record }
 import ../rules/stitch { Unreadable }
 import ./sheet { Row, Sheet }
@@ -15,6 +16,8 @@ pub table Field | label: Str              | is_required: Bool {
   called        | "Called number"         | false
 }
 
+Field is Json
+
 // A fragment is its call's last if its end marker is one of `last_marks`. Any other value means
 // that more will follow, so a marker that nobody has seen before holds its call.
 pub data Mapping {
@@ -23,6 +26,8 @@ pub data Mapping {
   counts_from_zero: Bool = false,
   last_marks: List<Text> = [],
 }
+
+Mapping is Json
 
 pub type Entry = record(Record) | unreadable(Unreadable)
 

@@ -1,4 +1,5 @@
 // Instants and lengths of time, as switches write them and as the page shows them.
+import json { Json }
 import zone
 
 pub table DateOrder | label: Str {
@@ -7,6 +8,8 @@ pub table DateOrder | label: Str {
   month_first       | "Month first (01/31/2027)"
   unix              | "Unix seconds"
 }
+
+DateOrder is Json
 
 // Each pattern is for a text whose slashes and dots have been turned into hyphens.
 fn DateOrder.patterns(self) -> List<Text> {

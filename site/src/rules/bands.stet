@@ -1,5 +1,6 @@
 // Peak and off-peak time. An instant is a count of seconds since 1970 began on the billing clock,
 // which has no time zone and no daylight saving.
+import json { Json }
 
 pub const day_seconds = 86_400
 
@@ -12,9 +13,11 @@ pub type SecondOfDay = Int where 0 <= it <= day_seconds
 
 // Peak hours. They include `from` and stop short of `to`, on the `weekdays`, where Monday is 0.
 pub data Period { weekdays: List<Int>, from: SecondOfDay, to: SecondOfDay }
+Period is Json
 
 // A holiday is a day's number since 1970, and is off-peak throughout.
 pub data Schedule { periods: List<Period>, holidays: List<Int> = [] }
+Schedule is Json
 
 // A stretch of time that lies in one band.
 pub data Stretch { band: Band, from: Int, to: Int }

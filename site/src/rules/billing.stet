@@ -1,4 +1,5 @@
 // Turns a whole call into billable lines.
+import json { Json }
 import ./bands { Band, Schedule }
 import ./chain { WholeCall }
 import ./fragments { Record, total_seconds }
@@ -8,6 +9,7 @@ pub type Tolerance = Int where 0 <= it <= 3600, "Enter from 0 to 3,600 seconds."
 
 // `tolerance` is how many seconds a fragment may start from where the one before it stopped.
 pub data Tariff { schedule: Schedule, rounding: Rounding, tolerance: Tolerance }
+Tariff is Json
 
 // The part of a call that lies in one band. `added` is what rounding has put on this line.
 pub data Line { band: Band, from: Int, to: Int, added: Int }

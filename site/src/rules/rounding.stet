@@ -1,12 +1,15 @@
 // The rounding rule, as carriers write it: "30/6" bills the first 30 seconds whole, and then every
 // 6 seconds that are begun.
+import json { Json }
 
 pub type Increment = Int where 1 <= it <= 3600, "Enter from 1 to 3,600 seconds."
 
 // Which of a call's lines carries the seconds that rounding adds.
 pub type Carrier = first_line | last_line
+Carrier is Json
 
 pub data Rounding { first: Increment = 60, next: Increment = 60, carrier: Carrier = :last_line }
+Rounding is Json
 
 // `billable` is the shortest length that the rule allows and that covers the call.
 pub spec fn Rounding.rounds(self, seconds: Int, billable: Int) -> Bool {

@@ -1,0 +1,106 @@
+// Everything that the analyst has entered. A run's results are worked out from it, and aren't kept.
+import json { Json }
+import ./formats/exports
+import ./formats/guess
+import ./formats/mapping { Entry, Mapping }
+import ./formats/sheet { Sheet }
+import ./formats/times { Correction }
+import ./rules/bands { Period, Schedule }
+import ./rules/billing { Tariff }
+import ./rules/rounding { Rounding }
+import ./rules/stitch { Input }
+
+pub data Switch { key name: Text, mapping: Mapping = Mapping {}, correction: Correction = 0 }
+Switch is Json
+
+// A held file has no `switch`, since each of its rows names its own.
+pub data Batch { key name: Text, switch: Text?, text: Text }
+Batch is Json
+
+pub const office_hours = Period { weekdays: [0, 1, 2, 3, 4], from: 8 * 3600, to: 18 * 3600 }
+
+pub data Workbench {
+  switches: List<Switch> = [],
+  batches: List<Batch> = [],
+  tariff: Tariff = Tariff {
+    schedule: Schedule { periods: [office_hours] },
+    rounding: Rounding {},
+    tolerance: 2,
+  },
+  is_sample: Bool = false,
+}
+
+Workbench is Json
+
+pub fn Workbench.switch_named(self, name: Str) -> Switch? {
+  @switches.first_where(switch => switch.name == name)
+}
+
+pub fn Workbench.batch_named(self, name: Str) -> read Batch? {
+  @batches.first_where(batch => batch.name == name)
+}
+
+// Adds a batch, or puts it in the place of the one that it's `replacing`. A name that's taken gets
+// a number, since a record's origin has to lead to just one batch.
+pub fn Workbench.put_batch(edit self, take batch: Batch, replacing: Str? = none) {
+  wanted = copy batch.name
+  var count = 1
+  while replacing != batch.name and @batch_named(batch.name) is not none {
+    count += 1
+    batch.name = "{wanted} ({count})"
+  }
+
+  @meet_switches(batch)
+  match @batches.find_where(other => replacing == other.name) {
+    some(place) => @batches[place] = batch
+    none => @batches.push(batch)
+  }
+}
+
+// Adds the switches that are new in a batch. One that's already set up is left as it is.
+fn Workbench.meet_switches(edit self, batch: Batch) {
+  sheet = Sheet.parse(batch.text)
+  if batch.switch is some(name) {
+    var switch = @switch_named(name) else Switch { name }
+    if switch.mapping.columns.is_empty() { switch.mapping = guess.mapping_for(sheet) }
+    @put_switch(switch)
+    return
+  }
+
+  for name, correction in exports.switches_in_held_file(sheet) {
+    if @switch_named(name) is none { @put_switch(Switch { name, correction }) }
+  }
+}
+
+pub fn Workbench.put_switch(edit self, take switch: Switch) {
+  match @switches.find_where(other => other.name == switch.name) {
+    some(place) => @switches[place] = switch
+    none => @switches.push(switch)
+  }
+}
+
+pub fn Workbench.entries_in(self, batch: Batch) -> List<Entry> {
+  sheet = Sheet.parse(batch.text)
+  name = batch.switch else return exports.read_held_file(sheet, batch.name)
+  switch = @switch_named(name) else Switch { name }
+  switch.mapping.read(sheet, name, batch.name)
+}
+
+pub fn Workbench.corrections(self) -> Map<Text, Int> {
+  Map.of(@switches, switch => (switch.name, Int(switch.correction)))
+}
+
+pub fn Workbench.input(self) -> Input {
+  var input = Input { corrections: @corrections() }
+  for batch in @batches {
+    entries = @entries_in(batch)
+    for entry in take entries {
+      match take entry {
+        :record(record) => input.records.push(record)
+        :unreadable(row) => input.unreadable.push(row)
+      }
+    }
+  }
+
+  input
+}
