@@ -1,0 +1,26 @@
+// A day's records from three made-up switches, which the page shows until it's given real ones.
+import ./workbench { Batch, Workbench }
+
+const harbour: Str = embed "sample/harbour-0107.csv"
+const harbour_resent: Str = embed "sample/harbour-0107-resent.csv"
+const harbour_late: Str = embed "sample/harbour-0108.csv"
+const summit: Str = embed "sample/summit-0107.csv"
+const valley: Str = embed "sample/valley-0107.txt"
+
+pub fn bench() -> Workbench {
+  var made = Workbench { is_sample: true }
+  made.put_batch(Batch { name: "harbour-0107.csv", switch: "Harbour", text: harbour })
+  made.put_batch(Batch { name: "harbour-0107-resent.csv", switch: "Harbour", text: harbour_resent })
+  made.put_batch(Batch { name: "summit-0107.csv", switch: "Summit", text: summit })
+  made.put_batch(Batch { name: "valley-0107.txt", switch: "Valley", text: valley })
+
+  // Summit's clock has drifted ahead, and Valley's is an hour behind the billing clock.
+  made.switches[1].mapping.last_marks = ["RELEASE"]
+  made.switches[1].correction = -95
+  made.switches[2].correction = 3600
+  made
+}
+
+pub fn late_batch() -> Batch {
+  Batch { name: "harbour-0108.csv", switch: "Harbour", text: harbour_late }
+}
