@@ -46,6 +46,7 @@ body { background: var(--desk); font-variant-numeric: tabular-nums; }
 .bench > main { display: flex; flex-direction: column; gap: 1rem; min-width: 0; }
 
 .panel {
+  --background: var(--card);
   display: flex;
   flex-direction: column;
   gap: 0.75rem;
@@ -54,3 +55,17 @@ body { background: var(--desk); font-variant-numeric: tabular-nums; }
   border: 1px solid var(--border);
   border-radius: 12px;
 }
+
+.tag {
+  padding: 0.1rem 0.55rem;
+  border-radius: 1rem;
+  font-size: 0.8rem;
+  font-weight: 600;
+  white-space: nowrap;
+  color: color-mix(in oklab, var(--ink) 55%, var(--foreground));
+  background: color-mix(in oklab, var(--ink) 16%, var(--card));
+}
+
+.band-totals { margin-bottom: 1rem; }
+.call-link { font-weight: 600; }
+.results tr:has(.is-shown) { --row-background: color-mix(in oklab, var(--primary) 9%, var(--card)); }

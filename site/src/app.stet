@@ -1,6 +1,9 @@
 import icons { Icon }
+import widgets/tooltips
 import ./state
+import ./views/call { CallPanel }
 import ./views/ledger { Ledger }
+import ./views/results { Results }
 
 view Page() {
   <header class="top">
@@ -10,7 +13,10 @@ view Page() {
     <div class="bench">
       <main>
         <Ledger/>
+        if state.shown_call is some(shown) { <CallPanel call={shown}/> }
+        <Results/>
       </main>
     </div>
   }
+  <tooltips.Tooltips/>
 }

@@ -36,6 +36,11 @@ pub fn Call.lines(self) -> List<Line> {
   if @fate is :billed(lines) { lines } else { [] }
 }
 
+pub fn Call.billable(self) -> Int { @lines().sum(line => line.billable()) }
+
+// When the first fragment that has come began, on the billing clock.
+pub fn Call.start(self) -> Int { @records[0].fragment.start + @correction }
+
 pub fn Call.caller(self) -> Text {
   @records.first_where(record => not record.fragment.caller.is_empty())?.fragment.caller else ""
 }

@@ -1,0 +1,118 @@
+// The rows of the page's tables. Every time in them is on the billing clock.
+import fields
+import ./formats/reasons { reason }
+import ./formats/times { stamp }
+import ./rules/fragments { Original, total_seconds }
+import ./rules/stitch { Call, Outcome }
+
+pub data CallRow {
+  reference: Text,
+  switch: Text,
+  start: Text,
+  caller: Text,
+  called: Text,
+  fragments: Int,
+  status: Text,
+  seconds: Int,
+  billable: Int?,
+}
+
+pub CallRow is fields.Fields
+
+pub fn calls(outcome: Outcome) -> List<CallRow> {
+  outcome.calls.map(call => CallRow {
+    reference: call.id.reference,
+    switch: call.id.switch,
+    start: stamp(call.start()),
+    caller: call.caller(),
+    called: call.called(),
+    fragments: call.records.size,
+    status: if call.is_billed() { "Billed" } else { "Held" },
+    seconds: total_seconds(call.records),
+    billable: if call.is_billed() { some(call.billable()) } else { none },
+  })
+}
+
+pub data LineRow {
+  reference: Text,
+  switch: Text,
+  band: Text,
+  from: Text,
+  to: Text,
+  seconds: Int,
+  added: Int,
+  billable: Int,
+}
+
+pub LineRow is fields.Fields
+
+pub fn lines(outcome: Outcome) -> List<LineRow> {
+  outcome.calls.flat_map(call => call.lines().map(line => LineRow {
+    reference: call.id.reference,
+    switch: call.id.switch,
+    band: line.band.label,
+    from: stamp(line.from),
+    to: stamp(line.to),
+    seconds: line.seconds(),
+    added: line.added,
+    billable: line.billable(),
+  }))
+}
+
+// An input row that isn't billed, and why.
+pub data UnbilledRow {
+  reference: Text,
+  switch: Text,
+  fragment: Int?,
+  seconds: Int?,
+  why: Text,
+  batch: Text,
+  line: Int,
+}
+
+pub UnbilledRow is fields.Fields
+
+pub fn held(outcome: Outcome) -> List<UnbilledRow> {
+  var rows = List<UnbilledRow>()
+  for call in outcome.calls {
+    :held(flaw) = call.fate else continue
+    for record in call.records { rows.push(unbilled(record, reason(flaw))) }
+  }
+
+  for row in outcome.unreadable {
+    rows.push(UnbilledRow {
+      reference: row.call.reference,
+      switch: row.call.switch,
+      fragment: row.number.map(number => Int(number)),
+      seconds: row.seconds.map(seconds => Int(seconds)),
+      why: row.problem,
+      batch: row.origin.batch,
+      line: row.origin.line,
+    })
+  }
+
+  rows
+}
+
+pub fn duplicates(outcome: Outcome) -> List<UnbilledRow> {
+  outcome.repeats.map(repeat => unbilled(repeat.record, first_seen(repeat.original)))
+}
+
+fn first_seen(original: Original) -> Text {
+  match original {
+    :in_this_run(origin) => "Repeats {origin.label()}"
+    :billed_in_run(run) => "Billed in run {run}"
+  }
+}
+
+fn unbilled(record: fragments.Record, why: Str) -> UnbilledRow {
+  UnbilledRow {
+    reference: record.fragment.call.reference,
+    switch: record.fragment.call.switch,
+    fragment: Int(record.fragment.number),
+    seconds: Int(record.fragment.seconds),
+    why,
+    batch: record.origin.batch,
+    line: record.origin.line,
+  }
+}

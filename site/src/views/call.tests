@@ -1,0 +1,42 @@
+import test_tabs { css, open_tab }
+
+with test_tabs
+
+test "the first call shown is stitched, cut and rounded" {
+  tab = open_tab("/")
+  expect tab.texts(css(".call h2")) == ["Call H-4106"]
+  expect tab.texts(css(".parties")) == ["02079460797 → 01174960500"]
+  expect tab.texts(css(".resent span")) == ["#1 resent", "#2 resent"]
+  expect tab.texts(css(".fragments span")) == ["900 s", "900 s", "900 s", "427 s"]
+  expect tab.texts(css(".bands b")) == ["Peak", "Off-peak"]
+  expect tab.texts(css(".bands span")) == ["1,720 s", "1,407 s", "+53 s"]
+  expect tab.texts(css(".axis span")) == ["17:31:20", "18:00:00", "18:23:27"]
+  expect tab.texts(css(".verdict"))
+    == ["3,127 s measured + 53 s from rounding once at 60/60 = 3,180 s billable"]
+}
+
+test "the blocks are drawn to scale" {
+  tab = open_tab("/")
+  second = tab.bounding_box(css(".bands")).width / 3180.0
+  expect (tab.bounding_box(css(".bands .is-peak")).width - 1720.0 * second).abs() < 1.0
+  expect (tab.bounding_box(css(".bands .rounding")).width - 53.0 * second).abs() < 1.0
+  expect (tab.bounding_box(css(".fragments > :last-child")).width - 427.0 * second).abs() < 1.0
+}
+
+test "a corrected clock moves a call into peak time" {
+  tab = open_tab("/")
+  tab.click("S-0774")
+  expect tab.texts(css(".call .source")) == ["Thu 7 Jan 2027 · Summit, clock corrected by −0:01:35"]
+  expect tab.texts(css(".axis span")) == ["17:58:45", "17:59:55"]
+  expect tab.texts(css(".bands b")) == ["Peak"]
+}
+
+test "a held call shows what it lacks, and has no bands" {
+  tab = open_tab("/")
+  tab.click("H-4105")
+  expect tab.texts(css(".fragments span")) == ["900 s", "missing", "900 s", "344 s"]
+  expect tab.texts(css(".verdict strong")) == ["Fragment 2 is missing."]
+  expect tab.count(css(".bands")) == 0
+  tab.click("H-4108")
+  expect tab.texts(css(".fragments b")) == ["#1", "#2", "#3…"]
+}

@@ -1,0 +1,171 @@
+// The run's calls, lines, held rows and duplicates, each in a table of its own.
+import extra/data_table { DataTable, column }
+import widgets/tabs
+import ../formats/times { in_seconds }
+import ../listings { LineRow, UnbilledRow }
+import ../rules/bands { Band }
+import ../rules/fragments { CallId }
+import ../state
+
+table Listing | label: Str {
+  calls       | "Calls"
+  lines       | "Billable lines"
+  held        | "Held"
+  duplicates  | "Duplicates"
+}
+
+pub view Results() {
+  var listing = Listing.calls
+  live held = listings.held(state.run.outcome)
+  live duplicates = listings.duplicates(state.run.outcome)
+
+  fn count(of: Listing) -> Int {
+    match of {
+      :calls => state.run.outcome.calls.size
+      :lines => state.run.outcome.calls.sum(call => call.lines().size)
+      :held => @held.size
+      :duplicates => state.run.outcome.repeats.size
+    }
+  }
+
+  <section class="panel results">
+    <tabs.Tabs
+      id="listings"
+      aria-label="Results"
+      items={Listing.all}
+      selected={@listing}
+      on.select={@listing = value}
+    >
+      view label(item) {
+        "{item.label} " <span class="badge">{count(item).with_commas()}</span>
+      }
+    </tabs.Tabs>
+    <tabs.Panel id="listings">
+      match @listing {
+        :calls => <Calls/>
+        :lines => <Lines/>
+        :held => <Unbilled rows={@held} label="Held rows" empty="Nothing is held."/>
+        :duplicates => <Unbilled
+          rows={@duplicates}
+          label="Duplicates"
+          empty="Nothing was sent twice."
+        />
+      }
+    </tabs.Panel>
+  </section>
+}
+
+view Calls() {
+  live columns = [
+    column("reference", "Call"),
+    column("switch", "Switch", filter: true),
+    column("start", "Start"),
+    column("caller", "Caller"),
+    column("called", "Called", hidden: true),
+    column("fragments", "Fragments"),
+    column("status", "Status", filter: true),
+    column("seconds", "Seconds"),
+    column("billable", "Billable"),
+  ]
+  live rows = listings.calls(state.run.outcome)
+  live table =
+    data_table.table(@rows, row => "{row.switch}\n{row.reference}", @columns, default_sort: "start")
+
+  <DataTable table={@table} label="Calls" empty="There are no calls yet.">
+    view cell(row, field) {
+      match field {
+        "reference" => <CallLink switch={row.switch} reference={row.reference}/>
+        "status" => <span
+          class="tag"
+          class.is-billed={row.billable is not none}
+          class.is-held={row.billable is none}
+        >
+          {row.status}
+        </span>
+        else => "{@table.cell_text(row, field)}"
+      }
+    }
+  </DataTable>
+}
+
+view Lines() {
+  live columns = [
+    column("reference", "Call"),
+    column("switch", "Switch", filter: true),
+    column("band", "Band", filter: true),
+    column("from", "From"),
+    column("to", "To"),
+    column("seconds", "Seconds"),
+    column("added", "Rounding"),
+    column("billable", "Billable"),
+  ]
+  live rows = listings.lines(state.run.outcome)
+  live table = data_table.table(@rows, row => "{row.switch}\n{row.reference}\n{row.from}", @columns)
+
+  <dl class="stats band-totals">
+    for band in Band.all {
+      <Total title={band.label} rows={@rows.filter(row => row.band == band.label)}/>
+    }
+    <Total title="Billable in all" rows={@rows}/>
+  </dl>
+  <DataTable table={@table} label="Billable lines" empty="No call is whole yet.">
+    view cell(row, field) {
+      is_peak = row.band == Band.peak.label
+      match field {
+        "reference" => <CallLink switch={row.switch} reference={row.reference}/>
+        "band" => <span class="tag" class.is-peak={is_peak} class.is-off_peak={not is_peak}>
+          {row.band}
+        </span>
+        else => "{@table.cell_text(row, field)}"
+      }
+    }
+  </DataTable>
+}
+
+view Total(title: Str, rows: [LineRow]) {
+  <div>
+    <dt>{title}</dt>
+    <dd>{in_seconds(rows.sum(row => row.billable))}</dd>
+    <dd>"with {in_seconds(rows.sum(row => row.added))} of rounding"</dd>
+  </div>
+}
+
+view Unbilled(rows: List<UnbilledRow>, label: Str, empty: Str) {
+  live columns = [
+    column("reference", "Call"),
+    column("switch", "Switch", filter: true),
+    column("fragment", "Fragment"),
+    column("seconds", "Seconds"),
+    column("why", "Why", cell_class: "wrap"),
+    column("batch", "Source", filter: true),
+  ]
+  live table = data_table.table(rows, row => "{row.batch}\n{row.line}", @columns)
+
+  <DataTable table={@table} label={label} empty={empty}>
+    view cell(row, field) {
+      match field {
+        "reference" if has_call(row) => <CallLink switch={row.switch} reference={row.reference}/>
+        "batch" => "{row.batch}, line {row.line}"
+        else => "{@table.cell_text(row, field)}"
+      }
+    }
+  </DataTable>
+}
+
+// An unreadable row, or a repeat of what an earlier run billed, may have no call in this run.
+fn has_call(row: UnbilledRow) -> Bool {
+  id = CallId { switch: row.switch, reference: row.reference }
+  state.run.outcome.calls.any(call => call.id == id)
+}
+
+view CallLink(switch: Str, reference: Str) {
+  live id = CallId { switch, reference }
+
+  <button
+    class="link call-link"
+    class.is-shown={state.shown_call?.id == @id}
+    on.click={state.show_call(@id)}
+  >
+    {reference}
+  </button>
+}

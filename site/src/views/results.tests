@@ -1,0 +1,54 @@
+import test_tabs { css, open_tab }
+
+with test_tabs
+
+test "calls are listed by their corrected starts, and a held one has nothing billable" {
+  tab = open_tab("/")
+  expect tab.texts(css("[role=tab]")) == ["Calls 16", "Billable lines 19", "Held 6", "Duplicates 3"]
+  rows = tab.texts(css(".results tbody tr"))
+  expect rows.size == 16
+  expect rows[..3] == [
+    "V-90 Valley 2027-01-07 06:48:00 01134960893 4 Billed 4630 4680",
+    "H-4101 Harbour 2027-01-07 07:52:10 02079460112 2 Billed 1265 1320",
+    "S-0771 Summit 2027-01-07 07:58:50 01614960208 2 Billed 754 780",
+  ]
+  expect rows[9] == "H-4105 Harbour 2027-01-07 16:20:31 02079460660 3 Held 2144"
+}
+
+test "the lines add up by band" {
+  tab = open_tab("/")
+  tab.click("Billable lines 19")
+  expect tab.texts(css(".band-totals dd")) == [
+    "10,358 s",
+    "with 305 s of rounding",
+    "9,082 s",
+    "with 171 s of rounding",
+    "19,440 s",
+    "with 476 s of rounding",
+  ]
+  expect tab.texts(css(".results tbody tr")).filter(row => row.starts_with("S-0775")) == [
+    "S-0775 Summit Peak 2027-01-07 17:44:02 2027-01-07 18:00:00 958 0 958",
+    "S-0775 Summit Off-peak 2027-01-07 18:00:00 2027-01-07 18:17:07 1027 55 1082",
+  ]
+}
+
+test "each held row says why, and where it came from" {
+  tab = open_tab("/")
+  tab.click("Held 6")
+  expect tab.texts(css(".results tbody tr"))[2..] == [
+    "H-4105 Harbour 4 344 Fragment 2 is missing harbour-0107.csv, line 11",
+    "H-4108 Harbour 1 900 Nothing has come after fragment 2, which isn't the last harbour-0107.csv, line 17",
+    "H-4108 Harbour 2 900 Nothing has come after fragment 2, which isn't the last harbour-0107.csv, line 18",
+    "V-91 Valley 183 The fragment number can't be read valley-0107.txt, line 6",
+  ]
+}
+
+test "each duplicate names the row that it repeats" {
+  tab = open_tab("/")
+  tab.click("Duplicates 3")
+  expect tab.texts(css(".results tbody tr")) == [
+    "H-4105 Harbour 4 344 Repeats harbour-0107.csv, line 11 harbour-0107-resent.csv, line 2",
+    "H-4106 Harbour 1 900 Repeats harbour-0107.csv, line 12 harbour-0107-resent.csv, line 3",
+    "H-4106 Harbour 2 900 Repeats harbour-0107.csv, line 13 harbour-0107-resent.csv, line 4",
+  ]
+}
