@@ -69,3 +69,5 @@ body { background: var(--desk); font-variant-numeric: tabular-nums; }
 .band-totals { margin-bottom: 1rem; }
 .call-link { font-weight: 600; }
 .results tr:has(.is-shown) { --row-background: color-mix(in oklab, var(--primary) 9%, var(--card)); }
+.history { --gap: 0; margin-inline-start: auto; }
+.notice { grid-column: 1 / -1; }

@@ -1,4 +1,5 @@
 // A day's records from three made-up switches, which the page shows until it's given real ones.
+import ./rules/fragments { CallId }
 import ./workbench { Batch, Workbench }
 
 const harbour: Str = embed "sample/harbour-0107.csv"
@@ -20,6 +21,9 @@ pub fn bench() -> Workbench {
   made.switches[2].correction = 3600
   made
 }
+
+// One of the held calls that the late batch completes.
+pub const late_call = CallId { switch: "Harbour", reference: "H-4105" }
 
 pub fn late_batch() -> Batch {
   Batch { name: "harbour-0108.csv", switch: "Harbour", text: harbour_late }

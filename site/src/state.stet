@@ -1,5 +1,6 @@
 // The saved workbench, and the run that follows from it.
 import storage
+import extra/undo
 import ./diagram
 import ./rules/balance { Run }
 import ./rules/fragments { CallId }
@@ -10,11 +11,34 @@ import ./workbench { Workbench }
 const storage_key = "current"
 
 // Batches can outgrow the 5 MB that a slot has, so the workbench is kept as a record.
-live saved = storage.records<Workbench>("workbench")
+live saved = storage.records<Workbench>("workbench", on.outside_change: @history.clear())
+var history = undo.History<Workbench>.new(max_steps: 30)
 
 pub live is_loading = @saved.is_loading
+pub live is_unreadable = @saved.is_unavailable or not @saved.unreadable.is_empty()
 pub live bench: Workbench = @saved.all.get(storage_key) else sample.bench()
 pub live run = Run.of(@bench.input(), @bench.tariff)
+pub live can_undo = @history.can_undo()
+pub live can_redo = @history.can_redo()
+
+// Makes a change as one step that can be undone, and saves it.
+pub fn change(make_change: fn(edit Workbench)) {
+  var next = copy @bench
+  make_change(edit next)
+  if next == @bench { return }
+  @history.record(@bench)
+  @saved.set(storage_key, next)
+}
+
+pub fn step_back() {
+  var next = copy @bench
+  if @history.undo(edit next) { @saved.set(storage_key, next) }
+}
+
+pub fn step_forward() {
+  var next = copy @bench
+  if @history.redo(edit next) { @saved.set(storage_key, next) }
+}
 
 var chosen: CallId? = none
 
