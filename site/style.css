@@ -42,7 +42,15 @@ body { background: var(--desk); font-variant-numeric: tabular-nums; }
   background: var(--primary);
 }
 
-.bench { display: grid; gap: 1rem; max-width: 100rem; margin: auto; padding: 1rem 1.25rem 3rem; }
+.bench {
+  display: grid;
+  grid-template-columns: 18.5rem minmax(0, 1fr);
+  gap: 1rem;
+  max-width: 100rem;
+  margin: auto;
+  padding: 1rem 1.25rem 3rem;
+}
+
 .bench > main { display: flex; flex-direction: column; gap: 1rem; min-width: 0; }
 
 .panel {
@@ -71,3 +79,24 @@ body { background: var(--desk); font-variant-numeric: tabular-nums; }
 .results tr:has(.is-shown) { --row-background: color-mix(in oklab, var(--primary) 9%, var(--card)); }
 .history { --gap: 0; margin-inline-start: auto; }
 .notice { grid-column: 1 / -1; }
+
+.editor { width: 40rem; }
+.editor-wide { width: 58rem; }
+.editor form { gap: 0.75rem; max-width: none; grid-template-columns: minmax(0, 1fr); }
+.editor h2, .editor p { margin: 0; }
+.editor h3 { margin: 0.25rem 0 0; padding-top: 0.75rem; border-top: 1px solid var(--border); font-size: 0.95rem; }
+.editor footer { justify-content: flex-end; }
+.fields { display: grid; grid-template-columns: repeat(4, minmax(0, 1fr)); gap: 0.75rem; align-items: end; }
+.fields :is(select, label > input:not([type="checkbox"])) { width: 100%; }
+.fields .double { grid-column: span 2; }
+.field-note { display: flex; align-items: center; min-height: 2rem; }
+.labelled { display: grid; gap: 0.375rem; }
+
+@media (max-width: 64rem) {
+  .bench { grid-template-columns: minmax(0, 1fr); padding-inline: 0.75rem; }
+  .bench > aside { order: 1; }
+}
+
+@media (max-width: 44rem) {
+  .fields { grid-template-columns: repeat(2, minmax(0, 1fr)); }
+}

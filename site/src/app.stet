@@ -1,8 +1,11 @@
 import widgets/tooltips
+import ./editors { Editor }
 import ./state
 import ./views/call { CallPanel }
 import ./views/ledger { Ledger }
 import ./views/results { Results }
+import ./views/sidebar { Sidebar }
+import ./views/switch_editor { SwitchEditor }
 import ./views/top_bar { TopBar }
 import ./views/welcome { SampleNotice, Welcome }
 
@@ -17,6 +20,7 @@ view Page() {
       </p>
     }
     if state.bench.is_sample { <SampleNotice/> }
+    <Sidebar/>
     <main>
       if state.bench.batches.is_empty() {
         <Welcome/>
@@ -27,5 +31,14 @@ view Page() {
       }
     </main>
   </div>
+  if editors.current is some(editor) { <OpenEditor editor={editor}/> }
   <tooltips.Tooltips/>
+}
+
+view OpenEditor(editor: Editor) {
+  match editor {
+    :switch(name) => if state.bench.switch_named(name) is some(switch) {
+      <SwitchEditor key={name} switch={switch}/>
+    }
+  }
 }

@@ -31,11 +31,9 @@ Mapping is Json
 
 pub type Entry = record(Record) | unreadable(Unreadable)
 
-pub fn Entry.origin(self) -> Origin {
-  match self {
-    :record(record) => record.origin
-    :unreadable(row) => row.origin
-  }
+pub fn Mapping.is_finished(self) -> Bool {
+  Field.all.all(field => @columns.has(field) or not field.is_required)
+    and not @last_marks.is_empty()
 }
 
 // Returns "" if the field isn't mapped, or the row has no such cell.

@@ -3,7 +3,7 @@ import json { Json }
 import zone
 
 pub table DateOrder | label: Str {
-  year_first        | "Year first (2027-01-31 or 20270131)"
+  year_first        | "Year first (2027-01-31)"
   day_first         | "Day first (31/01/2027)"
   month_first       | "Month first (01/31/2027)"
   unix              | "Unix seconds"

@@ -1,0 +1,8 @@
+// Which dialog is open. Each one edits a draft, and changes the workbench only when it's saved.
+
+pub type Editor = switch(name: Text)
+
+pub var current: Editor? = none
+
+pub fn open(take editor: Editor) { @current = editor }
+pub fn close() { @current = none }

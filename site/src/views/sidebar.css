@@ -1,0 +1,27 @@
+aside { display: flex; flex-direction: column; gap: 1rem; min-width: 0; }
+.panel { gap: 0.4rem; padding: 0.75rem 1rem; }
+header { display: flex; align-items: center; justify-content: space-between; min-height: 1.75rem; }
+h2 { margin: 0; font-size: 0.95rem; }
+ul { margin: 0 -0.5rem; padding: 0; list-style: none; }
+li { position: relative; margin: 0; }
+small:not(.danger) { color: var(--muted-foreground); }
+
+.item {
+  display: grid;
+  grid-template-columns: minmax(0, 1fr);
+  gap: 0;
+  width: 100%;
+  padding: 0.35rem 2.25rem 0.35rem 0.5rem;
+  border-radius: var(--radius);
+  text-align: start;
+}
+
+.item:hover { background: var(--muted); }
+.item strong { overflow: hidden; font-weight: 550; text-overflow: ellipsis; white-space: nowrap; }
+
+.item :global(svg) {
+  position: absolute;
+  inset: 50% 0.6rem auto auto;
+  translate: 0 -50%;
+  color: var(--muted-foreground);
+}
