@@ -92,6 +92,14 @@ body { background: var(--desk); font-variant-numeric: tabular-nums; }
 .field-note { display: flex; align-items: center; min-height: 2rem; }
 .labelled { display: grid; gap: 0.375rem; }
 
+.editor .records {
+  --code-min-height: 14rem;
+  --code-max-height: 42vh;
+  display: grid;
+  grid-template-columns: minmax(0, 1fr);
+  gap: 0.5rem;
+}
+
 @media (max-width: 64rem) {
   .bench { grid-template-columns: minmax(0, 1fr); padding-inline: 0.75rem; }
   .bench > aside { order: 1; }

@@ -1,6 +1,7 @@
 import widgets/tooltips
 import ./editors { Editor }
 import ./state
+import ./views/batch_editor { BatchEditor }
 import ./views/call { CallPanel }
 import ./views/ledger { Ledger }
 import ./views/results { Results }
@@ -37,6 +38,12 @@ view Page() {
 
 view OpenEditor(editor: Editor) {
   match editor {
+    :new_batch => <BatchEditor key={0} batch={none} line={none}/>
+    :batch(name, line) => <BatchEditor
+      key={name}
+      batch={state.bench.batch_named(name)}
+      line={line}
+    />
     :switch(name) => if state.bench.switch_named(name) is some(switch) {
       <SwitchEditor key={name} switch={switch}/>
     }

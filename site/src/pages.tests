@@ -11,3 +11,17 @@ pub fn open_empty() -> BrowserTab {
   tab.click("Clear the sample")
   tab
 }
+
+// Pastes rows from the switch North, and accepts the guessed mapping if it's asked for one.
+pub fn add_north_batch(tab: BrowserTab, rows: Str) {
+  tab.click("Add batch")
+  tab.type("Records", "ref,seq,last,start,secs\n{rows}")
+  tab.type("From switch", "North")
+  tab.focus("Name")
+  tab.click("Save batch")
+  if tab.is_visible("Save switch") { tab.click("Save switch") }
+}
+
+// Call B is whole, and call A waits for its ending.
+pub const opening = "A,1,N,2027-01-04 17:59:00,100\nB,1,Y,2027-01-04 09:00:00,7"
+pub const ending = "A,2,Y,2027-01-04 18:00:40,30"

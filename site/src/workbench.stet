@@ -1,5 +1,6 @@
 // Everything that the analyst has entered. A run's results are worked out from it, and aren't kept.
 import json { Json }
+import unicode
 import ./formats/exports
 import ./formats/guess
 import ./formats/mapping { Entry, Mapping }
@@ -34,6 +35,19 @@ Workbench is Json
 
 pub fn Workbench.switch_named(self, name: Str) -> Switch? {
   @switches.first_where(switch => switch.name == name)
+}
+
+// A batch that's resent under "north" has to meet its first copy under "North".
+pub fn Workbench.spelling_of(self, typed: Str) -> Text? {
+  wanted = unicode.name_key(typed.trim())
+  @switches.first_where(switch => unicode.name_key(switch.name) == wanted)?.name
+}
+
+// Returns the switch whose columns a sheet has, unless several have them.
+pub fn Workbench.likely_switch(self, sheet: Sheet) -> Text? {
+  fitting = @switches.filter(switch => switch.mapping.lacking(sheet) is none)
+  [only] = fitting else return none
+  only.name
 }
 
 pub fn Workbench.batch_named(self, name: Str) -> read Batch? {

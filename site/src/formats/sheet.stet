@@ -6,8 +6,13 @@ import csv
 pub data Row { line: Int, text: Text, cells: List<Text> }
 pub data Sheet { columns: List<Text>, rows: List<Row> }
 
+// Drops byte-order marks, and ends every line in the same way.
+pub fn plain_text(text: Str) -> Text {
+  text.replace("\u{feff}", "").replace("\r\n", "\n").replace("\r", "\n")
+}
+
 pub fn Sheet.parse(text: Str) -> Sheet {
-  plain = text.replace("\u{feff}", "").replace("\r\n", "\n").replace("\r", "\n")
+  plain = plain_text(text)
   separator = csv.guess_separator(plain)
   var rows = List<Row>()
   for i, line in plain.lines() {

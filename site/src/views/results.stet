@@ -1,6 +1,7 @@
 // The run's calls, lines, held rows and duplicates, each in a table of its own.
 import extra/data_table { DataTable, column }
 import widgets/tabs
+import ../editors
 import ../formats/times { in_seconds }
 import ../listings { LineRow, UnbilledRow }
 import ../rules/bands { Band }
@@ -145,7 +146,9 @@ view Unbilled(rows: List<UnbilledRow>, label: Str, empty: Str) {
     view cell(row, field) {
       match field {
         "reference" if has_call(row) => <CallLink switch={row.switch} reference={row.reference}/>
-        "batch" => "{row.batch}, line {row.line}"
+        "batch" => <button class="link" on.click={editors.open(:batch(row.batch, row.line))}>
+          "{row.batch}, line {row.line}"
+        </button>
         else => "{@table.cell_text(row, field)}"
       }
     }

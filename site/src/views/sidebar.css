@@ -25,3 +25,6 @@ small:not(.danger) { color: var(--muted-foreground); }
   translate: 0 -50%;
   color: var(--muted-foreground);
 }
+
+.item :global(.share-bar) { margin-block: 0.2rem; }
+.remove { position: absolute; inset: 0.35rem 0.25rem auto auto; color: var(--muted-foreground); }

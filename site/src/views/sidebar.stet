@@ -2,13 +2,57 @@
 import icons { Icon }
 import ../editors
 import ../formats/times
+import ../rules/balance { Balance }
 import ../state
-import ../workbench { Switch }
+import ../workbench { Batch, Switch }
+import ./ledger { ShareBar }
 
 pub view Sidebar() {
   <aside>
+    <Batches/>
     if not state.bench.switches.is_empty() { <Switches/> }
   </aside>
+}
+
+view Batches() {
+  live shares = balance.by_batch(state.run.outcome)
+
+  <section class="panel batches" tabindex="-1">
+    <header>
+      <h2>"Batches"</h2>
+      <button class="small" on.click={editors.open(:new_batch)}>
+        <Icon name={icons.plus}/>"Add batch"
+      </button>
+    </header>
+    if state.bench.batches.is_empty() { <small>"There are none in this run."</small> }
+    <ul>
+      for batch in state.bench.batches {
+        <BatchItem batch={batch} share={@shares.get(batch.name) else Balance {}}/>
+      }
+    </ul>
+  </section>
+}
+
+view BatchItem(batch: Batch, share: Balance) {
+  <li>
+    <button
+      class="plain item"
+      aria-label="Edit {batch.name}"
+      on.click={editors.open(:batch(batch.name, none))}
+    >
+      <strong>{batch.name}</strong>
+      <small>"{batch.switch else "Held file"} · {times.in_seconds(share.input)}"</small>
+      <ShareBar balance={share}/>
+    </button>
+    <button
+      class="ghost icon small remove"
+      aria-label="Remove {batch.name}"
+      data-tip="Remove"
+      on.click={state.change(bench => bench.batches.retain(other => other.name != batch.name))}
+    >
+      <Icon name={icons.x}/>
+    </button>
+  </li>
 }
 
 view Switches() {

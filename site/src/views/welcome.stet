@@ -1,5 +1,6 @@
 // What a newcomer is told, with the sample and without it.
 import icons { Icon }
+import ../editors
 import ../sample
 import ../state
 import ../workbench { Workbench }
@@ -46,6 +47,7 @@ pub view Welcome() {
       </li>
     </ol>
     <div class="row">
+      <button class="primary" on.click={editors.open(:new_batch)}>"Paste a batch"</button>
       if state.bench.switches.is_empty() {
         <button class="ghost" on.click={state.change(bench => bench = sample.bench())}>
           "Load the sample"

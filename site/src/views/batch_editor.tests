@@ -1,0 +1,67 @@
+import test_tabs { css, open_tab, role }
+import ../pages { add_north_batch, ending, figures, open_empty, opening, sample_figures }
+
+with test_tabs
+
+test "a batch is pasted, resent, completed and removed" {
+  tab = open_empty()
+  add_north_batch(tab, opening)
+  expect figures(tab) == ["107 s", "7 s", "100 s", "0 s"]
+  add_north_batch(tab, opening)
+  add_north_batch(tab, ending)
+  expect figures(tab) == ["244 s", "137 s", "0 s", "107 s"]
+  expect tab.texts(css(".batches small")) == ["North · 107 s", "North · 107 s", "North · 30 s"]
+  tab.click("Remove Pasted batch")
+  expect figures(tab) == ["137 s", "137 s", "0 s", "0 s"]
+  expect tab.texts(css(".batches strong")) == ["Pasted batch (2)", "Pasted batch (3)"]
+}
+
+test "a person's own batch replaces the sample" {
+  tab = open_tab("/")
+  add_north_batch(tab, opening)
+  expect figures(tab) == ["107 s", "7 s", "100 s", "0 s"]
+  expect not tab.is_visible("Clear the sample")
+}
+
+test "a switch is known by its columns, and by its name in any case" {
+  tab = open_empty()
+  add_north_batch(tab, opening)
+  tab.click("Add batch")
+  tab.type("Records", "ref,seq,last,start,secs\n{opening}")
+  expect tab.value("From switch") == "North"
+  tab.type("From switch", " NORTH ")
+  tab.click("Save batch")
+  expect figures(tab) == ["214 s", "7 s", "100 s", "107 s"]
+}
+
+test "a batch needs records and a switch" {
+  tab = open_tab("/")
+  tab.click("Add batch")
+  expect tab.is_disabled("Save batch")
+  tab.type("Records", "a,b,c\n1,2,3")
+  expect tab.is_visible("Found 1 row in 3 columns.") and tab.is_disabled("Save batch")
+  tab.click("Cancel")
+  expect figures(tab) == sample_figures
+}
+
+test "an unreadable row is opened from its table, and mended" {
+  tab = open_tab("/")
+  tab.click("Held 6")
+  tab.click("valley-0107.txt, line 6")
+  tab.type("Records", tab.value("Records").replace("?", "1"))
+  tab.click("Save batch")
+  expect figures(tab) == ["25,235 s", "19,147 s", "3,944 s", "2,144 s"]
+}
+
+test "a dropped file gives the batch its text and its name, if it's text" {
+  tab = open_empty()
+  tab.add_file("photo.jpg", "image/jpeg", [0xff, 0xd8, 0xff])
+  tab.add_file("monday.csv", "text/csv", "a,b\r\n1,2".bytes)
+  tab.click("Add batch")
+  tab.drop_files(css(".records"), ["photo.jpg"])
+  expect tab.is_visible("That file isn't UTF-8 text.")
+  tab.drop_files(css(".records"), ["photo.jpg", "monday.csv"])
+  expect tab.is_visible("Add one file at a time.")
+  tab.drop_files(css(".records"), ["monday.csv"])
+  expect tab.value("Records") == "a,b\n1,2" and tab.value("Name") == "monday.csv"
+}
