@@ -80,7 +80,7 @@ body { background: var(--desk); font-variant-numeric: tabular-nums; }
 .history { --gap: 0; margin-inline-start: auto; }
 .notice { grid-column: 1 / -1; }
 
-.editor { width: 40rem; }
+.editor { width: 46rem; }
 .editor-wide { width: 58rem; }
 .editor form { gap: 0.75rem; max-width: none; grid-template-columns: minmax(0, 1fr); }
 .editor h2, .editor p { margin: 0; }
@@ -90,6 +90,9 @@ body { background: var(--desk); font-variant-numeric: tabular-nums; }
 .fields :is(select, label > input:not([type="checkbox"])) { width: 100%; }
 .fields .double { grid-column: span 2; }
 .field-note { display: flex; align-items: center; min-height: 2rem; }
+.period input { width: auto; }
+.period [aria-pressed] { padding-inline: 0.5rem; }
+.period [aria-pressed="true"] { background: color-mix(in oklab, var(--peak) 40%, var(--card)); }
 .labelled { display: grid; gap: 0.375rem; }
 
 .editor .records {

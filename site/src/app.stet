@@ -7,6 +7,7 @@ import ./views/ledger { Ledger }
 import ./views/results { Results }
 import ./views/sidebar { Sidebar }
 import ./views/switch_editor { SwitchEditor }
+import ./views/tariff_editor { TariffEditor }
 import ./views/top_bar { TopBar }
 import ./views/welcome { SampleNotice, Welcome }
 
@@ -44,6 +45,7 @@ view OpenEditor(editor: Editor) {
       batch={state.bench.batch_named(name)}
       line={line}
     />
+    :tariff => <TariffEditor/>
     :switch(name) => if state.bench.switch_named(name) is some(switch) {
       <SwitchEditor key={name} switch={switch}/>
     }

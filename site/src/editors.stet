@@ -1,6 +1,6 @@
 // Which dialog is open. Each one edits a draft, and changes the workbench only when it's saved.
 
-pub type Editor = new_batch | batch(name: Text, line: Int?) | switch(name: Text)
+pub type Editor = new_batch | batch(name: Text, line: Int?) | switch(name: Text) | tariff
 
 pub var current: Editor? = none
 

@@ -28,3 +28,5 @@ small:not(.danger) { color: var(--muted-foreground); }
 
 .item :global(.share-bar) { margin-block: 0.2rem; }
 .remove { position: absolute; inset: 0.35rem 0.25rem auto auto; color: var(--muted-foreground); }
+.segmented { width: 100%; }
+.segmented button { flex: 1; }

@@ -3,14 +3,17 @@ import icons { Icon }
 import ../editors
 import ../formats/times
 import ../rules/balance { Balance }
+import ../rules/rounding { Rounding }
 import ../state
 import ../workbench { Batch, Switch }
 import ./ledger { ShareBar }
+import ./week { Week }
 
 pub view Sidebar() {
   <aside>
     <Batches/>
     if not state.bench.switches.is_empty() { <Switches/> }
+    <TariffSummary/>
   </aside>
 }
 
@@ -80,4 +83,41 @@ fn summary(switch: Switch) -> Text {
   if not switch.mapping.is_finished() { return "Its mapping isn't finished" }
   if switch.correction == 0 { return "Clock is on time" }
   "Clock is {times.clock_length(switch.correction.abs())} {if switch.correction < 0 { "ahead" } else { "behind" }}"
+}
+
+const usual_roundings: List<Rounding> = [
+  Rounding { first: 1, next: 1 },
+  Rounding { first: 30, next: 6 },
+  Rounding { first: 60, next: 1 },
+  Rounding { first: 60, next: 60 },
+]
+
+view TariffSummary() {
+  live tariff = state.bench.tariff
+  live holidays = @tariff.schedule.holidays.size
+
+  <section class="panel tariff">
+    <header>
+      <h2>"Tariff"</h2>
+      <button class="small" on.click={editors.open(:tariff)}>"Edit tariff"</button>
+    </header>
+    <Week periods={@tariff.schedule.periods}/>
+    <small>
+      "Each call is rounded up to {@tariff.rounding.first} s, and then in steps of {@tariff.rounding.next} s."
+      if @holidays > 0 {
+        " There's no peak time on {@holidays.with_noun("holiday", "holidays")}."
+      }
+    </small>
+    <div class="segmented" role="group" aria-label="Usual rounding rules">
+      for usual in usual_roundings key usual.label() {
+        rule = Rounding { ..usual, carrier: @tariff.rounding.carrier }
+        <button
+          aria-pressed={rule == @tariff.rounding}
+          on.click={state.change(bench => bench.tariff.rounding = rule)}
+        >
+          {rule.label()}
+        </button>
+      }
+    </div>
+  </section>
 }
