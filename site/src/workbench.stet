@@ -1,4 +1,4 @@
-// Everything that the analyst has entered. A run's results are worked out from it, and aren't kept.
+// Everything that's saved. The open run's results are worked out from it, and aren't kept.
 import json { Json }
 import unicode
 import ./formats/exports
@@ -6,10 +6,12 @@ import ./formats/guess
 import ./formats/mapping { Entry, Mapping }
 import ./formats/sheet { Sheet }
 import ./formats/times { Correction }
+import ./rules/balance { Balance, Run }
 import ./rules/bands { Period, Schedule }
 import ./rules/billing { Tariff }
+import ./rules/fragments { Register }
 import ./rules/rounding { Rounding }
-import ./rules/stitch { Input }
+import ./rules/stitch { Input, register_billed }
 
 pub data Switch { key name: Text, mapping: Mapping = Mapping {}, correction: Correction = 0 }
 Switch is Json
@@ -17,6 +19,9 @@ Switch is Json
 // A held file has no `switch`, since each of its rows names its own.
 pub data Batch { key name: Text, switch: Text?, text: Text }
 Batch is Json
+
+pub data ClosedRun { key number: Int, balance: Balance, billable_file: Text, held_file: Text }
+ClosedRun is Json
 
 pub const office_hours = Period { weekdays: [0, 1, 2, 3, 4], from: 8 * 3600, to: 18 * 3600 }
 
@@ -28,6 +33,8 @@ pub data Workbench {
     rounding: Rounding {},
     tolerance: 2,
   },
+  closed_runs: List<ClosedRun> = [],
+  register: Register = Map(),
   is_sample: Bool = false,
 }
 
@@ -105,7 +112,7 @@ pub fn Workbench.corrections(self) -> Map<Text, Int> {
 }
 
 pub fn Workbench.input(self) -> Input {
-  var input = Input { corrections: @corrections() }
+  var input = Input { corrections: @corrections(), register: @register }
   for batch in @batches {
     entries = @entries_in(batch)
     for entry in take entries {
@@ -117,4 +124,26 @@ pub fn Workbench.input(self) -> Input {
   }
 
   input
+}
+
+pub fn Workbench.run_number(self) -> Int { @closed_runs.size + 1 }
+
+// Keeps the run's files, and begins the next run with just what was held.
+pub fn Workbench.close_run(edit self) {
+  number = @run_number()
+  Run { outcome, balance } = Run.of(@input(), @tariff)
+  held_file = exports.held_file(outcome, @corrections())
+  register_billed(edit @register, outcome.calls, number)
+
+  @batches.clear()
+  if outcome.calls.any(call => not call.is_billed()) or not outcome.unreadable.is_empty() {
+    @batches.push(Batch { name: "Held from run {number}", switch: none, text: held_file })
+  }
+
+  @closed_runs.push(ClosedRun {
+    number,
+    balance,
+    billable_file: exports.billable_file(outcome),
+    held_file,
+  })
 }

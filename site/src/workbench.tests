@@ -38,3 +38,60 @@ test "a held file doesn't undo a correction that was made since" {
   expect bench.switches[0].correction == 30
   expect run_of(bench).balance == Balance { input: 207, billed: 7, held: 100, duplicate: 100 }
 }
+
+test "a closed run hands on what's held, and knows what it billed" {
+  var bench = Workbench {}
+  bench.put_batch(batch("monday", opening))
+  bench.close_run()
+  expect run_of(bench).balance == Balance { input: 100, held: 100 }
+  bench.put_batch(batch("tuesday", "{opening}\n{ending}"))
+  expect run_of(bench).balance == Balance { input: 237, billed: 130, duplicate: 107 }
+  bench.close_run()
+  expect bench.batches.is_empty() and bench.run_number() == 3
+}
+
+test "an unreadable row is held from run to run" {
+  var bench = Workbench {}
+  bench.put_batch(batch("monday", "A,1,Y,noon,40\nB,1,Y,2027-01-04 09:00:00,2,extra\n\"C,1"))
+  for _ in 0..2 { bench.close_run() }
+  expect run_of(bench).balance == Balance { input: 42, held: 42 }
+  expect run_of(bench).outcome.unreadable[2].text == "\"C,1"
+}
+
+type Third = Int where 1 <= it <= 3
+type Step = arrive(call: Third, number: Third) | close
+
+// Call n has n fragments of 25 seconds each.
+test "however fragments are resent and spread over runs, each whole call is billed once" (
+  steps: List<Step>,
+) {
+  var bench = Workbench {}, seen = Set<(Int, Int)>()
+  bench.put_switch(Switch {
+    name: "North",
+    mapping: guess.mapping_for(Sheet.parse(batch("", opening).text)),
+  })
+
+  for step in steps.first_items(30) {
+    :arrive(call, number) = step else {
+      bench.close_run()
+      continue
+    }
+
+    if number > call { continue }
+    start = times.stamp(1_799_085_540 + number * 25)
+    bench.put_batch(
+      batch("rows", "{call},{number},{if number == call { "Y" } else { "N" }},{start},25")
+    )
+    seen.add((call, number))
+  }
+
+  bench.close_run()
+  billed = Sheet.parse(bench.closed_runs.map(run => "{run.billable_file}").join(""))
+  for (call, rounded) in [(1, 60), (2, 60), (3, 120)] {
+    rows = billed.rows.filter(row => billed.cell(row, "reference") == "{call}")
+    total =
+      rows.sum(row => billed.cell(row, "billable_seconds").to_int() else panic("it's a number"))
+    is_whole = seen.keys().count(pair => pair.0 == call) == call
+    expect total == if is_whole { rounded } else { 0 }
+  }
+}

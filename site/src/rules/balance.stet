@@ -1,9 +1,11 @@
 // The figures that show where a run's seconds went.
+import json { Json }
 import ./billing { Tariff }
 import ./fragments { total_seconds }
 import ./stitch { Call, Input, Outcome, Unreadable, stitch }
 
 pub data Balance { input: Int = 0, billed: Int = 0, held: Int = 0, duplicate: Int = 0 }
+Balance is Json
 
 pub data Run { outcome: Outcome, balance: Balance }
 

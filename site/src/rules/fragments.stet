@@ -1,7 +1,9 @@
 // The pieces that switches report, and the rule that tells a resent one from a new one.
+import json { Json }
 
 // Each switch numbers its own calls, so a reference means nothing without its switch.
 pub data CallId { switch: Text, reference: Text }
+CallId is Json
 
 // No switch lets a week pass without a report, so a longer fragment is a misread column.
 pub const max_fragment_seconds = 7 * 86_400
@@ -21,6 +23,8 @@ pub data Fragment {
   called: Text = "",
 }
 
+Fragment is Json
+
 pub data Origin { batch: Text, line: Int }
 
 pub fn Origin.label(self) -> Text { "{@batch}, line {@line}" }
@@ -34,6 +38,7 @@ pub fn total_seconds(records: [Record]) -> Int {
 
 // The calls that closed runs have billed, each with its run's number.
 pub data Settled { run: Int, fragments: List<Fragment> }
+Settled is Json
 pub type Register = Map<CallId, Settled>
 
 // Where a repeated fragment was seen first.

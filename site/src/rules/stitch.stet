@@ -1,7 +1,7 @@
 // A whole run, from the records that were read to the calls that are billed or held.
 import ./billing { Line, Tariff }
 import ./chain { Flaw }
-import ./fragments { CallId, Length, Ordinal, Origin, Record, Register, Repeat }
+import ./fragments { CallId, Length, Ordinal, Origin, Record, Register, Repeat, Settled }
 
 // A row that isn't a fragment, with as much of it as could be read. `text` is the row as it came.
 pub data Unreadable {
@@ -139,4 +139,17 @@ fn settle(id: CallId, group: [Record], is_doubted: Bool, input: Input, tariff: T
   }
 
   Call { id, records, correction, fate }
+}
+
+// Enters a run's billed calls in the register, so that no later run can bill them again.
+pub fn register_billed(edit register: Register, calls: [Call], run: Int) {
+  claim every id: CallId {
+    register.has(id)
+      == ((old register).has(id) or any call in calls { call.id == id and call.is_billed() })
+  }
+
+  for call in calls {
+    if not call.is_billed() { continue }
+    register[call.id] = Settled { run, fragments: call.records.map(record => record.fragment) }
+  }
 }
