@@ -93,6 +93,7 @@ body { background: var(--desk); font-variant-numeric: tabular-nums; }
 .period input { width: auto; }
 .period [aria-pressed] { padding-inline: 0.5rem; }
 .period [aria-pressed="true"] { background: color-mix(in oklab, var(--peak) 40%, var(--card)); }
+.consequences { display: grid; gap: 0.5rem; margin: 0; }
 .labelled { display: grid; gap: 0.375rem; }
 
 .editor .records {

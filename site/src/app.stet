@@ -1,8 +1,10 @@
+import widgets/toasts
 import widgets/tooltips
 import ./editors { Editor }
 import ./state
 import ./views/batch_editor { BatchEditor }
 import ./views/call { CallPanel }
+import ./views/closing { CloseRun }
 import ./views/ledger { Ledger }
 import ./views/results { Results }
 import ./views/sidebar { Sidebar }
@@ -34,6 +36,7 @@ view Page() {
     </main>
   </div>
   if editors.current is some(editor) { <OpenEditor editor={editor}/> }
+  <toasts.ToastList/>
   <tooltips.Tooltips/>
 }
 
@@ -46,6 +49,8 @@ view OpenEditor(editor: Editor) {
       line={line}
     />
     :tariff => <TariffEditor/>
+    // Another tab may have closed the run meanwhile.
+    :closing(run) => if run == state.bench.run_number() { <CloseRun number={run}/> }
     :switch(name) => if state.bench.switch_named(name) is some(switch) {
       <SwitchEditor key={name} switch={switch}/>
     }

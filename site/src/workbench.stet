@@ -128,6 +128,17 @@ pub fn Workbench.input(self) -> Input {
 
 pub fn Workbench.run_number(self) -> Int { @closed_runs.size + 1 }
 
+// The held file has only the cells that are mapped, so a run with such a batch shouldn't be closed.
+pub fn Workbench.unmapped_batch(self) -> Text? {
+  for batch in @batches {
+    switch = @switch_named(batch.switch else continue) else return batch.name
+    if not switch.mapping.is_finished() { return batch.name }
+    if switch.mapping.lacking(Sheet.parse(batch.text)) is not none { return batch.name }
+  }
+
+  none
+}
+
 // Keeps the run's files, and begins the next run with just what was held.
 pub fn Workbench.close_run(edit self) {
   number = @run_number()

@@ -30,3 +30,5 @@ small:not(.danger) { color: var(--muted-foreground); }
 .remove { position: absolute; inset: 0.35rem 0.25rem auto auto; color: var(--muted-foreground); }
 .segmented { width: 100%; }
 .segmented button { flex: 1; }
+.closed-run { display: grid; gap: 0.4rem; margin-bottom: 0.4rem; }
+.closed-run p { margin: 0; }

@@ -6,6 +6,7 @@ import ../rules/balance { Balance }
 import ../rules/rounding { Rounding }
 import ../state
 import ../workbench { Batch, Switch }
+import ./closing { Export, download }
 import ./ledger { ShareBar }
 import ./week { Week }
 
@@ -14,6 +15,7 @@ pub view Sidebar() {
     <Batches/>
     if not state.bench.switches.is_empty() { <Switches/> }
     <TariffSummary/>
+    if not state.bench.closed_runs.is_empty() { <ClosedRuns/> }
   </aside>
 }
 
@@ -120,4 +122,32 @@ view TariffSummary() {
       }
     </div>
   </section>
+}
+
+view ClosedRuns() {
+  <section class="panel closed-runs">
+    <header><h2>"Closed runs"</h2></header>
+    for run in state.bench.closed_runs.reversed() {
+      <div class="closed-run">
+        <p>
+          <strong>"Run {run.number} "</strong>
+          <small>
+            "{times.in_seconds(run.balance.billed)} billed, {times.in_seconds(run.balance.held)} held"
+          </small>
+        </p>
+        <ShareBar balance={run.balance}/>
+        <div class="row">
+          <FileButton kind={:billable} run={run.number} text={run.billable_file}/>
+          <FileButton kind={:held} run={run.number} text={run.held_file}/>
+        </div>
+      </div>
+    }
+  </section>
+}
+
+view FileButton(kind: Export, run: Int, text: Str) {
+  <button class="small" aria-label="{kind.label} of run {run}" on.click={download(kind, run, text)}>
+    <Icon name={icons.download}/>
+    {kind.label}
+  </button>
 }

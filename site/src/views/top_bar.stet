@@ -1,5 +1,6 @@
 import icons { Icon }
 import ../state
+import ./closing { RunButtons }
 
 pub view TopBar() {
   <header class="top">
@@ -24,5 +25,6 @@ pub view TopBar() {
         <Icon name={icons.redo_2}/>
       </button>
     </div>
+    <RunButtons/>
   </header>
 }

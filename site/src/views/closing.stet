@@ -1,0 +1,95 @@
+// Gives out a run's files, and closes it.
+import browser
+import icons { Icon }
+import widgets/toasts
+import ../editors
+import ../formats/exports
+import ../formats/times { in_seconds }
+import ../state
+import ./editor { EditorDialog }
+
+pub table Export | label: Str {
+  billable       | "Billable lines"
+  held           | "Held file"
+}
+
+// Excel needs the byte-order mark to read the file as UTF-8.
+pub fn download(kind: Export, run: Int, text: Str) {
+  Files.download(File(["\u{feff}{text}"], "run-{run}-{kind.name}.csv"))
+}
+
+fn download_from_open_run(kind: Export) {
+  text = match kind {
+    :billable => exports.billable_file(state.run.outcome)
+    :held => exports.held_file(state.run.outcome, state.bench.corrections())
+  }
+
+  download(kind, state.bench.run_number(), text)
+  if kind is :billable {
+    toasts.show("If you bill these lines, close the run, so that they can't be billed again.")
+  }
+}
+
+pub view RunButtons() {
+  live is_empty = state.bench.batches.is_empty()
+
+  <div class="row">
+    for kind in Export.all {
+      <button
+        aria-label="Export {kind.label.lower_ascii()}"
+        disabled={@is_empty}
+        on.click={download_from_open_run(kind)}
+      >
+        <Icon name={icons.download}/>
+        {kind.label}
+      </button>
+    }
+    <button
+      class="primary"
+      disabled={@is_empty}
+      on.click={editors.open(:closing(state.bench.run_number()))}
+    >
+      "Close run {state.bench.run_number()}"
+    </button>
+  </div>
+}
+
+pub view CloseRun(number: Int) {
+  live balance = state.run.balance
+  live billed = state.run.outcome.calls.count(call => call.is_billed())
+  live unmapped = state.bench.unmapped_batch()
+
+  fn close_run() {
+    state.change(bench => bench.close_run())
+    toasts.show("Run {number} is closed. Its files are under Closed runs.", kind: :success)
+    editors.close()
+  }
+
+  <EditorDialog
+    title="Close run {number}?"
+    accept="Close the run"
+    can_accept={@unmapped is none}
+    on.accept={close_run()}
+  >
+    <ul class="consequences">
+      <li>
+        <strong>
+          "Billed: {in_seconds(@balance.billed)} in {@billed.with_noun("call", "calls")}. "
+        </strong>
+        "Their lines are fixed as they are now, and a fragment of theirs that comes again is a duplicate."
+      </li>
+      <li>
+        <strong>"Held: {in_seconds(@balance.held)}. "</strong>
+        "All that's held is carried into run {number + 1}, and retried with each batch that you add."
+      </li>
+      <li>
+        "The batches are cleared. The switches, the tariff and this run's two files are kept."
+      </li>
+    </ul>
+    if @unmapped is some(name) {
+      <p class="alert danger" role="alert">
+        "“{name}” isn't fully mapped. Finish its switch's mapping, or remove the batch."
+      </p>
+    }
+  </EditorDialog>
+}

@@ -1,0 +1,93 @@
+import test_tabs { BrowserTab, css, open_tab }
+import ../pages { figures, open_empty, sample_figures }
+import ../sample
+
+with test_tabs
+
+fn latest_file(tab: BrowserTab) -> (Text, Text) {
+  files = tab.downloads()
+  file = files.last() else panic("nothing was downloaded")
+  (file.name, file.body.utf8_lossy())
+}
+
+test "the billable file has the lines that are shown" {
+  tab = open_tab("/")
+  tab.click("Export billable lines")
+  (name, text) = latest_file(tab)
+  expect name == "run-1-billable.csv" and text.lines().size == 20
+  expect text.lines().filter(line => line.contains("V-90")) == [
+    "Valley,V-90,01134960893,07700900828,1,off_peak,2027-01-07 06:48:00,2027-01-07 08:00:00,4320,0,4320",
+    "Valley,V-90,01134960893,07700900828,2,peak,2027-01-07 08:00:00,2027-01-07 08:05:10,310,50,360",
+  ]
+}
+
+test "the next run bills just the calls that were held, and the closed one doesn't change" {
+  tab = open_tab("/")
+  tab.click("Export billable lines")
+  first_file = latest_file(tab)
+  tab.click("Close run 1")
+  expect tab.texts(css(".consequences strong"))
+    == ["Billed: 18,964 s in 14 calls.", "Held: 4,127 s."]
+  tab.click("Close the run")
+  expect figures(tab) == ["4,127 s", "0 s", "4,127 s", "0 s"]
+  expect tab.texts(css(".closed-run small")) == ["18,964 s billed, 4,127 s held"]
+
+  tab.reload()
+  tab.click("Add the late batch")
+  expect figures(tab) == ["5,618 s", "5,435 s", "183 s", "0 s"]
+  tab.click("1/1")
+  tab.click("Billable lines of run 1")
+  expect latest_file(tab) == first_file
+  tab.click("Held file of run 1")
+  expect latest_file(tab).0 == "run-1-held.csv" and latest_file(tab).1.lines().size == 7
+}
+
+test "a batch that's resent after its run has closed isn't billed again" {
+  set_time_limit(2m)
+  tab = open_tab("/")
+  for button in ["Add the late batch", "Close run 1", "Close the run"] { tab.click(button) }
+  tab.reload()
+  tab.click("Add batch")
+  tab.type("Records", sample.late_batch().text)
+  tab.click("Save batch")
+  expect figures(tab) == ["1,674 s", "0 s", "183 s", "1,491 s"]
+  tab.click("Duplicates 2")
+  expect tab.count(css("td", text: "Billed in run 1")) == 2
+}
+
+test "a held file is retried in another browser" {
+  set_time_limit(2m)
+  first = open_tab("/", browser: "office")
+  first.click("Export held file")
+  tab = open_empty()
+  tab.click("Add batch")
+  tab.type("Records", latest_file(first).1)
+  expect tab.is_visible("This is a held file with 6 rows, and needs no mapping.")
+  tab.click("Save batch")
+  tab.click("Add batch")
+  tab.type("Records", sample.late_batch().text)
+  tab.type("From switch", "Harbour")
+  tab.focus("Name")
+  tab.click("Save batch")
+  tab.click("Save switch")
+  expect figures(tab) == ["5,618 s", "5,435 s", "183 s", "0 s"]
+}
+
+test "a run can't be closed while a batch is unmapped" {
+  tab = open_tab("/")
+  tab.click("Set up Valley")
+  tab.type("Duration", "Choose a column")
+  tab.click("Save switch")
+  tab.click("Close run 1")
+  expect tab.is_disabled("Close the run") and tab.has_text(css(".alert"), "valley-0107.txt")
+}
+
+test "two tabs can't both close a run, and closing can be undone" {
+  (first, second) = (open_tab("/"), open_tab("/"))
+  first.click("Close run 1")
+  second.click("Close run 1")
+  first.click("Close the run")
+  expect not second.is_visible("Close the run")
+  first.click("Undo")
+  expect figures(first) == sample_figures
+}
