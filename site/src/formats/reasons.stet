@@ -18,9 +18,9 @@ pub fn reason(flaw: Flaw) -> Text {
 
 pub table advice(flaw: Flaw) -> Str {
   :missing(_, _) or :no_ending(_)       => "The call is released as soon as a later batch completes it."
-  :two_versions(_)                      => "Open the batch with the wrong version, and delete that line."
+  :two_versions(_)                      => "Click the wrong version to open its batch, and delete that line."
   :ends_early(_)                        => "Check which end markers the switch's mapping counts as the last."
   :bad_join(_, _)                       => "If the times are right, allow more slack between fragments in the tariff."
   :parties_differ or :already_billed(_) => "If the switch reused the reference, give the later call a new one in its batch."
-  :unreadable_row                       => "Find that row under Held, and correct it or the switch's mapping."
+  :unreadable_row                       => "Find that row under Held, and correct or delete it."
 }

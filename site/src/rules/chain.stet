@@ -36,9 +36,9 @@ pub type WholeCall { pub readonly records: List<Record> }
 pub type Verdict = whole(WholeCall) | held(Flaw)
 
 // Some switches name the parties in just one fragment, so a blank agrees with anything.
-fn agree(a: Str, b: Str) -> Bool { a.is_empty() or b.is_empty() or a == b }
+spec fn agree(a: Str, b: Str) -> Bool { a.is_empty() or b.is_empty() or a == b }
 
-pub fn has_same_parties(a: Fragment, b: Fragment) -> Bool {
+spec fn has_same_parties(a: Fragment, b: Fragment) -> Bool {
   agree(a.caller, b.caller) and agree(a.called, b.called)
 }
 
@@ -60,9 +60,7 @@ pub fn judge(records: [Record], tolerance: Int) -> Verdict {
 
   if numbering_flaw(records) is some(flaw) { return :held(flaw) }
   if timing_flaw(records, tolerance) is some(flaw) { return :held(flaw) }
-  if not records.all(a => records.all(b => has_same_parties(a.fragment, b.fragment))) {
-    return :held(:parties_differ)
-  }
+  if not has_one_caller_and_called(records) { return :held(:parties_differ) }
 
   :whole(WholeCall { records: records.list() })
 }
@@ -92,4 +90,20 @@ fn timing_flaw(records: [Record], tolerance: Int) -> Flaw? {
   }
 
   none
+}
+
+fn has_one_caller_and_called(records: [Record]) -> Bool {
+  claim result == parties_agree(records)
+
+  (caller, called) = (caller_of(records), called_of(records))
+  records.all(record => record.fragment.caller.is_empty() or record.fragment.caller == caller)
+    and records.all(record => record.fragment.called.is_empty() or record.fragment.called == called)
+}
+
+pub fn caller_of(records: [Record]) -> Text {
+  records.first_where(record => not record.fragment.caller.is_empty())?.fragment.caller else ""
+}
+
+pub fn called_of(records: [Record]) -> Text {
+  records.first_where(record => not record.fragment.called.is_empty())?.fragment.called else ""
 }

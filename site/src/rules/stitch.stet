@@ -41,13 +41,9 @@ pub fn Call.billable(self) -> Int { @lines().sum(line => line.billable()) }
 // When the first fragment that has come began, on the billing clock.
 pub fn Call.start(self) -> Int { @records[0].fragment.start + @correction }
 
-pub fn Call.caller(self) -> Text {
-  @records.first_where(record => not record.fragment.caller.is_empty())?.fragment.caller else ""
-}
+pub fn Call.caller(self) -> Text { chain.caller_of(@records) }
 
-pub fn Call.called(self) -> Text {
-  @records.first_where(record => not record.fragment.called.is_empty())?.fragment.called else ""
-}
+pub fn Call.called(self) -> Text { chain.called_of(@records) }
 
 pub data Outcome { calls: List<Call>, repeats: List<Repeat>, unreadable: List<Unreadable> }
 

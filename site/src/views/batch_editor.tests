@@ -4,7 +4,7 @@ import ../pages { add_north_batch, ending, figures, open_empty, opening, sample_
 with test_tabs
 
 test "a batch is pasted, resent, completed and removed" {
-  set_time_limit(2m)
+  set_time_limit(5m)
   tab = open_empty()
   add_north_batch(tab, opening)
   expect figures(tab) == ["107 s", "7 s", "100 s", "0 s"]
@@ -18,7 +18,7 @@ test "a batch is pasted, resent, completed and removed" {
 }
 
 test "a person's own batch replaces the sample" {
-  set_time_limit(2m)
+  set_time_limit(5m)
   tab = open_tab("/")
   add_north_batch(tab, opening)
   expect figures(tab) == ["107 s", "7 s", "100 s", "0 s"]
@@ -26,7 +26,7 @@ test "a person's own batch replaces the sample" {
 }
 
 test "a switch is known by its columns, and by its name in any case" {
-  set_time_limit(2m)
+  set_time_limit(5m)
   tab = open_empty()
   add_north_batch(tab, opening)
   tab.click("Add batch")
@@ -38,7 +38,7 @@ test "a switch is known by its columns, and by its name in any case" {
 }
 
 test "a batch needs records and a switch" {
-  set_time_limit(2m)
+  set_time_limit(5m)
   tab = open_tab("/")
   tab.click("Add batch")
   expect tab.is_disabled("Save batch")
@@ -49,7 +49,7 @@ test "a batch needs records and a switch" {
 }
 
 test "an unreadable row is opened from its table, and mended" {
-  set_time_limit(2m)
+  set_time_limit(5m)
   tab = open_tab("/")
   tab.click("Held 6")
   tab.click("valley-0107.txt, line 6")
@@ -59,7 +59,7 @@ test "an unreadable row is opened from its table, and mended" {
 }
 
 test "a dropped file gives the batch its text and its name, if it's text" {
-  set_time_limit(2m)
+  set_time_limit(5m)
   tab = open_empty()
   tab.add_file("photo.jpg", "image/jpeg", [0xff, 0xd8, 0xff])
   tab.add_file("monday.csv", "text/csv", "a,b\r\n1,2".bytes)

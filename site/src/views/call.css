@@ -28,6 +28,8 @@ h3 { margin: 0; font-size: 0.8rem; font-weight: 500; color: var(--muted-foregrou
 }
 
 .block > * { position: relative; }
+.block button { position: absolute; inset: 0 1.5px; height: auto; border-radius: 6px; }
+.block button:hover { background: color-mix(in oklab, var(--ink) 14%, transparent); }
 
 .block::before {
   content: "";
@@ -48,6 +50,7 @@ h3 { margin: 0; font-size: 0.8rem; font-weight: 500; color: var(--muted-foregrou
   height: 20px;
   background: repeating-linear-gradient(var(--foreground) 0 2px, transparent 2px 9px);
   rotate: -10deg;
+  pointer-events: none;
 }
 
 .piece-missing, .piece-to_come, .ghost { color: var(--muted-foreground); }

@@ -1,6 +1,7 @@
 // One call, drawn from its fragments at the top to its billable lines at the bottom.
 import icons { Icon }
 import ../diagram { Piece, percent }
+import ../editors
 import ../formats/reasons
 import ../formats/times { in_seconds }
 import ../rules/billing { Line }
@@ -82,13 +83,18 @@ view Fragments(pieces: [Piece], whole: Int) {
   <h3>"Fragments"</h3>
   <div class="lane fragments">
     for i, piece in pieces key i {
-      <div
-        class="block piece-{piece.kind.name}"
-        style.width="{percent(piece.seconds, whole)}%"
-        data-tip="{piece.label}: {note_on(piece)}"
-      >
+      <div class="block piece-{piece.kind.name}" style.width="{percent(piece.seconds, whole)}%">
         <b>{piece.label}</b>
         <span>{note_on(piece)}</span>
+        if piece.origin is some(origin) {
+          words = "{piece.label}: {note_on(piece)}, from {origin.label()}"
+          <button
+            class="plain"
+            aria-label={words}
+            data-tip={words}
+            on.click={editors.open(:batch(origin.batch, origin.line))}
+          ></button>
+        }
       </div>
     }
   </div>

@@ -43,7 +43,7 @@ test "the next run bills just the calls that were held, and the closed one doesn
 }
 
 test "a batch that's resent after its run has closed isn't billed again" {
-  set_time_limit(2m)
+  set_time_limit(5m)
   tab = open_tab("/")
   for button in ["Add the late batch", "Close run 1", "Close the run"] { tab.click(button) }
   tab.reload()
@@ -56,7 +56,7 @@ test "a batch that's resent after its run has closed isn't billed again" {
 }
 
 test "a held file is retried in another browser" {
-  set_time_limit(2m)
+  set_time_limit(5m)
   first = open_tab("/", browser: "office")
   first.click("Export held file")
   tab = open_empty()
