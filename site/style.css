@@ -4,6 +4,7 @@
 
 :root {
   --radius: 8px;
+  --background: var(--card);
   --desk: light-dark(#f4f2ed, #121110);
   --billed: light-dark(#14907f, #3cc4b0);
   --held: light-dark(#d9503c, #f58a76);
@@ -19,7 +20,8 @@
 .is-peak { --ink: var(--peak); }
 .is-off_peak { --ink: var(--off-peak); }
 
-body { background: var(--desk); font-variant-numeric: tabular-nums; }
+html, body { background: var(--desk); }
+body { font-variant-numeric: tabular-nums; }
 
 .top {
   display: flex;
@@ -54,7 +56,6 @@ body { background: var(--desk); font-variant-numeric: tabular-nums; }
 .bench > main { display: flex; flex-direction: column; gap: 1rem; min-width: 0; }
 
 .panel {
-  --background: var(--card);
   display: flex;
   flex-direction: column;
   gap: 0.75rem;
@@ -94,7 +95,8 @@ body { background: var(--desk); font-variant-numeric: tabular-nums; }
 .period [aria-pressed] { padding-inline: 0.5rem; }
 .period [aria-pressed="true"] { background: color-mix(in oklab, var(--peak) 40%, var(--card)); }
 .consequences { display: grid; gap: 0.5rem; margin: 0; }
-.labelled { display: grid; gap: 0.375rem; }
+.labelled { display: grid; }
+.labelled > label { margin-bottom: 0.375rem; }
 
 .editor .records {
   --code-min-height: 14rem;
@@ -106,9 +108,14 @@ body { background: var(--desk); font-variant-numeric: tabular-nums; }
 
 @media (max-width: 64rem) {
   .bench { grid-template-columns: minmax(0, 1fr); padding-inline: 0.75rem; }
+
+  /* The long table goes last, so that the batches and the tariff stay within reach. */
+  .bench > main { display: contents; }
   .bench > aside { order: 1; }
+  .results { order: 2; }
 }
 
 @media (max-width: 44rem) {
   .fields { grid-template-columns: repeat(2, minmax(0, 1fr)); }
+  .results [role="tab"] .badge { display: none; }
 }

@@ -49,3 +49,15 @@ test "damaged storage is reported" {
   tab.reload()
   expect tab.has_text(css(".alert"), "can't be read")
 }
+
+test "the page and its dialogs fit a phone" {
+  set_time_limit(5m)
+  tab = open_tab("/")
+  tab.resize(390, 800)
+  expect not tab.overflows_horizontally(css("html"))
+  for button in ["Add batch", "Set up Summit", "Edit tariff"] {
+    tab.click(button)
+    expect not tab.overflows_horizontally(css("dialog"))
+    tab.click("Cancel")
+  }
+}

@@ -128,7 +128,9 @@ view Records(edit text: Text, line: Int?, on.open: Text) {
   task go_to_line {
     number = line else return
     await next_draw()
-    Window.place_caret("records", @text.lines().first_items(number).join("\n"))
+    lines = @text.lines()
+    Window.place_caret("records", lines.first_items(number).join("\n"))
+    scroll_field(F64(number) / F64(lines.size + 1))
   }
 
   <uploads.DropZone class="records" on.files={open_files(value)}>
@@ -149,6 +151,12 @@ view Records(edit text: Text, line: Int?, on.open: Text) {
     />
     if not @problem.is_empty() { <p class="danger" role="alert">{@problem}</p> }
   </uploads.DropZone>
+}
+
+// Placing the caret doesn't bring it into view.
+fn scroll_field(fraction: F64) {
+  field = document.query_selector(".records .code-field") else return
+  field.scroll_top = F64(field.scroll_height) * fraction - F64(field.client_height) / 2.0
 }
 
 fn marks_on(text: Str, line: Int?) -> List<Mark> {

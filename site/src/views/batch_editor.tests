@@ -71,3 +71,12 @@ test "a dropped file gives the batch its text and its name, if it's text" {
   tab.drop_files(css(".records"), ["monday.csv"])
   expect tab.value("Records") == "a,b\n1,2" and tab.value("Name") == "monday.csv"
 }
+
+test "a fragment in the drawing opens its line, far down a long batch" {
+  set_time_limit(5m)
+  tab = open_empty()
+  add_north_batch(tab, "B,1,Y,2027-01-04 09:00:00,7\n".repeat(200) + "{opening}\n{ending}")
+  tab.click("#2: 30 s, from Pasted batch, line 204")
+  (frame, text) = (tab.bounding_box(css(".records")), tab.bounding_box("Records"))
+  expect text.height > 2000.0 and text.y + text.height < frame.y + frame.height + 20.0
+}
