@@ -89,7 +89,7 @@ fn Workbench.meet_switches(edit self, batch: Batch) {
   }
 
   for name, correction in exports.switches_in_held_file(sheet) {
-    if @switch_named(name) is none { @put_switch(Switch { name, correction }) }
+    if @spelling_of(name) is none { @put_switch(Switch { name, correction }) }
   }
 }
 
@@ -102,7 +102,11 @@ pub fn Workbench.put_switch(edit self, take switch: Switch) {
 
 pub fn Workbench.entries_in(self, batch: Batch) -> List<Entry> {
   sheet = Sheet.parse(batch.text)
-  name = batch.switch else return exports.read_held_file(sheet, batch.name)
+  name = batch.switch else return exports.read_held_file(
+    sheet,
+    batch.name,
+    written => @spelling_of(written) else written,
+  )
   switch = @switch_named(name) else Switch { name }
   switch.mapping.read(sheet, name, batch.name)
 }

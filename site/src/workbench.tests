@@ -95,3 +95,16 @@ test "however fragments are resent and spread over runs, each whole call is bill
     expect total == if is_whole { rounded } else { 0 }
   }
 }
+
+test "an old held file bills nothing again, however it spells the switch" {
+  var bench = Workbench {}
+  for rows in [opening, ending] {
+    bench.put_batch(batch("rows", rows))
+    bench.close_run()
+  }
+
+  text = bench.closed_runs[0].held_file.replace("North", each("North", "NORTH"))
+  bench.put_batch(Batch { name: "held", switch: none, text })
+  expect run_of(bench).balance == Balance { input: 100, duplicate: 100 }
+  expect bench.switches.size == 1
+}

@@ -89,11 +89,12 @@ const held_fields: List<(Field, Text)> = [
   (:seconds, "seconds"), (:caller, "caller"), (:called, "called"),
 ]
 
-pub fn read_held_file(sheet: Sheet, batch: Str) -> List<Entry> {
+// `respell` turns the file's name for a switch into the one that it has here.
+pub fn read_held_file(sheet: Sheet, batch: Str, respell: fn(Text) -> Text) -> List<Entry> {
   mapping = Mapping { columns: Map.of(held_fields, pair => pair), last_marks: ["yes"] }
   sheet.rows.map(escaped => {
     row = unescape(escaped)
-    var entry = mapping.read_row(sheet, row, sheet.cell(row, "switch"), batch)
+    var entry = mapping.read_row(sheet, row, respell(sheet.cell(row, "switch")), batch)
     original = sheet.cell(row, "unreadable_row")
     if edit entry is :unreadable(found) and not original.is_empty() { found.text = original }
     entry

@@ -50,7 +50,8 @@ test "a held fragment reads back the same, whatever is in its cells" {
   var record = piece(2, thursday, 5, call: CallId { switch: odd, reference: odd }, line: 2)
   record.fragment.caller = odd
   sheet = Sheet.parse(held_text(Input { records: [record] }))
-  expect is_held_file(sheet) and read_held_file(sheet, "test") == [Entry.record(record)]
+  expect is_held_file(sheet)
+    and read_held_file(sheet, "test", name => name) == [Entry.record(record)]
 }
 
 test "an unreadable row stays held until its blank is filled in" {
@@ -58,7 +59,8 @@ test "an unreadable row stays held until its blank is filled in" {
   problem = "The start can't be read"
   row = Unreadable { call: call_a, origin, problem, text: "A,1,noon,5", number: 1, seconds: 5 }
   text = held_text(Input { unreadable: [row] })
-  expect read_held_file(Sheet.parse(text), "test") == [Entry.unreadable(row)]
+  expect read_held_file(Sheet.parse(text), "test", name => name) == [Entry.unreadable(row)]
   mended = Sheet.parse(text.replace("no,,5", "no,2027-01-07 00:00:00,5"))
-  expect read_held_file(mended, "test") == [Entry.record(piece(1, thursday, 5, line: 2))]
+  expect read_held_file(mended, "test", name => name)
+    == [Entry.record(piece(1, thursday, 5, line: 2))]
 }
