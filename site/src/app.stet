@@ -1,3 +1,4 @@
+import widgets/dialog
 import widgets/toasts
 import widgets/tooltips
 import ./editors { Editor }
@@ -36,6 +37,7 @@ view Page() {
     </main>
   </div>
   if editors.current is some(editor) { <OpenEditor editor={editor}/> }
+  <dialog.ConfirmDialog/>
   <toasts.ToastList/>
   <tooltips.Tooltips/>
 }

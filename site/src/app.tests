@@ -1,5 +1,5 @@
 import test_tabs { css, open_tab }
-import ./pages { figures, open_empty, sample_figures }
+import ./pages { add_north_batch, figures, open_empty, opening, sample_figures }
 
 with test_tabs
 
@@ -60,4 +60,19 @@ test "the page and its dialogs fit a phone" {
     expect not tab.overflows_horizontally(css("dialog"))
     tab.click("Cancel")
   }
+}
+
+test "everything is erased only once that's confirmed" {
+  set_time_limit(5m)
+  tab = open_empty()
+  add_north_batch(tab, opening)
+  for button in ["Erase everything", "Cancel"] { tab.click(button) }
+  expect figures(tab)[0] == "107 s"
+  for button in ["Erase everything", "Erase"] { tab.click(button) }
+  expect tab.is_visible("Load the sample")
+}
+
+test "nothing that's done at random breaks the page" {
+  set_time_limit(5m)
+  expect open_tab("/").run_random_steps(80) succeeds
 }

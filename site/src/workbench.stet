@@ -100,6 +100,16 @@ pub fn Workbench.put_switch(edit self, take switch: Switch) {
   }
 }
 
+// A switch has to be kept while anything in this run, or anything that's been billed, names it.
+pub fn Workbench.needs_switch(self, name: Str) -> Bool {
+  if @register.any((id, _) => id.switch == name) { return true }
+  @batches.any(batch => match batch.switch {
+    some(switch) => switch == name
+    none => exports.switches_in_held_file(Sheet.parse(batch.text))
+      .any((written, _) => @spelling_of(written) == name)
+  })
+}
+
 pub fn Workbench.entries_in(self, batch: Batch) -> List<Entry> {
   sheet = Sheet.parse(batch.text)
   name = batch.switch else return exports.read_held_file(

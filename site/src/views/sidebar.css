@@ -32,3 +32,4 @@ small:not(.danger) { color: var(--muted-foreground); }
 .segmented button { flex: 1; }
 .closed-run { display: grid; gap: 0.4rem; margin-bottom: 0.4rem; }
 .closed-run p { margin: 0; }
+.privacy { padding-inline: 1rem; }

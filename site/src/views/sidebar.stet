@@ -1,11 +1,12 @@
 // What the run is made from. Each item opens its editor.
 import icons { Icon }
+import widgets/dialog
 import ../editors
 import ../formats/times
 import ../rules/balance { Balance }
 import ../rules/rounding { Rounding }
 import ../state
-import ../workbench { Batch, Switch }
+import ../workbench { Batch, Switch, Workbench }
 import ./closing { Export, download }
 import ./ledger { ShareBar }
 import ./week { Week }
@@ -16,7 +17,27 @@ pub view Sidebar() {
     if not state.bench.switches.is_empty() { <Switches/> }
     <TariffSummary/>
     if not state.bench.closed_runs.is_empty() { <ClosedRuns/> }
+    if not state.bench.is_sample and not state.bench.switches.is_empty() {
+      <small class="privacy">
+        "Your records stay in this browser. "
+        <button class="link" on.click={erase()}>"Erase everything"</button>
+      </small>
+    }
   </aside>
+}
+
+action erase() {
+  skip if running
+
+  detail = "Closed runs go too, so calls that they billed could be billed again."
+  if await dialog.confirm(
+    "Erase everything?",
+    detail: detail,
+    accept: "Erase",
+    is_destructive: true,
+  ) {
+    state.change(bench => bench = Workbench {})
+  }
 }
 
 view Batches() {

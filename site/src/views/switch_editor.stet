@@ -35,6 +35,11 @@ pub view SwitchEditor(switch: Switch) {
     editors.close()
   }
 
+  fn remove() {
+    state.change(bench => bench.switches.retain(other => other.name != switch.name))
+    editors.close()
+  }
+
   <EditorDialog
     title="Switch {switch.name}"
     accept="Save switch"
@@ -69,6 +74,9 @@ pub view SwitchEditor(switch: Switch) {
       </p>
     </div>
     <Preview entries={@entries} correction={@correction else 0}/>
+    if not state.bench.needs_switch(switch.name) {
+      <p><button type="button" class="small" on.click={remove()}>"Remove this switch"</button></p>
+    }
   </EditorDialog>
 }
 

@@ -54,3 +54,14 @@ test "another marker column needs its markers chosen again" {
   tab.click("Save switch")
   expect figures(tab) == sample_figures
 }
+
+test "a switch can be removed only if nothing names it" {
+  tab = open_tab("/")
+  for button in ["Remove valley-0107.txt", "Close run 1", "Close the run", "Set up Summit"] {
+    tab.click(button)
+  }
+
+  expect not tab.is_visible("Remove this switch")
+  for button in ["Cancel", "Set up Valley", "Remove this switch"] { tab.click(button) }
+  expect tab.texts(css(".switches strong")) == ["Harbour", "Summit"]
+}
