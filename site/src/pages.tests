@@ -15,7 +15,7 @@ pub fn open_empty() -> BrowserTab {
 // Pastes rows from the switch North, and accepts the guessed mapping if it's asked for one.
 pub fn add_north_batch(tab: BrowserTab, rows: Str) {
   tab.click("Add batch")
-  tab.type("Records", "ref,seq,last,start,secs\n{rows}")
+  tab.paste("Records", "ref,seq,last,start,secs\n{rows}")
   tab.type("From switch", "North")
   tab.focus("Name")
   tab.click("Save batch")

@@ -30,7 +30,7 @@ test "a switch is known by its columns, and by its name in any case" {
   tab = open_empty()
   add_north_batch(tab, opening)
   tab.click("Add batch")
-  tab.type("Records", "ref,seq,last,start,secs\n{opening}")
+  tab.paste("Records", "ref,seq,last,start,secs\n{opening}")
   expect tab.value("From switch") == "North"
   tab.type("From switch", " NORTH ")
   tab.click("Save batch")
@@ -42,7 +42,7 @@ test "a batch needs records and a switch" {
   tab = open_tab("/")
   tab.click("Add batch")
   expect tab.is_disabled("Save batch")
-  tab.type("Records", "a,b,c\n1,2,3")
+  tab.paste("Records", "a,b,c\n1,2,3")
   expect tab.is_visible("Found 1 row in 3 columns.") and tab.is_disabled("Save batch")
   tab.click("Cancel")
   expect figures(tab) == sample_figures

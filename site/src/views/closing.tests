@@ -48,7 +48,7 @@ test "a batch that's resent after its run has closed isn't billed again" {
   for button in ["Add the late batch", "Close run 1", "Close the run"] { tab.click(button) }
   tab.reload()
   tab.click("Add batch")
-  tab.type("Records", sample.late_batch().text)
+  tab.paste("Records", sample.late_batch().text)
   tab.click("Save batch")
   expect figures(tab) == ["1,674 s", "0 s", "183 s", "1,491 s"]
   tab.click("Duplicates 2")
@@ -61,11 +61,11 @@ test "a held file is retried in another browser" {
   first.click("Export held file")
   tab = open_empty()
   tab.click("Add batch")
-  tab.type("Records", latest_file(first).1)
+  tab.paste("Records", latest_file(first).1)
   expect tab.is_visible("This is a held file with 6 rows, and needs no mapping.")
   tab.click("Save batch")
   tab.click("Add batch")
-  tab.type("Records", sample.late_batch().text)
+  tab.paste("Records", sample.late_batch().text)
   tab.type("From switch", "Harbour")
   tab.focus("Name")
   tab.click("Save batch")
