@@ -13,6 +13,11 @@ pub data Run { outcome: Outcome, balance: Balance }
 pub fn Run.of(input: Input, tariff: Tariff) -> Run {
   claim result.balance.input
     == result.balance.billed + result.balance.held + result.balance.duplicate
+  claim result.balance.input
+    == input.records.sum(record => Int(record.fragment.seconds))
+      + input.unreadable.sum(row => Int(row.seconds else 0))
+  claim result.balance.billed
+    == result.outcome.calls.sum(call => if call.is_billed() { call.accounted() } else { 0 })
 
   outcome = stitch(input, tariff)
   var billed = 0, held = 0

@@ -60,6 +60,7 @@ spec fn Call.is_sound(self, input: Input, tariff: Tariff) -> Bool {
   :billed(lines) = @fate else return true
   chain.is_unbroken(@records)
     and not input.register.has(@id)
+    and (every row in input.unreadable { row.call != @id })
     and billing.bills_exactly(lines, @records, input.corrections.get(@id.switch) else 0, tariff)
 }
 
@@ -111,6 +112,11 @@ pub fn stitch(input: Input, tariff: Tariff) -> Outcome {
 
 // An unreadable row might be one more fragment, so a call that has one `is_doubted`, and is held.
 fn settle(id: CallId, group: [Record], is_doubted: Bool, input: Input, tariff: Tariff) -> Call {
+  proved require is_doubted == any row in input.unreadable { row.call == id }
+  claim every i in 1..result.records.size {
+    result.records[i - 1].fragment.number <= result.records[i].fragment.number
+  }
+
   claim result.id == id and is_permutation(result.records, group)
   claim result.accounted() == group.sum(record => Int(record.fragment.seconds))
   claim result.is_sound(input, tariff)
