@@ -76,7 +76,8 @@ body { font-variant-numeric: tabular-nums; }
 }
 
 .band-totals { margin-bottom: 1rem; }
-.call-link { font-weight: 600; }
+.band-totals > div { padding-top: 0; border-top: 0; }
+.call-link { font-weight: 600; white-space: nowrap; }
 .results tr:has(.is-shown) { --row-background: color-mix(in oklab, var(--primary) 9%, var(--card)); }
 .history { --gap: 0; margin-inline-start: auto; }
 .notice { grid-column: 1 / -1; }
@@ -106,7 +107,7 @@ body { font-variant-numeric: tabular-nums; }
   gap: 0.5rem;
 }
 
-@media (max-width: 64rem) {
+@media (max-width: 76rem) {
   .bench { grid-template-columns: minmax(0, 1fr); padding-inline: 0.75rem; }
 
   /* The long table goes last, so that the batches and the tariff stay within reach. */

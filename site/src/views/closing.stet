@@ -57,6 +57,7 @@ pub view RunButtons() {
 pub view CloseRun(number: Int) {
   live balance = state.run.balance
   live billed = state.run.outcome.calls.count(call => call.is_billed())
+  live unreadable = state.run.outcome.unreadable.size
   live unmapped = state.bench.unmapped_batch()
 
   fn close_run() {
@@ -86,6 +87,12 @@ pub view CloseRun(number: Int) {
         "The batches are cleared. The switches, the tariff and this run's two files are kept."
       </li>
     </ul>
+    if @unreadable > 0 {
+      <p class="alert warning">
+        "{@unreadable.with_noun("row", "rows")} can't be read. If a mapping is at fault, correct "
+        "it first, since it won't apply to rows that are carried over."
+      </p>
+    }
     if @unmapped is some(name) {
       <p class="alert danger" role="alert">
         "“{name}” isn't fully mapped. Finish its switch's mapping, or remove the batch."

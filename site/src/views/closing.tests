@@ -28,6 +28,7 @@ test "the next run bills just the calls that were held, and the closed one doesn
   tab.click("Close run 1")
   expect tab.texts(css(".consequences strong"))
     == ["Billed: 18,964 s in 14 calls.", "Held: 4,127 s."]
+  expect tab.has_text(css(".alert.warning"), "1 row can't be read.")
   tab.click("Close the run")
   expect figures(tab) == ["4,127 s", "0 s", "4,127 s", "0 s"]
   expect tab.texts(css(".closed-run small")) == ["18,964 s billed, 4,127 s held"]
@@ -79,7 +80,7 @@ test "a run can't be closed while a batch is unmapped" {
   tab.type("Duration", "Choose a column")
   tab.click("Save switch")
   tab.click("Close run 1")
-  expect tab.is_disabled("Close the run") and tab.has_text(css(".alert"), "valley-0107.txt")
+  expect tab.is_disabled("Close the run") and tab.has_text(css(".alert.danger"), "valley-0107.txt")
 }
 
 test "two tabs can't both close a run, and closing can be undone" {

@@ -33,3 +33,9 @@ small:not(.danger) { color: var(--muted-foreground); }
 .closed-run { display: grid; gap: 0.4rem; margin-bottom: 0.4rem; }
 .closed-run p { margin: 0; }
 .privacy { padding-inline: 1rem; }
+
+@media (max-width: 76rem) {
+  aside { flex-flow: row wrap; }
+  .panel { flex: 1 1 15rem; min-width: 0; }
+  .privacy { flex-basis: 100%; }
+}
