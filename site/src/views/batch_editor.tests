@@ -1,4 +1,4 @@
-import test_tabs { css, open_tab, role }
+import test_tabs { css, open_tab }
 import ../pages { add_north_batch, ending, figures, open_empty, opening, sample_figures }
 
 with test_tabs
@@ -79,4 +79,15 @@ test "a fragment in the drawing opens its line, far down a long batch" {
   tab.click("#2: 30 s, from Pasted batch, line 204")
   (frame, text) = (tab.bounding_box(css(".records")), tab.bounding_box("Records"))
   expect text.height > 2000.0 and text.y + text.height < frame.y + frame.height + 20.0
+}
+
+test "a new switch can join the sample, and each resend is counted" {
+  set_time_limit(5m)
+  tab = open_tab("/")
+  tab.click("Add batch")
+  tab.paste("Records", "ref,seq,last,start,secs\nB,1,Y,2027-01-04 09:00:00,7\n".repeat(3))
+  tab.type("From switch", "North")
+  for control in ["Clear the sample first", "Save batch", "Save switch", "B"] { tab.click(control) }
+  expect figures(tab) == ["25,256 s", "18,971 s", "4,127 s", "2,158 s"]
+  expect tab.texts(css(".resent span")) == ["#1 resent ×2"]
 }
