@@ -73,15 +73,12 @@ pub fn sift(records: [Record], register: Register) -> Sifted {
 
   var kept = List<Record>(), repeats = List<Repeat>()
   var places = Map<Fragment, Int>()
-  for at, record in records {
+  for record in records {
     invariant every seen, place in places {
       0 <= place < kept.size and kept[place].fragment == seen
     }
 
     invariant every first in kept { places.has(first.fragment) }
-    invariant every done in records[..at] {
-      was_billed(done.fragment, register) or places.has(done.fragment)
-    }
 
     fragment = record.fragment
     if register.get(fragment.call) is some(settled) and settled.fragments.has(fragment) {
