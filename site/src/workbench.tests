@@ -108,3 +108,32 @@ test "an old held file bills nothing again, however it spells the switch" {
   expect run_of(bench).balance == Balance { input: 100, duplicate: 100 }
   expect bench.switches.size == 1
 }
+
+test "a row with a stray quote holds its call, in this run and the next" {
+  spoiled = each(
+    `A,2,Y,"2027-01-04 10:00:09,9`,
+    `"A,2,Y,2027-01-04 10:00:09,9`,
+    `"A",2,Y,2027-01-04 10:00:09,9"`,
+  )
+  var bench = Workbench {}
+  bench.put_batch(batch("monday", "A,1,Y,2027-01-04 10:00:00,9\n{spoiled}"))
+  for _ in 0..2 {
+    run = run_of(bench)
+    expect run.balance == Balance { input: 18, held: 18 }
+    expect run.outcome.unreadable.map(row => "{row.call.reference}") == ["A"]
+    bench.close_run()
+  }
+}
+
+test "a held file's row that's spoiled in editing holds its call, and keeps its text" {
+  var bench = Workbench {}
+  bench.put_batch(batch("monday", opening))
+  bench.close_run()
+  spoiled = each(`North,A,1,no,"2027-01-04 17:59:00`, "North,A,1,no,2027-01-04,17:59:00")
+  bench.batches[0].text = bench.batches[0].text.replace("North,A,1,no,2027-01-04 17:59:00", spoiled)
+  bench.put_batch(batch("tuesday", "A,1,Y,2027-01-04 09:00:00,7"))
+  bench.close_run()
+  outcome = run_of(bench).outcome
+  expect outcome.calls.map(call => call.fate) == [:held(:unreadable_row)]
+  expect outcome.unreadable[0].text.starts_with(spoiled)
+}

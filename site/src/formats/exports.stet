@@ -95,7 +95,7 @@ pub fn read_held_file(sheet: Sheet, batch: Str, respell: fn(Text) -> Text) -> Li
   sheet.rows.map(escaped => {
     row = unescape(escaped)
     var entry = mapping.read_row(sheet, row, respell(sheet.cell(row, "switch")), batch)
-    original = sheet.cell(row, "unreadable_row")
+    original = if sheet.fits(row) { sheet.cell(row, "unreadable_row") } else { "" }
     if edit entry is :unreadable(found) and not original.is_empty() { found.text = original }
     entry
   })

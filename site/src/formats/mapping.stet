@@ -88,7 +88,7 @@ pub fn Mapping.start_text(self, sheet: Sheet, row: Row) -> Text {
 }
 
 fn Mapping.shape_problem(self, sheet: Sheet, row: Row) -> Text? {
-  if row.cells.is_empty() { return "A quote is out of place" }
+  if row.has_stray_quote { return "A quote is out of place" }
   if @lacking(sheet) is some(field) { return "No column is mapped to “{field.label}”" }
   if row.cells.size == sheet.columns.size { return none }
   "The row has {row.cells.size.with_noun("cell", "cells")}, not {sheet.columns.size}"

@@ -2,8 +2,8 @@
 // quote can't swallow the records after it.
 import csv
 
-// `cells` is empty if the line isn't valid CSV.
-pub data Row { line: Int, text: Text, cells: List<Text> }
+// If the line isn't valid CSV, it `has_stray_quote`, and its cells are only a best guess.
+pub data Row { line: Int, text: Text, cells: List<Text>, has_stray_quote: Bool = false }
 pub data Sheet { columns: List<Text>, rows: List<Row> }
 
 // Drops byte-order marks, and ends every line in the same way.
@@ -17,11 +17,11 @@ pub fn Sheet.parse(text: Str) -> Sheet {
   var rows = List<Row>()
   for i, line in plain.lines() {
     if line.is_blank() { continue }
-    rows.push(Row { line: i + 1, text: line, cells: split(line, separator) })
+    rows.push(split(i + 1, line, separator))
   }
 
   first = copy (rows.first() else return Sheet { columns: [], rows }).cells
-  if not is_header(first) {
+  if rows[0].has_stray_quote or not is_header(first) {
     return Sheet { columns: List.filled_by(first.size, i => "Column {i + 1}"), rows }
   }
 
@@ -35,10 +35,21 @@ pub fn Sheet.cell(self, row: Row, column: Str) -> Text {
   row.cells.get(@columns.find(column) else return "") else ""
 }
 
-fn split(line: Str, separator: csv.Separator) -> List<Text> {
-  var reader = csv.reader(line, separator)
-  _ = reader.next() catch _ { return [] }
-  reader.row.map(cell => "{cell.trim()}")
+// A line with a stray quote is split as if it had no quotes, so that it can still hold its call.
+fn split(line: Int, text: Str, separator: csv.Separator) -> Row {
+  var reader = csv.reader(text, separator)
+  _ = reader.next() catch _ {
+    unquoted = text.replace("\"", "")
+    cells = unquoted.split(separator).list().map(cell => "{cell.trim()}")
+    return Row { line, text, cells, has_stray_quote: true }
+  }
+
+  Row { line, text, cells: reader.row.map(cell => "{cell.trim()}") }
+}
+
+// Whether each of the row's cells can be trusted to lie in its own column.
+pub fn Sheet.fits(self, row: Row) -> Bool {
+  not row.has_stray_quote and row.cells.size == @columns.size
 }
 
 // Every record has a number or a time in some cell, and a header has neither.

@@ -10,12 +10,18 @@ test "a first record isn't mistaken for a header" {
   expect sheet.columns == ["Column 1", "Column 2"] and sheet.rows.size == 2
 }
 
+test "a first line with a stray quote is kept as a row" {
+  expect Sheet.parse("\"A;1;5\nB;1;5").rows.map(row => row.line) == [1, 2]
+}
+
 test "a header that comes again is passed over" {
   expect Sheet.parse("id,secs\nA,5\nid,secs\nA,5").rows.map(row => row.line) == [2, 4]
 }
 
 test "a stray quote spoils only its own line" {
-  expect Sheet.parse("id,secs\nA,4\n\"B,5\nC,6").rows.map(row => row.cells.size) == [2, 0, 2]
+  rows = Sheet.parse("id,secs\nA,4\n\"B,5\nC,6").rows
+  expect rows.map(row => row.has_stray_quote) == [false, true, false]
+  expect rows.map(row => row.cells.join(" ")) == ["A 4", "B 5", "C 6"]
 }
 
 expect Sheet.parse("time,,time\n1,2,3").columns == ["time", "Column 2", "Column 3"]
