@@ -137,3 +137,22 @@ test "a held file's row that's spoiled in editing holds its call, and keeps its 
   expect outcome.calls.map(call => call.fate) == [:held(:unreadable_row)]
   expect outcome.unreadable[0].text.starts_with(spoiled)
 }
+
+test "a row whose reference has slipped out of its column holds its call, and no other" {
+  slipped = each("2,2027-01-04 10:00:09,A,9", "2,Y,2027-01-04,10:00:09,A,9", `2,Y,"noon,ish,A,9`)
+  whole = ["A", "AB"].map(reference => "1,Y,2027-01-04 10:00:00,{reference},9").join("\n")
+  header = "seq,last,start,ref,secs"
+  var bench = Workbench {}
+  bench.put_batch(Batch { name: "north", switch: "North", text: "{header}\n{whole}\n{slipped}" })
+  bench.put_batch(Batch { name: "south", switch: "South", text: "{header}\n{whole}" })
+  expect run_of(bench).outcome.calls.map(call => call.is_billed()) == [false, true, true, true]
+  bench.close_run()
+  expect run_of(bench).outcome.calls.map(call => call.fate) == [:held(:unreadable_row)]
+}
+
+test "a row whose cells are in place doesn't hold a call that's named like one of them" {
+  var bench = Workbench {}
+  spoiled = each("7,1,Y,noon,9", "7,?,Y,2027-01-04 10:00:00,9")
+  bench.put_batch(batch("monday", "9,1,Y,2027-01-04 10:00:00,5\n{spoiled}"))
+  expect run_of(bench).balance == Balance { input: 14, billed: 5, held: 9 }
+}

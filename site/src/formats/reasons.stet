@@ -12,7 +12,7 @@ pub fn reason(flaw: Flaw) -> Text {
     :bad_join(number, gap) => "Fragment {number} starts {in_seconds(gap.abs())} too {if gap > 0 { "late" } else { "early" }}"
     :parties_differ => "The fragments name different parties"
     :already_billed(run) => "Run {run} billed this call with other fragments"
-    :unreadable_row => "One of this call's rows can't be read"
+    :unreadable_row => "A row that names this call can't be read"
   }
 }
 

@@ -17,6 +17,47 @@ pub data Unreadable {
   called: Text = "",
 }
 
+const cell_edges = ascii_set(",;\t|\"")
+
+// A row that gives neither a number nor a start may have its cells in the wrong columns, so any of
+// them could be its reference.
+fn Unreadable.stray_references(self) -> List<Text> {
+  if @number is not none or @start is not none { return [] }
+  @text.split_in(cell_edges).map(cell => "{cell.trim()}")
+}
+
+// Whether the row might be one of this call's fragments.
+pub spec fn Unreadable.names(self, id: CallId) -> Bool {
+  @call == id or (@call.switch == id.switch and @stray_references().has(id.reference))
+}
+
+fn calls_named_by(rows: [Unreadable]) -> Set<CallId> {
+  claim every id: CallId {
+    result.has(id) == any row in rows { row.names(id) }
+  }
+
+  var named = Set<CallId>()
+  for at, row in rows {
+    invariant every id: CallId {
+      named.has(id) == any done in rows[..at] { done.names(id) }
+    }
+
+    named.add(row.call)
+    spec before = named
+    strays = row.stray_references()
+    for i, reference in strays {
+      invariant every id: CallId {
+        named.has(id)
+          == (before.has(id) or (id.switch == row.call.switch and strays[..i].has(id.reference)))
+      }
+
+      named.add(CallId { ..row.call, reference })
+    }
+  }
+
+  named
+}
+
 // `corrections` has the seconds to add to each switch's clock.
 pub data Input {
   records: List<Record> = [],
@@ -60,7 +101,7 @@ spec fn Call.is_sound(self, input: Input, tariff: Tariff) -> Bool {
   :billed(lines) = @fate else return true
   chain.is_unbroken(@records)
     and not input.register.has(@id)
-    and (every row in input.unreadable { row.call != @id })
+    and (every row in input.unreadable { not row.names(@id) })
     and billing.bills_exactly(lines, @records, input.corrections.get(@id.switch) else 0, tariff)
 }
 
@@ -100,7 +141,7 @@ pub fn stitch(input: Input, tariff: Tariff) -> Outcome {
     groups,
     record => Int(record.fragment.seconds),
   )
-  doubted = Set.of(input.unreadable.map(row => row.call))
+  doubted = calls_named_by(input.unreadable)
 
   var calls = List<Call>()
   for id, group in groups {
@@ -112,7 +153,7 @@ pub fn stitch(input: Input, tariff: Tariff) -> Outcome {
 
 // An unreadable row might be one more fragment, so a call that has one `is_doubted`, and is held.
 fn settle(id: CallId, group: [Record], is_doubted: Bool, input: Input, tariff: Tariff) -> Call {
-  proved require is_doubted == any row in input.unreadable { row.call == id }
+  proved require is_doubted == any row in input.unreadable { row.names(id) }
   claim every i in 1..result.records.size {
     result.records[i - 1].fragment.number <= result.records[i].fragment.number
   }
