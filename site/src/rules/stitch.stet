@@ -105,6 +105,23 @@ spec fn Call.is_sound(self, input: Input, tariff: Tariff) -> Bool {
     and billing.bills_exactly(lines, @records, input.corrections.get(@id.switch) else 0, tariff)
 }
 
+// What's enough for a call to be billed.
+spec fn Call.is_due(self, input: Input, tariff: Tariff) -> Bool {
+  chain.is_whole(@records, tariff.tolerance)
+    and not input.register.has(@id)
+    and every row in input.unreadable { not row.names(@id) }
+}
+
+// Neither the order in which its fragments came nor a resend can keep a call from being whole.
+spec fn is_in_order(records: [Record]) -> Bool {
+  every later in 0..records.size {
+    every earlier in 0..later {
+      records[earlier].fragment.number <= records[later].fragment.number
+        and records[earlier].fragment != records[later].fragment
+    }
+  }
+}
+
 pub fn stitch(input: Input, tariff: Tariff) -> Outcome {
   // Every second is billed, held or a duplicate.
   claim input.records.sum(record => Int(record.fragment.seconds))
@@ -113,10 +130,19 @@ pub fn stitch(input: Input, tariff: Tariff) -> Outcome {
   claim result.unreadable == input.unreadable
   claim every call in result.calls { call.is_sound(input, tariff) }
 
+  // No call is held without a reason.
+  claim every call in result.calls { call.is_billed() == call.is_due(input, tariff) }
+  claim every call in result.calls { call.records.size > 0 and is_in_order(call.records) }
+  claim every call in result.calls {
+    call.correction == (input.corrections.get(call.id.switch) else 0)
+  }
+
   // Nobody is billed for another call's fragment, or twice for one call.
   claim every call in result.calls {
     every record in call.records {
-      record.fragment.call == call.id and input.records.has(record)
+      record.fragment.call == call.id
+        and input.records.has(record)
+        and not fragments.was_billed(record.fragment, input.register)
     }
   }
 
@@ -124,7 +150,12 @@ pub fn stitch(input: Input, tariff: Tariff) -> Outcome {
     every earlier in 0..later { result.calls[earlier].id != result.calls[later].id }
   }
 
-  // No fragment is left out of its call.
+  // No call is left out of the run, and no fragment out of its call.
+  claim every record in input.records {
+    fragments.was_billed(record.fragment, input.register)
+      or any call in result.calls { call.id == record.fragment.call }
+  }
+
   claim every call in result.calls {
     every record in input.records {
       record.fragment.call != call.id
@@ -154,19 +185,12 @@ pub fn stitch(input: Input, tariff: Tariff) -> Outcome {
 // An unreadable row might be one more fragment, so a call that has one `is_doubted`, and is held.
 fn settle(id: CallId, group: [Record], is_doubted: Bool, input: Input, tariff: Tariff) -> Call {
   proved require is_doubted == any row in input.unreadable { row.names(id) }
-  claim every i in 1..result.records.size {
-    result.records[i - 1].fragment.number <= result.records[i].fragment.number
-  }
-
-  claim result.id == id and is_permutation(result.records, group)
+  proved require group.all_distinct(record => record.fragment)
+  claim result.id == id and is_permutation(result.records, group) and is_in_order(result.records)
+  claim result.correction == (input.corrections.get(id.switch) else 0)
   claim result.accounted() == group.sum(record => Int(record.fragment.seconds))
   claim result.is_sound(input, tariff)
-
-  // No call is held without a reason.
-  claim (result.fate is :billed(_))
-    == (chain.is_whole(result.records, tariff.tolerance)
-      and not is_doubted
-      and not input.register.has(id))
+  claim result.is_billed() == result.is_due(input, tariff)
 
   records = group.sorted_by(record => record.fragment.number)
   correction = input.corrections.get(id.switch) else 0

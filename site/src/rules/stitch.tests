@@ -25,6 +25,13 @@ test "a repeat doesn't fill a gap" {
   expect fates(input) == [Fate.held(:missing(2, 2))]
 }
 
+test "the slack at a join is the tariff's" {
+  input = Input { records: [piece(1, 0, 30), piece(2, 37, 5, is_last: true)] }
+  expect stitch(input, Tariff { ..short_peak, tolerance: 7 }).calls[0].is_billed()
+  expect stitch(input, Tariff { ..short_peak, tolerance: 6 }).calls[0].fate
+    == :held(:bad_join(2, 7))
+}
+
 test "an unreadable row holds its own call, and no other" {
   row = Unreadable {
     call: call_a,
