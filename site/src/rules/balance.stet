@@ -11,6 +11,12 @@ pub data Run { outcome: Outcome, balance: Balance }
 
 // Each figure is added up by itself, and none is what's left over from the others.
 pub fn Run.of(input: Input, tariff: Tariff) -> Run {
+  // So all that stitch claims is true of the run, for this very input and tariff.
+  claim identical(result.outcome, stitch(input, tariff))
+  claim every call in result.outcome.calls {
+    not (call.is_billed() and input.register.has(call.id))
+  }
+
   claim result.balance.input
     == result.balance.billed + result.balance.held + result.balance.duplicate
   claim result.balance.input
@@ -18,6 +24,11 @@ pub fn Run.of(input: Input, tariff: Tariff) -> Run {
       + input.unreadable.sum(row => Int(row.seconds else 0))
   claim result.balance.billed
     == result.outcome.calls.sum(call => if call.is_billed() { call.accounted() } else { 0 })
+  claim result.balance.held
+    == result.outcome.calls.sum(call => if call.is_billed() { 0 } else { call.accounted() })
+      + input.unreadable.sum(row => Int(row.seconds else 0))
+  claim result.balance.duplicate
+    == result.outcome.repeats.sum(repeat => Int(repeat.record.fragment.seconds))
 
   outcome = stitch(input, tariff)
   var billed = 0, held = 0
