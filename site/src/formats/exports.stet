@@ -1,7 +1,8 @@
 // The two files that a run gives out. The held file can be read back in as a batch.
 import csv
-import ../rules/fragments { Fragment }
-import ../rules/stitch { Outcome, Unreadable }
+import ../rules/billing { Line }
+import ../rules/fragments { CallId, Fragment }
+import ../rules/stitch { Call, Outcome, Unreadable }
 import ./mapping { Entry, Field, Mapping }
 import ./reasons
 import ./sheet { Row, Sheet }
@@ -13,18 +14,61 @@ const billable_columns: List<Text> = [
 ]
 
 pub fn billable_file(outcome: Outcome) -> Text {
-  var file = csv.Writer.for_people(',')
-  file.write_row(billable_columns)
-  for call in outcome.calls {
-    :billed(lines) = call.fate else continue
-    for i, line in lines {
-      file.write_row([
-        call.id.switch, call.id.reference, call.caller(), call.called(), "{i + 1}", line.band.name,
-        stamp(line.from), stamp(line.to), "{line.seconds()}", "{line.added}", "{line.billable()}",
-      ])
-    }
+  csv_file(billable_columns, billable_rows(outcome))
+}
+
+// The total of the column billable_seconds, over the rows that name a call.
+pub spec fn charged_in(rows: [List<Text>], id: CallId) -> Int {
+  rows.sum(row => {
+    is_named = row.size == 11 and row[0] == id.switch and row[1] == id.reference
+    if is_named { parsed_int(row[10]) else 0 } else { 0 }
+  })
+}
+
+pub fn billable_rows(outcome: Outcome) -> List<List<Text>> {
+  // The file charges for each call what the run does, and so nothing for one that's held.
+  claim every id: CallId {
+    charged_in(result, id)
+      == outcome.calls.sum(call => if call.id == id { call.charged() } else { 0 })
   }
 
+  var rows = List<List<Text>>()
+  for call in outcome.calls { rows.append(rows_for(call)) }
+  rows
+}
+
+fn rows_for(call: Call) -> List<List<Text>> {
+  claim every id: CallId {
+    charged_in(result, id) == if call.id == id { call.charged() } else { 0 }
+  }
+
+  claim result.size == call.lines().size
+  claim every i, line in call.lines() { shows(result[i], line) }
+
+  var rows = List<List<Text>>()
+  :billed(lines) = call.fate else return rows
+  for i, line in lines {
+    rows.push([
+      call.id.switch, call.id.reference, call.caller(), call.called(), "{i + 1}", line.band.name,
+      stamp(line.from), stamp(line.to), "{line.seconds()}", "{line.added}", "{line.billable()}",
+    ])
+  }
+
+  rows
+}
+
+spec fn shows(row: [Text], line: Line) -> Bool {
+  row.size == 11
+    and row[5] == line.band.name
+    and parsed_int(row[8]) == line.to - line.from
+    and parsed_int(row[9]) == line.added
+    and parsed_int(row[10]) == line.to - line.from + line.added
+}
+
+fn csv_file(columns: [Text], rows: [List<Text>]) -> Text {
+  var file = csv.Writer.for_people(',')
+  file.write_row(columns)
+  for row in rows { file.write_row(row) }
   file.take_text()
 }
 

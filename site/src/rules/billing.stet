@@ -15,11 +15,21 @@ Tariff is Json
 pub data Line { band: Band, from: Int, to: Int, added: Int }
 
 pub fn Line.seconds(self) -> Int { @to - @from }
-pub fn Line.billable(self) -> Int { @to - @from + @added }
+
+pub fn Line.billable(self) -> Int {
+  claim result == @to - @from + @added
+
+  @seconds() + @added
+}
 
 // The call runs from the corrected start of its first fragment, for the sum of all their lengths.
 pub fn lines_for(call: WholeCall, correction: Int, tariff: Tariff) -> List<Line> {
   claim bills_exactly(result, call.records, correction, tariff)
+
+  // All that rounding adds is on the one line that the tariff names.
+  claim every i, line in result {
+    line.added == 0 or i == if tariff.rounding.carrier is :last_line { result.size - 1 } else { 0 }
+  }
 
   start = call.records[0].fragment.start + correction
   seconds = total_seconds(call.records)

@@ -77,7 +77,17 @@ pub fn Call.lines(self) -> List<Line> {
   if @fate is :billed(lines) { lines } else { [] }
 }
 
-pub fn Call.billable(self) -> Int { @lines().sum(line => line.billable()) }
+// The seconds that the customer pays for.
+pub spec fn Call.charged(self) -> Int {
+  :billed(lines) = @fate else return 0
+  lines.sum(line => line.to - line.from + line.added)
+}
+
+pub fn Call.billable(self) -> Int {
+  claim result == @charged()
+
+  @lines().sum(line => line.billable())
+}
 
 // When the first fragment that has come began, on the billing clock.
 pub fn Call.start(self) -> Int { @records[0].fragment.start + @correction }
@@ -129,6 +139,15 @@ pub fn stitch(input: Input, tariff: Tariff) -> Outcome {
       + result.repeats.sum(repeat => Int(repeat.record.fragment.seconds))
   claim result.unreadable == input.unreadable
   claim every call in result.calls { call.is_sound(input, tariff) }
+
+  // A customer pays for a call's fragments together, rounded once.
+  claim every call in result.calls {
+    not call.is_billed()
+      or tariff.rounding.rounds(
+        call.records.sum(record => Int(record.fragment.seconds)),
+        call.charged(),
+      )
+  }
 
   // No call is held without a reason.
   claim every call in result.calls { call.is_billed() == call.is_due(input, tariff) }
