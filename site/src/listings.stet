@@ -20,6 +20,13 @@ pub data CallRow {
 pub CallRow is fields.Fields
 
 pub fn calls(outcome: Outcome) -> List<CallRow> {
+  claim result.size == outcome.calls.size
+  claim every i, call in outcome.calls {
+    result[i].reference == call.id.reference
+      and (result[i].billable is not none) == call.is_billed()
+      and (result[i].billable else 0) == call.charged()
+  }
+
   outcome.calls.map(call => CallRow {
     reference: call.id.reference,
     switch: call.id.switch,
@@ -47,6 +54,8 @@ pub data LineRow {
 pub LineRow is fields.Fields
 
 pub fn lines(outcome: Outcome) -> List<LineRow> {
+  claim result.sum(row => row.billable) == outcome.calls.sum(call => call.charged())
+
   outcome.calls.flat_map(call => call.lines().map(line => LineRow {
     reference: call.id.reference,
     switch: call.id.switch,
@@ -73,6 +82,8 @@ pub data UnbilledRow {
 pub UnbilledRow is fields.Fields
 
 pub fn held(outcome: Outcome) -> List<UnbilledRow> {
+  claim result.sum(row => row.seconds else 0) == outcome.held_seconds()
+
   var rows = List<UnbilledRow>()
   for call in outcome.calls {
     :held(flaw) = call.fate else continue
@@ -95,6 +106,9 @@ pub fn held(outcome: Outcome) -> List<UnbilledRow> {
 }
 
 pub fn duplicates(outcome: Outcome) -> List<UnbilledRow> {
+  claim result.sum(row => row.seconds else 0)
+    == outcome.repeats.sum(repeat => Int(repeat.record.fragment.seconds))
+
   outcome.repeats.map(repeat => unbilled(repeat.record, first_seen(repeat.original)))
 }
 

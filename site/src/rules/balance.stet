@@ -24,9 +24,7 @@ pub fn Run.of(input: Input, tariff: Tariff) -> Run {
       + input.unreadable.sum(row => Int(row.seconds else 0))
   claim result.balance.billed
     == result.outcome.calls.sum(call => if call.is_billed() { call.accounted() } else { 0 })
-  claim result.balance.held
-    == result.outcome.calls.sum(call => if call.is_billed() { 0 } else { call.accounted() })
-      + input.unreadable.sum(row => Int(row.seconds else 0))
+  claim result.balance.held == result.outcome.held_seconds()
   claim result.balance.duplicate
     == result.outcome.repeats.sum(repeat => Int(repeat.record.fragment.seconds))
 
@@ -34,6 +32,10 @@ pub fn Run.of(input: Input, tariff: Tariff) -> Run {
   var billed = 0, held = 0
   for at, call in outcome.calls {
     invariant billed + held == outcome.calls[..at].sum(done => done.accounted())
+
+    // This isn't needed, but the proof is much quicker with it.
+    invariant billed
+      == outcome.calls[..at].sum(done => if done.is_billed() { done.accounted() } else { 0 })
 
     match call.fate {
       :billed(lines) => billed += lines.sum(line => line.to - line.from)

@@ -37,6 +37,15 @@ fn Schedule.band_on(self, day: Int, second: Int) -> Band {
 }
 
 pub fn Schedule.band_at(self, instant: Int) -> Band {
+  // This is worked out apart from the code, from the fact that 5 January 1970 was a Monday.
+  spec day = instant.floor_div(86_400)
+  spec second = instant - day * 86_400
+  spec is_in_a_period = any period in @periods {
+    period.weekdays.has((day - 4).floor_mod(7)) and period.from <= second < period.to
+  }
+
+  claim (result is :peak) == (is_in_a_period and not @holidays.has(day))
+
   @band_on(instant.floor_div(day_seconds), instant.floor_mod(day_seconds))
 }
 

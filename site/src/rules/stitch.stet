@@ -106,6 +106,11 @@ pub spec fn Call.accounted(self) -> Int {
   }
 }
 
+pub spec fn Outcome.held_seconds(self) -> Int {
+  @calls.sum(call => if call.is_billed() { 0 } else { call.accounted() })
+    + @unreadable.sum(row => Int(row.seconds else 0))
+}
+
 // What has to be true of a call before it's billed.
 spec fn Call.is_sound(self, input: Input, tariff: Tariff) -> Bool {
   :billed(lines) = @fate else return true
