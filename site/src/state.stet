@@ -2,7 +2,6 @@
 import storage
 import extra/undo
 import ./diagram
-import ./rules/balance { Run }
 import ./rules/fragments { CallId }
 import ./rules/stitch { Call }
 import ./sample
@@ -17,7 +16,7 @@ var history = undo.History<Workbench>.new(max_steps: 30)
 pub live is_loading = @saved.is_loading
 pub live is_unreadable = @saved.is_unavailable or not @saved.unreadable.is_empty()
 pub live bench: Workbench = @saved.all.get(storage_key) else sample.bench()
-pub live run = Run.of(@bench.input(), @bench.tariff)
+pub live run = @bench.run()
 pub live can_undo = @history.can_undo()
 pub live can_redo = @history.can_redo()
 

@@ -9,7 +9,7 @@ import ./formats/times { Correction }
 import ./rules/balance { Balance, Run }
 import ./rules/bands { Period, Schedule }
 import ./rules/billing { Tariff }
-import ./rules/fragments { Register }
+import ./rules/fragments { CallId, Register }
 import ./rules/rounding { Rounding }
 import ./rules/stitch { Input, register_billed }
 
@@ -126,6 +126,8 @@ pub fn Workbench.corrections(self) -> Map<Text, Int> {
 }
 
 pub fn Workbench.input(self) -> Input {
+  claim identical(result.register, @register)
+
   var input = Input { corrections: @corrections(), register: @register }
   for batch in @batches {
     entries = @entries_in(batch)
@@ -138,6 +140,14 @@ pub fn Workbench.input(self) -> Input {
   }
 
   input
+}
+
+// The open run. The page shows this, and closing the run keeps it.
+pub fn Workbench.run(self) -> Run {
+  claim identical(result, Run.of(@input(), @tariff))
+  claim every call in result.outcome.calls { not (call.is_billed() and @register.has(call.id)) }
+
+  Run.of(@input(), @tariff)
 }
 
 pub fn Workbench.run_number(self) -> Int { @closed_runs.size + 1 }
@@ -155,8 +165,32 @@ pub fn Workbench.unmapped_batch(self) -> Text? {
 
 // Keeps the run's files, and begins the next run with just what was held.
 pub fn Workbench.close_run(edit self) {
+  spec closed = (old self).run()
+
+  // The register gains just the calls that were billed, with their fragments, and forgets none.
+  claim every id, settled in old @register { @register.get(id) == settled }
+  claim every id: CallId {
+    @register.has(id)
+      == ((old @register).has(id)
+        or any call in closed.outcome.calls { call.id == id and call.is_billed() })
+  }
+
+  claim every call in closed.outcome.calls {
+    every record in call.records {
+      fragments.was_billed(record.fragment, @register) == call.is_billed()
+    }
+  }
+
+  // What's kept is the run that was shown, and earlier runs stay as they were.
+  claim @closed_runs.size == old @closed_runs.size + 1
+    and (old @closed_runs).is_prefix_of(@closed_runs)
+  claim @closed_runs.last() is some(kept)
+    and kept.balance == closed.balance
+    and kept.billable_file == exports.billable_file(closed.outcome)
+  claim identical(@switches, old @switches) and @tariff == old @tariff
+
   number = @run_number()
-  Run { outcome, balance } = Run.of(@input(), @tariff)
+  Run { outcome, balance } = @run()
   held_file = exports.held_file(outcome, @corrections())
   register_billed(edit @register, outcome.calls, number)
 

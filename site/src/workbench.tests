@@ -1,10 +1,8 @@
-import ./rules/balance { Balance, Run }
+import ./rules/balance { Balance }
 
 fn batch(name: Str, rows: Str) -> Batch {
   Batch { name, switch: "North", text: "ref,seq,last,start,secs\n{rows}" }
 }
-
-fn run_of(bench: Workbench) -> Run { Run.of(bench.input(), bench.tariff) }
 
 const opening = "A,1,N,2027-01-04 17:59:00,100\nB,1,Y,2027-01-04 09:00:00,7"
 const ending = "A,2,Y,2027-01-04 18:00:40,30"
@@ -21,31 +19,31 @@ test "a held file brings its switch's correction to another workbench" {
   var first = Workbench {}, second = Workbench {}
   first.put_batch(batch("monday", opening))
   first.switches[0].correction = -20
-  text = exports.held_file(run_of(first).outcome, first.corrections())
+  text = exports.held_file(first.run().outcome, first.corrections())
 
   second.put_batch(Batch { name: "held", switch: none, text })
-  expect run_of(second).balance == Balance { input: 100, held: 100 }
+  expect second.run().balance == Balance { input: 100, held: 100 }
   second.put_batch(batch("tuesday", ending))
-  expect run_of(second).outcome.calls[0].lines().map(line => line.billable()) == [80, 100]
+  expect second.run().outcome.calls[0].lines().map(line => line.billable()) == [80, 100]
 }
 
 test "a held file doesn't undo a correction that was made since" {
   var bench = Workbench {}
   bench.put_batch(batch("monday", opening))
-  text = exports.held_file(run_of(bench).outcome, bench.corrections())
+  text = exports.held_file(bench.run().outcome, bench.corrections())
   bench.switches[0].correction = 30
   bench.put_batch(Batch { name: "held", switch: none, text })
   expect bench.switches[0].correction == 30
-  expect run_of(bench).balance == Balance { input: 207, billed: 7, held: 100, duplicate: 100 }
+  expect bench.run().balance == Balance { input: 207, billed: 7, held: 100, duplicate: 100 }
 }
 
 test "a closed run hands on what's held, and knows what it billed" {
   var bench = Workbench {}
   bench.put_batch(batch("monday", opening))
   bench.close_run()
-  expect run_of(bench).balance == Balance { input: 100, held: 100 }
+  expect bench.run().balance == Balance { input: 100, held: 100 }
   bench.put_batch(batch("tuesday", "{opening}\n{ending}"))
-  expect run_of(bench).balance == Balance { input: 237, billed: 130, duplicate: 107 }
+  expect bench.run().balance == Balance { input: 237, billed: 130, duplicate: 107 }
   bench.close_run()
   expect bench.batches.is_empty() and bench.run_number() == 3
 }
@@ -54,8 +52,8 @@ test "an unreadable row is held from run to run" {
   var bench = Workbench {}
   bench.put_batch(batch("monday", "A,1,Y,noon,40\nB,1,Y,2027-01-04 09:00:00,2,extra\n\"C,1"))
   for _ in 0..2 { bench.close_run() }
-  expect run_of(bench).balance == Balance { input: 42, held: 42 }
-  expect run_of(bench).outcome.unreadable[2].text == "\"C,1"
+  expect bench.run().balance == Balance { input: 42, held: 42 }
+  expect bench.run().outcome.unreadable[2].text == "\"C,1"
 }
 
 type Third = Int where 1 <= it <= 3
@@ -105,7 +103,7 @@ test "an old held file bills nothing again, however it spells the switch" {
 
   text = bench.closed_runs[0].held_file.replace("North", each("North", "NORTH"))
   bench.put_batch(Batch { name: "held", switch: none, text })
-  expect run_of(bench).balance == Balance { input: 100, duplicate: 100 }
+  expect bench.run().balance == Balance { input: 100, duplicate: 100 }
   expect bench.switches.size == 1
 }
 
@@ -118,7 +116,7 @@ test "a row with a stray quote holds its call, in this run and the next" {
   var bench = Workbench {}
   bench.put_batch(batch("monday", "A,1,Y,2027-01-04 10:00:00,9\n{spoiled}"))
   for _ in 0..2 {
-    run = run_of(bench)
+    run = bench.run()
     expect run.balance == Balance { input: 18, held: 18 }
     expect run.outcome.unreadable.map(row => "{row.call.reference}") == ["A"]
     bench.close_run()
@@ -133,7 +131,7 @@ test "a held file's row that's spoiled in editing holds its call, and keeps its 
   bench.batches[0].text = bench.batches[0].text.replace("North,A,1,no,2027-01-04 17:59:00", spoiled)
   bench.put_batch(batch("tuesday", "A,1,Y,2027-01-04 09:00:00,7"))
   bench.close_run()
-  outcome = run_of(bench).outcome
+  outcome = bench.run().outcome
   expect outcome.calls.map(call => call.fate) == [:held(:unreadable_row)]
   expect outcome.unreadable[0].text.starts_with(spoiled)
 }
@@ -145,14 +143,14 @@ test "a row whose reference has slipped out of its column holds its call, and no
   var bench = Workbench {}
   bench.put_batch(Batch { name: "north", switch: "North", text: "{header}\n{whole}\n{slipped}" })
   bench.put_batch(Batch { name: "south", switch: "South", text: "{header}\n{whole}" })
-  expect run_of(bench).outcome.calls.map(call => call.is_billed()) == [false, true, true, true]
+  expect bench.run().outcome.calls.map(call => call.is_billed()) == [false, true, true, true]
   bench.close_run()
-  expect run_of(bench).outcome.calls.map(call => call.fate) == [:held(:unreadable_row)]
+  expect bench.run().outcome.calls.map(call => call.fate) == [:held(:unreadable_row)]
 }
 
 test "a row whose cells are in place doesn't hold a call that's named like one of them" {
   var bench = Workbench {}
   spoiled = each("7,1,Y,noon,9", "7,?,Y,2027-01-04 10:00:00,9")
   bench.put_batch(batch("monday", "9,1,Y,2027-01-04 10:00:00,5\n{spoiled}"))
-  expect run_of(bench).balance == Balance { input: 14, billed: 5, held: 9 }
+  expect bench.run().balance == Balance { input: 14, billed: 5, held: 9 }
 }

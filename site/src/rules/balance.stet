@@ -13,8 +13,14 @@ pub data Run { outcome: Outcome, balance: Balance }
 pub fn Run.of(input: Input, tariff: Tariff) -> Run {
   // So all that stitch claims is true of the run, for this very input and tariff.
   claim identical(result.outcome, stitch(input, tariff))
+
+  // Nothing that a closed run billed is billed again, or held.
   claim every call in result.outcome.calls {
     not (call.is_billed() and input.register.has(call.id))
+  }
+
+  claim every call in result.outcome.calls {
+    every record in call.records { not fragments.was_billed(record.fragment, input.register) }
   }
 
   claim result.balance.input

@@ -96,7 +96,17 @@ pub fn Call.caller(self) -> Text { chain.caller_of(@records) }
 
 pub fn Call.called(self) -> Text { chain.called_of(@records) }
 
-pub data Outcome { calls: List<Call>, repeats: List<Repeat>, unreadable: List<Unreadable> }
+// Only this file can make one, so no other can change a call's fate.
+pub type Outcome {
+  pub readonly calls: List<Call>,
+  pub readonly repeats: List<Repeat>,
+  pub readonly unreadable: List<Unreadable>,
+}
+  // Nobody is billed twice for one call, or for another call's fragment.
+  claim @calls.all_distinct(call => call.id)
+  claim every call in @calls {
+    every record in call.records { record.fragment.call == call.id }
+  }
 
 // A billed call accounts for the seconds on its lines, and a held one for those in its fragments.
 pub spec fn Call.accounted(self) -> Int {
@@ -161,17 +171,11 @@ pub fn stitch(input: Input, tariff: Tariff) -> Outcome {
     call.correction == (input.corrections.get(call.id.switch) else 0)
   }
 
-  // Nobody is billed for another call's fragment, or twice for one call.
+  // A call has only fragments that came, and that no earlier run billed.
   claim every call in result.calls {
     every record in call.records {
-      record.fragment.call == call.id
-        and input.records.has(record)
-        and not fragments.was_billed(record.fragment, input.register)
+      input.records.has(record) and not fragments.was_billed(record.fragment, input.register)
     }
-  }
-
-  claim every later in 0..result.calls.size {
-    every earlier in 0..later { result.calls[earlier].id != result.calls[later].id }
   }
 
   // No call is left out of the run, and no fragment out of its call.
@@ -234,9 +238,23 @@ fn settle(id: CallId, group: [Record], is_doubted: Bool, input: Input, tariff: T
 
 // Enters a run's billed calls in the register, so that no later run can bill them again.
 pub fn register_billed(edit register: Register, calls: [Call], run: Int) {
+  proved require calls.all_distinct(call => call.id)
   claim every id: CallId {
     register.has(id)
       == ((old register).has(id) or any call in calls { call.id == id and call.is_billed() })
+  }
+
+  // Each billed fragment will be known if it's resent, and no other will be taken for a resend.
+  claim every call in calls {
+    not call.is_billed()
+      or (register.get(call.id) is some(settled)
+        and settled.run == run
+        and settled.fragments == call.records.map(record => record.fragment))
+  }
+
+  // What earlier runs billed is left alone.
+  claim every id, settled in old register {
+    register.get(id) == settled or any call in calls { call.id == id and call.is_billed() }
   }
 
   for call in calls {
