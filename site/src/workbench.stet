@@ -9,7 +9,7 @@ import ./formats/times { Correction }
 import ./rules/balance { Balance, Run }
 import ./rules/bands { Period, Schedule }
 import ./rules/billing { Tariff }
-import ./rules/fragments { CallId, Register }
+import ./rules/fragments { CallId, Origin, Register }
 import ./rules/rounding { Rounding }
 import ./rules/stitch { Input, register_billed }
 
@@ -111,6 +111,19 @@ pub fn Workbench.needs_switch(self, name: Str) -> Bool {
 }
 
 pub fn Workbench.entries_in(self, batch: Batch) -> List<Entry> {
+  spec pasted = Sheet.parse(batch.text)
+  claim result.size == pasted.rows.size
+  claim every i, row in pasted.rows {
+    result[i].origin() == Origin { batch: batch.name, line: row.line }
+  }
+
+  // A switch's rows are read by its own mapping.
+  claim if batch.switch is some(source) and @switch_named(source) is some(known) {
+    known.name == source and every i, row in pasted.rows {
+      known.mapping.reads(pasted, row, source, batch.name, result[i])
+    }
+  }
+
   sheet = Sheet.parse(batch.text)
   name = batch.switch else return exports.read_held_file(
     sheet,
@@ -122,16 +135,35 @@ pub fn Workbench.entries_in(self, batch: Batch) -> List<Entry> {
 }
 
 pub fn Workbench.corrections(self) -> Map<Text, Int> {
+  claim every switch in @switches { result.has(switch.name) }
+  claim every name, seconds in result {
+    any switch in @switches { switch.name == name and switch.correction == seconds }
+  }
+
   Map.of(@switches, switch => (switch.name, Int(switch.correction)))
 }
 
+spec fn holds(input: Input, entries: [Entry]) -> Bool {
+  input.records.map(record => Entry.record(record)) == entries.filter(entry => entry is :record(_))
+    and input.unreadable.map(row => Entry.unreadable(row))
+      == entries.filter(entry => entry is :unreadable(_))
+}
+
 pub fn Workbench.input(self) -> Input {
-  claim identical(result.register, @register)
+  // Each row of each batch goes into the run, just once.
+  claim holds(result, @batches.flat_map(batch => @entries_in(batch)))
+  claim identical(result.register, @register) and identical(result.corrections, @corrections())
 
   var input = Input { corrections: @corrections(), register: @register }
-  for batch in @batches {
-    entries = @entries_in(batch)
-    for entry in take entries {
+  for at, batch in @batches {
+    invariant holds(input, @batches[..at].flat_map(done => @entries_in(done)))
+
+    found = @entries_in(batch)
+    spec all = @batches[..at].flat_map(done => @entries_in(done))
+    spec own = found
+    for i, entry in take found {
+      invariant holds(input, all + own[..i])
+
       match take entry {
         :record(record) => input.records.push(record)
         :unreadable(row) => input.unreadable.push(row)

@@ -1,7 +1,7 @@
 // The two files that a run gives out. The held file can be read back in as a batch.
 import csv
 import ../rules/billing { Line }
-import ../rules/fragments { CallId, Fragment }
+import ../rules/fragments { CallId, Fragment, Origin }
 import ../rules/stitch { Call, Outcome, Unreadable }
 import ./mapping { Entry, Field, Mapping }
 import ./reasons
@@ -135,6 +135,9 @@ const held_fields: List<(Field, Text)> = [
 
 // `respell` turns the file's name for a switch into the one that it has here.
 pub fn read_held_file(sheet: Sheet, batch: Str, respell: fn(Text) -> Text) -> List<Entry> {
+  claim result.size == sheet.rows.size
+  claim every i, row in sheet.rows { result[i].origin() == Origin { batch, line: row.line } }
+
   mapping = Mapping { columns: Map.of(held_fields, pair => pair), last_marks: ["yes"] }
   sheet.rows.map(escaped => {
     row = unescape(escaped)

@@ -31,6 +31,13 @@ Mapping is Json
 
 pub type Entry = record(Record) | unreadable(Unreadable)
 
+pub spec fn Entry.origin(self) -> Origin {
+  match self {
+    :record(record) => record.origin
+    :unreadable(row) => row.origin
+  }
+}
+
 pub fn Mapping.is_finished(self) -> Bool {
   Field.all.all(field => @columns.has(field) or not field.is_required)
     and not @last_marks.is_empty()
@@ -59,11 +66,45 @@ pub fn Mapping.lacking(self, sheet: Sheet) -> Field? {
 pub fn Mapping.read(self, sheet: Sheet, switch: Str, batch: Str) -> List<Entry> {
   // No row is dropped, however little sense it makes.
   claim result.size == sheet.rows.size
+  claim every i, row in sheet.rows { @reads(sheet, row, switch, batch, result[i]) }
 
   sheet.rows.map(row => @read_row(sheet, row, switch, batch))
 }
 
+// Whether or not a row can be read, it keeps its call, its origin and its seconds. It's a fragment
+// only if its cells are in place, and the last one only if its marker says so.
+pub spec fn Mapping.reads(
+  self,
+  sheet: Sheet,
+  row: Row,
+  switch: Str,
+  batch: Str,
+  entry: Entry,
+) -> Bool {
+  (call, origin, seconds) = match entry {
+    :record(record) => (record.fragment.call, record.origin, some(record.fragment.seconds))
+    :unreadable(found) => (found.call, found.origin, found.seconds)
+  }
+
+  is_kept = call.switch == switch
+    and call.reference == @cell(sheet, row, :reference)
+    and origin.batch == batch
+    and origin.line == row.line
+    and seconds == read_seconds(@cell(sheet, row, :seconds))
+  :record(Record { fragment, .. }) = entry else return is_kept
+  is_kept
+    and not row.has_stray_quote
+    and row.cells.size == sheet.columns.size
+    and @read_number(@cell(sheet, row, :number)) == fragment.number
+    and fragment.is_last == @last_marks.has(@cell(sheet, row, :ending))
+    and times.read_instant(@start_text(sheet, row), @date_order) == fragment.start
+    and fragment.caller == @cell(sheet, row, :caller)
+    and fragment.called == @cell(sheet, row, :called)
+}
+
 pub fn Mapping.read_row(self, sheet: Sheet, row: Row, switch: Str, batch: Str) -> Entry {
+  claim @reads(sheet, row, switch, batch, result)
+
   var found = Unreadable {
     call: CallId { switch, reference: @cell(sheet, row, :reference) },
     origin: Origin { batch, line: row.line },

@@ -11,15 +11,41 @@ pub fn plain_text(text: Str) -> Text {
   text.replace("\u{feff}", "").replace("\r\n", "\n").replace("\r", "\n")
 }
 
-pub fn Sheet.parse(text: Str) -> Sheet {
-  plain = plain_text(text)
+fn rows_in(plain: Str) -> List<Row> {
+  spec lines = plain.lines()
+
+  // No line is lost, made up or taken twice.
+  claim every i, line in lines {
+    line.is_blank() or any row in result { row.line == i + 1 }
+  }
+
+  claim every row in result {
+    1 <= row.line <= lines.size and row.text == lines[row.line - 1]
+  }
+
+  claim result.all_distinct(row => row.line)
+
   separator = csv.guess_separator(plain)
   var rows = List<Row>()
   for i, line in plain.lines() {
+    invariant every row in rows { row.line <= i }
+
     if line.is_blank() { continue }
     rows.push(split(i + 1, line, separator))
   }
 
+  rows
+}
+
+pub fn Sheet.parse(text: Str) -> Sheet {
+  // Nothing is left out but a header and its copies.
+  spec all = rows_in(plain_text(text))
+  claim result.rows == all
+    or (all.size > 0
+      and is_header(all[0].cells)
+      and result.rows == all.filter(row => row.cells != all[0].cells))
+
+  var rows = rows_in(plain_text(text))
   first = copy (rows.first() else return Sheet { columns: [], rows }).cells
   if rows[0].has_stray_quote or not is_header(first) {
     return Sheet { columns: List.filled_by(first.size, i => "Column {i + 1}"), rows }
@@ -37,6 +63,8 @@ pub fn Sheet.cell(self, row: Row, column: Str) -> Text {
 
 // A line with a stray quote is split as if it had no quotes, so that it can still hold its call.
 fn split(line: Int, text: Str, separator: csv.Separator) -> Row {
+  claim result.line == line and result.text == text
+
   var reader = csv.reader(text, separator)
   _ = reader.next() catch _ {
     unquoted = text.replace("\"", "")
