@@ -154,3 +154,17 @@ test "a row whose cells are in place doesn't hold a call that's named like one o
   bench.put_batch(batch("monday", "9,1,Y,2027-01-04 10:00:00,5\n{spoiled}"))
   expect bench.run().balance == Balance { input: 14, billed: 5, held: 9 }
 }
+
+test "a switch that's known only from a held file with no correction isn't billed twice" {
+  var first = Workbench {}, bench = Workbench {}
+  first.put_batch(batch("monday", "{opening}\n{ending}\nA,?,Y,noon,1"))
+  rows = exports.held_file(first.run().outcome, first.corrections()).lines()[..3].join("\n")
+  bench.put_batch(Batch { name: "held", switch: none, text: rows.replace(",0,A row", ",,A row") })
+  bench.close_run()
+  expect bench.closed_runs[0].balance.billed == 130
+
+  // This is how the page names the switch of a new batch.
+  switch: Text = bench.spelling_of("north") else "north"
+  bench.put_batch(Batch { ..batch("resent", "{opening}\n{ending}"), switch })
+  expect bench.run().balance == Balance { input: 137, billed: 7, duplicate: 130 }
+}

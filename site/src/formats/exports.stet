@@ -148,14 +148,18 @@ pub fn read_held_file(sheet: Sheet, batch: Str, respell: fn(Text) -> Text) -> Li
   })
 }
 
-// The switches that a held file names, each with the correction that it had at the time.
+// The switches that a held file names, each with the correction that it had at the time. One
+// whose correction can't be read is still listed, or a later batch could bill its calls again under
+// another spelling.
 pub fn switches_in_held_file(sheet: Sheet) -> Map<Text, Correction> {
   var switches = Map<Text, Correction>()
   for escaped in sheet.rows {
     row = unescape(escaped)
-    seconds = sheet.cell(row, "clock_correction").to_int() else continue
     name = sheet.cell(row, "switch")
-    if not name.is_empty() { switches[name] = Correction.of(seconds) else continue }
+    if name.is_empty() or not sheet.fits(row) { continue }
+    edit correction = switches.get_or_insert(name, 0)
+    seconds = sheet.cell(row, "clock_correction").to_int() else continue
+    correction = Correction.of(seconds) else continue
   }
 
   switches

@@ -34,6 +34,13 @@ test "the held file keeps the switch's own time, and its correction beside it" {
   expect switches_in_held_file(sheet).get("North") == -90
 }
 
+test "a row whose cells have slipped doesn't set its switch's correction" {
+  var input = Input { records: [piece(2, thursday, 5)] }
+  input.corrections["North"] = -90
+  slipped = "North,B,2,no,2027-01-07,00:00:00,5,0100,0200,-90,Fragment 1 is missing,"
+  expect switches_in_held_file(Sheet.parse(held_text(input) + slipped)).get("North") == -90
+}
+
 test "a held fragment reads back the same, whatever is in its cells" {
   odd = each(
     "=1+1",
