@@ -21,7 +21,7 @@ pub live can_undo = @history.can_undo()
 pub live can_redo = @history.can_redo()
 
 // Makes a change as one step that can be undone, and saves it.
-pub fn change(make_change: fn(edit Workbench)) {
+pub fn change<E>(make_change: fn(edit Workbench) fails E) fails E {
   var next = copy @bench
   make_change(edit next)
   if next == @bench { return }

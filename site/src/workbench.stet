@@ -11,7 +11,7 @@ import ./rules/bands { Period, Schedule }
 import ./rules/billing { Tariff }
 import ./rules/fragments { CallId, Origin, Register }
 import ./rules/rounding { Rounding }
-import ./rules/stitch { Input, register_billed }
+import ./rules/stitch { Input, Outcome, register_billed }
 
 pub data Switch { key name: Text, mapping: Mapping = Mapping {}, correction: Correction = 0 }
 Switch is Json
@@ -195,46 +195,91 @@ pub fn Workbench.unmapped_batch(self) -> Text? {
   none
 }
 
+// Whether an input has just what a run held.
+fn carries_over(next: Input, closed: Outcome) -> Bool {
+  claim if result {
+    every call in closed.calls {
+      call.is_billed() or every record in call.records {
+        any carried in next.records { carried.fragment == record.fragment }
+      }
+    }
+  }
+
+  claim if result { next.seconds() == closed.held_seconds() }
+
+  held = closed.held_fragments()
+  arrived = next.records.map(record => record.fragment)
+  has_rows = next.unreadable.size == closed.unreadable.size
+    and every i in 0..closed.unreadable.size {
+      next.unreadable[i].call == closed.unreadable[i].call
+        and next.unreadable[i].seconds == closed.unreadable[i].seconds
+    }
+
+  prove arrived.sum(fragment => Int(fragment.seconds))
+    == next.records.sum(record => Int(record.fragment.seconds))
+  prove if has_rows {
+    next.unreadable.sum(row => Int(row.seconds else 0))
+      == closed.unreadable.sum(row => Int(row.seconds else 0))
+  }
+
+  arrived == held and has_rows
+}
+
+pub data NotCarriedOver {}
+
 // Keeps the run's files, and begins the next run with just what was held.
-pub fn Workbench.close_run(edit self) {
+pub fn Workbench.close_run(edit self) fails NotCarriedOver {
   spec closed = (old self).run()
+  claim if fails { identical(self, old self) }
+  claim identical(@switches, old @switches) and @tariff == old @tariff
 
   // The register gains just the calls that were billed, with their fragments, and forgets none.
   claim every id, settled in old @register { @register.get(id) == settled }
-  claim every id: CallId {
+  claim fails or every id: CallId {
     @register.has(id)
       == ((old @register).has(id)
         or any call in closed.outcome.calls { call.id == id and call.is_billed() })
   }
 
-  claim every call in closed.outcome.calls {
+  claim fails or every call in closed.outcome.calls {
     every record in call.records {
       fragments.was_billed(record.fragment, @register) == call.is_billed()
     }
   }
 
   // What's kept is the run that was shown, and earlier runs stay as they were.
-  claim @closed_runs.size == old @closed_runs.size + 1
-    and (old @closed_runs).is_prefix_of(@closed_runs)
-  claim @closed_runs.last() is some(kept)
-    and kept.balance == closed.balance
-    and kept.billable_file == exports.billable_file(closed.outcome)
-  claim identical(@switches, old @switches) and @tariff == old @tariff
+  claim (old @closed_runs).is_prefix_of(@closed_runs)
+  claim if succeeds {
+    @closed_runs.size == old @closed_runs.size + 1
+      and @closed_runs.last() is some(kept)
+      and kept.balance == closed.balance
+      and kept.billable_file == exports.billable_file(closed.outcome)
+  }
+
+  // The next run begins with the seconds that this one held, and no fragment that came is lost.
+  claim fails or @input().seconds() == closed.balance.held
+  claim fails or every record in (old self).input().records {
+    fragments.was_billed(record.fragment, @register)
+      or any carried in @input().records { carried.fragment == record.fragment }
+  }
 
   number = @run_number()
   Run { outcome, balance } = @run()
   held_file = exports.held_file(outcome, @corrections())
-  register_billed(edit @register, outcome.calls, number)
-
-  @batches.clear()
+  var next = Workbench { ..self, batches: [] }
+  register_billed(edit next.register, outcome.calls, number)
   if outcome.calls.any(call => not call.is_billed()) or not outcome.unreadable.is_empty() {
-    @batches.push(Batch { name: "Held from run {number}", switch: none, text: held_file })
+    next.batches.push(Batch { name: "Held from run {number}", switch: none, text: held_file })
   }
 
-  @closed_runs.push(ClosedRun {
+  next.closed_runs.push(ClosedRun {
     number,
     balance,
     billable_file: exports.billable_file(outcome),
     held_file,
   })
+
+  // No proof follows a cell through the file's text, so it's read back before the batches go.
+  if not carries_over(next.input(), outcome) { fail NotCarriedOver {} }
+  self = next
 }

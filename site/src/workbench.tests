@@ -168,3 +168,42 @@ test "a switch that's known only from a held file with no correction isn't bille
   bench.put_batch(Batch { ..batch("resent", "{opening}\n{ending}"), switch })
   expect bench.run().balance == Balance { input: 137, billed: 7, duplicate: 130 }
 }
+
+test "a run isn't closed if its held file would lose a fragment" {
+  // The page can't name a switch like this, which splits each of its held rows in two.
+  var bench = Workbench {}
+  bench.put_batch(Batch { ..batch("monday", opening), switch: "No\nrth" })
+  expect bench.close_run() fails NotCarriedOver {}
+  expect bench.run_number() == 1 and bench.run().balance.input == 107
+}
+
+const scraps: List<Text> = [
+  "A", "7", ",", ";", "|", "\t", "\"", "'", "=", "+", "-", "@", " ", "\u{a0}", "\u{feff}", "\u{0}",
+  "\u{b}", "\u{2028}", "é", "\r", "\n", "＝",
+]
+
+fn scrawl(picks: [u8]) -> Text {
+  picks.first_items(12).map(pick => "{scraps[Int(pick) % scraps.size]}").join("")
+}
+
+test "whatever is pasted, all that's held is carried over" (
+  rows: List<(List<u8>, List<u8>, Bool)>,
+) {
+  var bench = Workbench {}
+  bench.put_batch(batch("first", opening))
+  for (reference, loose, is_quoted) in rows.first_items(8) {
+    cell: Text = if is_quoted {
+      "\"{scrawl(reference).replace("\"", "\"\"")}\""
+    } else {
+      scrawl(reference)
+    }
+
+    bench.put_batch(batch("more", "{cell},2,N,2027-01-04 09:00:00,30\n{scrawl(loose)}"))
+  }
+
+  held = bench.run().balance.held
+  for _ in 0..2 {
+    bench.close_run()
+    expect bench.run().balance == Balance { input: held, held }
+  }
+}

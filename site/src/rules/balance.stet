@@ -23,11 +23,14 @@ pub fn Run.of(input: Input, tariff: Tariff) -> Run {
     every record in call.records { not fragments.was_billed(record.fragment, input.register) }
   }
 
+  // The only copy of a fragment is never discarded.
+  claim every record in input.records {
+    fragments.was_billed(record.fragment, input.register) or result.outcome.has(record.fragment)
+  }
+
   claim result.balance.input
     == result.balance.billed + result.balance.held + result.balance.duplicate
-  claim result.balance.input
-    == input.records.sum(record => Int(record.fragment.seconds))
-      + input.unreadable.sum(row => Int(row.seconds else 0))
+  claim result.balance.input == input.seconds()
   claim result.balance.billed
     == result.outcome.calls.sum(call => if call.is_billed() { call.accounted() } else { 0 })
   claim result.balance.held == result.outcome.held_seconds()

@@ -1,7 +1,7 @@
 // A whole run, from the records that were read to the calls that are billed or held.
 import ./billing { Line, Tariff }
 import ./chain { Flaw }
-import ./fragments { CallId, Length, Ordinal, Origin, Record, Register, Repeat, Settled }
+import ./fragments { CallId, Fragment, Length, Ordinal, Origin, Record, Register, Repeat, Settled }
 
 // A row that isn't a fragment, with as much of it as could be read. `text` is the row as it came.
 pub data Unreadable {
@@ -66,6 +66,11 @@ pub data Input {
   register: Register = Map(),
 }
 
+pub spec fn Input.seconds(self) -> Int {
+  @records.sum(record => Int(record.fragment.seconds))
+    + @unreadable.sum(row => Int(row.seconds else 0))
+}
+
 pub type Fate = billed(List<Line>) | held(Flaw)
 
 // `records` are in the order of their numbers, without repeats.
@@ -119,6 +124,29 @@ pub spec fn Call.accounted(self) -> Int {
 pub spec fn Outcome.held_seconds(self) -> Int {
   @calls.sum(call => if call.is_billed() { 0 } else { call.accounted() })
     + @unreadable.sum(row => Int(row.seconds else 0))
+}
+
+pub fn Outcome.held_fragments(self) -> List<Fragment> {
+  claim every call in @calls {
+    call.is_billed() or every record in call.records { result.has(record.fragment) }
+  }
+
+  claim result.sum(fragment => Int(fragment.seconds))
+    == @calls.sum(call => if call.is_billed() { 0 } else { call.accounted() })
+
+  var held = List<Fragment>()
+  for call in @calls {
+    if not call.is_billed() { held.append(call.records.map(record => record.fragment)) }
+  }
+
+  held
+}
+
+// Whether a fragment is in one of the run's calls.
+pub spec fn Outcome.has(self, fragment: Fragment) -> Bool {
+  any call in @calls {
+    any kept in call.records { kept.fragment == fragment }
+  }
 }
 
 // What has to be true of a call before it's billed.

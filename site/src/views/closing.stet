@@ -61,7 +61,14 @@ pub view CloseRun(number: Int) {
   live unmapped = state.bench.unmapped_batch()
 
   fn close_run() {
-    state.change(bench => bench.close_run())
+    state.change(bench => bench.close_run()) catch _ {
+      toasts.show(
+        "The run stays open, since its held file wouldn't keep all that's held.",
+        kind: :error,
+      )
+      return
+    }
+
     toasts.show("Run {number} is closed. Its files are under Closed runs.", kind: :success)
     editors.close()
   }

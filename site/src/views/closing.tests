@@ -1,6 +1,8 @@
+import json
 import test_tabs { BrowserTab, css, open_tab }
 import ../pages { figures, open_empty, sample_figures }
 import ../sample
+import ../workbench { Batch }
 
 with test_tabs
 
@@ -91,4 +93,15 @@ test "two tabs can't both close a run, and closing can be undone" {
   expect not second.is_visible("Close the run")
   first.click("Undo")
   expect figures(first) == sample_figures
+}
+
+test "a run whose held file would lose a fragment stays open, and says so" {
+  var bench = sample.bench()
+  bench.put_batch(Batch { ..sample.late_batch(), switch: "Har\nbour" })
+  tab = open_tab("/")
+  tab.store_file("workbench/current", json.encode(bench).bytes)
+  tab.reload()
+  for button in ["Close run 1", "Close the run"] { tab.click(button) }
+  expect tab.is_visible("The run stays open, since its held file wouldn't keep all that's held.")
+  expect tab.count(css(".closed-run")) == 0 and figures(tab)[0] == "26,726 s"
 }
