@@ -1,0 +1,270 @@
+// Runs the workbench beside a plain model of README.md's rules, from pasted text to exported lines,
+// over several runs. The model calls none of the program's code.
+import ./formats/mapping { Field, Mapping }
+import ./rules/balance { Balance }
+import ./rules/rounding { Rounding }
+import ./workbench { Batch, Switch, Workbench }
+
+type Source = north | south
+type Third = Int where 1 <= it <= 3
+
+table Version  | is_readable: Bool {
+  plain        | true
+  no_caller    | true
+  other_caller | true
+  late         | true
+  bad_start    | false
+  stray_quote  | false
+  slipped      | false
+}
+
+// Both switches have calls 1 to 3, and call n has n fragments.
+data Piece { source: Source, call: Third, number: Third, version: Version = :plain }
+
+fn Piece.seconds(self) -> Int { 20 + @call * 3 + @number }
+
+// The time of day on the switch's clock, shortly before peak hours end.
+fn Piece.start(self) -> Int {
+  earlier = (@number - 1) * (20 + @call * 3) + @number * (@number - 1) / 2
+  18 * 3600 - 40 + earlier + if @version is :late { 3 } else { 0 }
+}
+
+fn Piece.caller(self) -> Text {
+  match @version {
+    :no_caller => ""
+    :other_caller => "0999"
+    else => "010{@call}"
+  }
+}
+
+fn clock(second: Int) -> Text {
+  [second / 3600, second / 60 % 60, second % 60].map(part => part.zero_pad(2)).join(":")
+}
+
+fn Piece.row(self) -> Text {
+  time: Text = match @version {
+    :bad_start => "noon"
+    :stray_quote => "\"{clock(@start())}"
+    :slipped => "{clock(@start())},extra"
+    else => clock(@start())
+  }
+
+  is_last = @number == @call
+  rest = "{time},C{@call},{@caller()},+44 20"
+  match @source {
+    :north => "{@seconds()},{@number},{if is_last { "Y" } else { "N" }},2027-01-04,{rest}"
+    :south =>
+      "0:{@seconds()},{@number - 1},{if is_last { "END" } else { "Y" }},4/1/27,{rest}".replace(
+        ",",
+        ";",
+      )
+  }
+}
+
+const fields: List<Field> = [
+  :seconds, :number, :ending, :start, :start_time, :reference, :caller, :called,
+]
+
+fn set_up() -> Workbench {
+  columns = Map.of(fields, field => (field, "{field.name}"))
+  south = Mapping { columns, date_order: :day_first, counts_from_zero: true, last_marks: ["END"] }
+  Workbench {
+    switches: [
+      Switch { name: "north", mapping: Mapping { columns, last_marks: ["Y"] } },
+      Switch { name: "south", mapping: south },
+    ],
+  }
+}
+
+fn batch_of(source: Source, pieces: [Piece]) -> Batch {
+  header = fields.map(field => "{field.name}").join(if source is :north { "," } else { ";" })
+  rows = pieces.map(piece => piece.row()).join("\n")
+  Batch { name: "pasted", switch: source.name, text: "{header}\n{rows}" }
+}
+
+// Deletes each line that the run names as unreadable, as an analyst would.
+fn delete_unreadable(edit bench: Workbench) {
+  origins = bench.run().outcome.unreadable.map(row => row.origin)
+  for batch in copy bench.batches {
+    var text = ""
+    for i, line in batch.text.lines() {
+      is_spoiled = origins.any(origin => origin.batch == batch.name and origin.line == i + 1)
+      if not is_spoiled { text.add("{line}\n") }
+    }
+
+    bench.put_batch(Batch { ..batch, text }, replacing: batch.name)
+  }
+}
+
+data Model {
+  arrived: List<Piece> = [],
+  billed: List<Piece> = [],
+  last_held: List<Piece> = [],
+  corrections: List<Int> = [0, 0],
+  rounding: Rounding = Rounding {},
+  slack: Int = 2,
+}
+
+data Verdict { billed: List<Piece> = [], held: List<Piece> = [], lines: List<Text> = [] }
+
+fn Model.judge(self) -> Verdict {
+  var verdict = Verdict { held: @arrived.filter(piece => not piece.version.is_readable) }
+  for source in Source.all {
+    for call in 1..=3 {
+      own = @arrived.filter(piece => piece.source == source and piece.call == call)
+      fresh = Set.of(own.filter(piece => piece.version.is_readable and not @billed.has(piece)))
+      pieces = fresh.keys().sorted_by(piece => piece.number)
+      is_billed = pieces.size == call
+        and own.all(piece => piece.version.is_readable)
+        and not @billed.any(piece => piece.source == source and piece.call == call)
+        and @is_chain(pieces)
+      if is_billed {
+        verdict.billed.extend(pieces)
+        verdict.lines.append(@lines_of(pieces))
+      } else {
+        verdict.held.extend(pieces)
+      }
+    }
+  }
+
+  verdict
+}
+
+fn Model.is_chain(self, pieces: [Piece]) -> Bool {
+  for i, piece in pieces {
+    if piece.number != i + 1 { return false }
+    if i == 0 { continue }
+    gap = piece.start() - pieces[i - 1].start() - pieces[i - 1].seconds()
+    if gap.abs() > @slack { return false }
+  }
+
+  callers(pieces).size <= 1
+}
+
+fn callers(pieces: [Piece]) -> List<Text> {
+  Set.of(pieces.map(piece => piece.caller())).keys().filter(caller => caller != "")
+}
+
+fn seconds_in(pieces: [Piece]) -> Int { pieces.sum(piece => piece.seconds()) }
+
+fn Model.lines_of(self, pieces: [Piece]) -> List<Text> {
+  first = pieces[0]
+  start = first.start() + @corrections[Int(first.source)]
+  end = start + seconds_in(pieces)
+  var rounded = Int(@rounding.first)
+  while rounded < end - start { rounded += @rounding.next }
+
+  parts = [("peak", start, min(end, 18 * 3600)), ("off_peak", max(start, 18 * 3600), end)].filter(
+    ((_, from, to)) => from < to
+  )
+  carrier = if @rounding.carrier is :first_line { 0 } else { parts.size - 1 }
+  call = "{first.source.name},C{first.call},{callers(pieces).join("")},+44 20"
+  List.filled_by(parts.size, i => {
+    (band, from, to) = parts[i]
+    added = if i == carrier { rounded - (end - start) } else { 0 }
+    times = "2027-01-04 {clock(from)},2027-01-04 {clock(to)}"
+    line = "{call},{i + 1},{band},{times},{to - from},{added},{to - from + added}"
+
+    // A row with a + in it has all of its cells in quotes, for the sake of spreadsheets.
+    "\"{line.replace(",", "\",\"")}\""
+  })
+}
+
+type Slack = Int where 2 <= it <= 3
+
+type Step =
+  | send_call(Source, Third)
+  | send_ending(Source, Third)
+  | send_opening(Source, Third)
+  | send(Piece)
+  | correct(Source, i8)
+  | set_tariff(Rounding, Slack)
+  | delete_unreadable
+  | add_last_held_file
+  | close
+
+fn paste(edit bench: Workbench, edit model: Model, source: Source, pieces: [Piece]) {
+  bench.put_batch(batch_of(source, pieces))
+  model.arrived.extend(pieces)
+}
+
+fn call_of(source: Source, call: Third) -> List<Piece> {
+  List.filled_by(call, i => Piece { source, call, number: call - i })
+}
+
+fn take_step(edit bench: Workbench, edit model: Model, step: Step) {
+  match step {
+    :send_call(source, call) => paste(edit bench, edit model, source, call_of(source, call))
+    :send_ending(source, call) => paste(edit bench, edit model, source, call_of(source, call)[..1])
+    :send_opening(source, call) => paste(edit bench, edit model, source, call_of(source, call)[1..])
+    :send(piece) => paste(edit bench, edit model, piece.source, [
+      Piece { ..piece, number: min(piece.number, piece.call) },
+    ])
+    :correct(source, seconds) => {
+      bench.switches[Int(source)].correction = Int(seconds)
+      model.corrections[Int(source)] = seconds
+    }
+    :set_tariff(rounding, slack) => {
+      bench.tariff.rounding = rounding
+      bench.tariff.tolerance = slack
+      model.rounding = rounding
+      model.slack = slack
+    }
+    :delete_unreadable => {
+      delete_unreadable(edit bench)
+      model.arrived.retain(piece => piece.version.is_readable)
+    }
+    :add_last_held_file => if bench.closed_runs.last() is some(run) {
+      bench.put_batch(Batch { name: "held", switch: none, text: run.held_file })
+      model.arrived.extend(model.last_held)
+    }
+    :close => {
+      verdict = model.judge()
+      bench.close_run()
+      file = bench.closed_runs[bench.closed_runs.size - 1].billable_file
+      expect file.lines()[1..].map(line => "{line}").sorted() == verdict.lines.sorted()
+      model.billed.extend(verdict.billed)
+      model.arrived = verdict.held
+      model.last_held = verdict.held
+    }
+  }
+}
+
+fn expect_agreement(steps: [Step]) -> Workbench {
+  var bench = set_up(), model = Model {}
+  for step in steps + [Step.close] {
+    take_step(edit bench, edit model, step)
+    verdict = model.judge()
+    (input, billed, held) =
+      (seconds_in(model.arrived), seconds_in(verdict.billed), seconds_in(verdict.held))
+    expect bench.run().balance == Balance { input, billed, held, duplicate: input - billed - held }
+  }
+
+  bench
+}
+
+test "the workbench agrees with a plain model, over several runs" (steps: List<Step>) {
+  _ = expect_agreement(steps.first_items(40))
+}
+
+// Few generated runs spoil a call, carry it over, mend it and then resend it.
+test "a call with any odd fragment agrees with the model, from run to run" {
+  source = each(Source.north, Source.south)
+  odd = Piece { source, call: 3, number: 3, version: each(Version.all) }
+  bench = expect_agreement([
+    :correct(source, -15),
+    :send(odd),
+    :close,
+    :send_opening(source, 3),
+    :correct(source, 9),
+    :close,
+    :add_last_held_file,
+    :set_tariff(Rounding { first: 30, next: 6 }, 3),
+    :close,
+    :delete_unreadable,
+    :send_call(source, 3),
+    :close,
+    :send_call(source, 3),
+  ])
+  expect bench.register.size == if odd.version is :other_caller { 0 } else { 1 }
+}
