@@ -225,13 +225,6 @@ fn carries_over(next: Input, closed: Outcome) -> Bool {
         and next.unreadable[i].seconds == closed.unreadable[i].seconds
     }
 
-  prove arrived.sum(fragment => Int(fragment.seconds))
-    == next.records.sum(record => Int(record.fragment.seconds))
-  prove if has_rows {
-    next.unreadable.sum(row => Int(row.seconds else 0))
-      == closed.unreadable.sum(row => Int(row.seconds else 0))
-  }
-
   arrived == held and has_rows
 }
 

@@ -74,6 +74,7 @@ pub fn sift(records: [Record], register: Register) -> Sifted {
   var kept = List<Record>(), repeats = List<Repeat>()
   var places = Map<Fragment, Int>()
   for record in records {
+    // `places` leads from each fragment that has been seen to its first arrival.
     invariant every seen, place in places {
       0 <= place < kept.size and kept[place].fragment == seen
     }
