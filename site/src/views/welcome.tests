@@ -1,0 +1,38 @@
+import test_tabs { BrowserTab, css, open_tab }
+import ../pages { add_north_batch, figures, open_empty, opening }
+
+with test_tabs
+
+fn begin_batch(tab: BrowserTab, switch: Str, rows: Str) {
+  tab.click("Add batch")
+  tab.paste("Records", "ref,seq,last,start,secs\n{rows}")
+  tab.type("From switch", switch)
+  tab.focus("Name")
+}
+
+test "a call that was billed beside the sample isn't billed again once that's cleared" {
+  set_time_limit(5m)
+  tab = open_tab("/")
+  begin_batch(tab, "North", opening)
+  for control in ["Clear the sample first", "Save batch", "Save switch"] { tab.click(control) }
+  for button in ["Close run 1", "Close the run"] { tab.click(button) }
+  if each(true, false) {
+    tab.click("Clear the sample")
+  } else {
+    begin_batch(tab, "South", "C,1,Y,2027-01-04 09:00:00,0")
+    for button in ["Save batch", "Save switch"] { tab.click(button) }
+  }
+
+  add_north_batch(tab, opening)
+  expect figures(tab)[1] == "0 s" and figures(tab)[3] == "107 s"
+  expect tab.is_visible("Billable lines of run 1") and not tab.is_visible("Clear the sample")
+}
+
+test "the tariff stays as it was set when the sample comes and goes" {
+  tab = open_empty()
+  tab.click("30/6")
+  for button in ["Load the sample", "Clear the sample"] {
+    tab.click(button)
+    expect tab.texts(css(".tariff [aria-pressed=true]")) == ["30/6"]
+  }
+}
