@@ -22,6 +22,20 @@ pub fn bench() -> Workbench {
   made
 }
 
+// Whether this is one of the made-up calls, which nobody pays for.
+pub fn has_call(id: CallId) -> Bool { calls.has(id) }
+
+// Whether a batch has nothing but made-up calls, even if it has been mended or carried over.
+pub fn has_batch(from: Workbench, batch: Batch) -> Bool {
+  from.entries_in(batch).all(entry => has_call(entry.call()))
+}
+
+const calls: List<CallId> = calls_in(bench())
+
+fn calls_in(made: Workbench) -> List<CallId> {
+  Set.of(made.batches.flat_map(batch => made.entries_in(batch)).map(entry => entry.call())).keys()
+}
+
 // One of the held calls that the late batch completes.
 pub const late_call = CallId { switch: "Harbour", reference: "H-4105" }
 

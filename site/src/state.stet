@@ -1,6 +1,7 @@
 // The saved workbench, and the run that follows from it.
 import storage
 import extra/undo
+import ./changes { Change }
 import ./diagram
 import ./rules/fragments { CallId }
 import ./rules/stitch { Call }
@@ -21,9 +22,9 @@ pub live can_undo = @history.can_undo()
 pub live can_redo = @history.can_redo()
 
 // Makes a change as one step that can be undone, and saves it.
-pub fn change<E>(make_change: fn(edit Workbench) fails E) fails E {
+pub fn change(wanted: Change) {
   var next = copy @bench
-  make_change(edit next)
+  changes.apply(edit next, wanted)
   if next == @bench { return }
   @history.record(@bench)
   @saved.set(storage_key, next)

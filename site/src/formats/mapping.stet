@@ -38,6 +38,13 @@ pub spec fn Entry.origin(self) -> Origin {
   }
 }
 
+pub fn Entry.call(self) -> CallId {
+  match self {
+    :record(record) => record.fragment.call
+    :unreadable(row) => row.call
+  }
+}
+
 pub fn Mapping.is_finished(self) -> Bool {
   Field.all.all(field => @columns.has(field) or not field.is_required)
     and not @last_marks.is_empty()

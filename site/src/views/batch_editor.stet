@@ -9,7 +9,7 @@ import ../editors
 import ../formats/exports
 import ../formats/sheet { Sheet, plain_text }
 import ../state
-import ../workbench { Batch, Workbench }
+import ../workbench { Batch }
 import ./editor { EditorDialog }
 
 // `line` is the one to draw attention to, if any.
@@ -35,11 +35,10 @@ pub view BatchEditor(batch: Batch?, line: Int?) {
       text: @text,
     }
 
-    starts_over = @offers_to_clear and @clears_sample
     is_mapped = state.bench.switch_named(source else "")?.mapping.is_finished() else false
-    state.change(bench => {
-      if starts_over { bench = Workbench { tariff: bench.tariff } }
-      bench.put_batch(saved, replacing: batch?.name)
+    state.change(match batch {
+      some(edited) => :edit_batch(edited.name, saved)
+      none => :add_batch(saved, clears_sample: @offers_to_clear and @clears_sample)
     })
 
     if source is some(unmapped) and not is_mapped {

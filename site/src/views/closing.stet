@@ -61,7 +61,7 @@ pub view CloseRun(number: Int) {
   live unmapped = state.bench.unmapped_batch()
 
   fn close_run() {
-    state.change(bench => bench.close_run()) catch _ {
+    state.change(:close_run) catch _ {
       toasts.show(
         "The run stays open, since its held file wouldn't keep all that's held.",
         kind: :error,

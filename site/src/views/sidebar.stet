@@ -4,9 +4,10 @@ import widgets/dialog
 import ../editors
 import ../formats/times
 import ../rules/balance { Balance }
+import ../rules/billing { Tariff }
 import ../rules/rounding { Rounding }
 import ../state
-import ../workbench { Batch, Switch, Workbench }
+import ../workbench { Batch, Switch }
 import ./closing { Export, download }
 import ./ledger { ShareBar }
 import ./week { Week }
@@ -36,7 +37,7 @@ action erase() {
     accept: "Erase",
     is_destructive: true,
   ) {
-    state.change(bench => bench = Workbench {})
+    state.change(:erase_everything)
   }
 }
 
@@ -74,7 +75,7 @@ view BatchItem(batch: Batch, share: Balance) {
       class="ghost icon small remove"
       aria-label="Remove {batch.name}"
       data-tip="Remove"
-      on.click={state.change(bench => bench.batches.retain(other => other.name != batch.name))}
+      on.click={state.change(:remove_batch(batch.name))}
     >
       <Icon name={icons.x}/>
     </button>
@@ -136,7 +137,7 @@ view TariffSummary() {
         rule = Rounding { ..usual, carrier: @tariff.rounding.carrier }
         <button
           aria-pressed={rule == @tariff.rounding}
-          on.click={state.change(bench => bench.tariff.rounding = rule)}
+          on.click={state.change(:set_tariff(Tariff { ..@tariff, rounding: rule }))}
         >
           {rule.label()}
         </button>

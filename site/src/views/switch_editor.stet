@@ -31,12 +31,12 @@ pub view SwitchEditor(switch: Switch) {
 
   fn save() {
     saved = Switch { name: switch.name, mapping: @draft, correction: @correction else return }
-    state.change(bench => bench.put_switch(saved))
+    state.change(:put_switch(saved))
     editors.close()
   }
 
   fn remove() {
-    state.change(bench => bench.switches.retain(other => other.name != switch.name))
+    state.change(:remove_switch(switch.name))
     editors.close()
   }
 

@@ -13,7 +13,7 @@ pub view TariffEditor() {
 
   fn save() {
     tariff = @draft.finish() catch _ { return }
-    state.change(bench => bench.tariff = tariff)
+    state.change(:set_tariff(tariff))
     editors.close()
   }
 

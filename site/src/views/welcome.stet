@@ -3,13 +3,12 @@ import icons { Icon }
 import ../editors
 import ../sample
 import ../state
-import ../workbench { Workbench }
 
 pub view SampleNotice() {
   live has_late_batch = state.bench.batch_named(sample.late_batch().name) is not none
 
   fn add_late_batch() {
-    state.change(bench => bench.put_batch(sample.late_batch()))
+    state.change(:add_batch(sample.late_batch(), clears_sample: false))
     state.show_call(sample.late_call)
   }
 
@@ -25,9 +24,7 @@ pub view SampleNotice() {
     if not @has_late_batch {
       <button class="small" on.click={add_late_batch()}>"Add the late batch"</button>
     }
-    <button class="small ghost" on.click={state.change(bench => bench = Workbench {})}>
-      "Clear the sample"
-    </button>
+    <button class="small ghost" on.click={state.change(:clear_sample)}>"Clear the sample"</button>
   </div>
 }
 
@@ -49,9 +46,7 @@ pub view Welcome() {
     <div class="row">
       <button class="primary" on.click={editors.open(:new_batch)}>"Paste a batch"</button>
       if state.bench.switches.is_empty() {
-        <button class="ghost" on.click={state.change(bench => bench = sample.bench())}>
-          "Load the sample"
-        </button>
+        <button class="ghost" on.click={state.change(:load_sample)}>"Load the sample"</button>
       }
     </div>
   </section>

@@ -1,0 +1,55 @@
+// Every change that the page can make to the workbench, and what none of them may lose.
+import ./rules/billing { Tariff }
+import ./sample
+import ./workbench { Batch, Switch, Workbench }
+
+pub type Change =
+  | add_batch(batch: Batch, clears_sample: Bool)
+  | edit_batch(name: Text, batch: Batch)
+  | remove_batch(name: Text)
+  | put_switch(Switch)
+  | remove_switch(name: Text)
+  | set_tariff(Tariff)
+  | close_run
+  | load_sample
+  | clear_sample
+  | erase_everything
+
+pub fn apply(edit bench: Workbench, change: Change) {
+  // Once a real call has been billed, it's remembered, and so are the files of every run.
+  claim change is :erase_everything or every id, settled in old bench.register {
+    sample.has_call(id)
+      or (bench.register.get(id) == settled
+        and (old bench.closed_runs).is_prefix_of(bench.closed_runs))
+  }
+
+  // A batch of real records goes only if it's the one that's changed, or its run is closed.
+  claim change is :close_run | :erase_everything or every batch in old bench.batches {
+    sample.has_batch(old bench, batch) or change.is_about(batch) or bench.batches.has(batch)
+  }
+
+  claim change is :set_tariff(_) | :erase_everything or bench.tariff == old bench.tariff
+
+  match change {
+    :add_batch(batch, clears_sample) => {
+      if clears_sample { bench = Workbench { tariff: bench.tariff } }
+      bench.put_batch(batch)
+    }
+    :edit_batch(name, batch) => bench.put_batch(batch, replacing: name)
+    :remove_batch(name) => bench.batches.retain(other => other.name != name)
+    :put_switch(switch) => bench.put_switch(switch)
+    :remove_switch(name) => bench.switches.retain(other => other.name != name)
+    :set_tariff(tariff) => bench.tariff = tariff
+    :close_run => bench.close_run()
+    :load_sample => bench = sample.bench()
+    :clear_sample => bench = Workbench {}
+    :erase_everything => bench = Workbench {}
+  }
+}
+
+spec fn Change.is_about(self, batch: Batch) -> Bool {
+  match self {
+    :edit_batch(name, _) | :remove_batch(name) => name == batch.name
+    else => false
+  }
+}
