@@ -32,7 +32,7 @@ pub fn apply(edit bench: Workbench, change: Change) {
 
   match change {
     :add_batch(batch, clears_sample) => {
-      if clears_sample { bench = Workbench { tariff: bench.tariff } }
+      if clears_sample { sample.clear(edit bench) }
       bench.put_batch(batch)
     }
     :edit_batch(name, batch) => bench.put_batch(batch, replacing: name)
@@ -41,8 +41,8 @@ pub fn apply(edit bench: Workbench, change: Change) {
     :remove_switch(name) => bench.switches.retain(other => other.name != name)
     :set_tariff(tariff) => bench.tariff = tariff
     :close_run => bench.close_run()
-    :load_sample => bench = sample.bench()
-    :clear_sample => bench = Workbench {}
+    :load_sample => sample.load(edit bench)
+    :clear_sample => sample.clear(edit bench)
     :erase_everything => bench = Workbench {}
   }
 }

@@ -22,12 +22,11 @@ pub fn bench() -> Workbench {
   made
 }
 
-// Whether this is one of the made-up calls, which nobody pays for.
-pub fn has_call(id: CallId) -> Bool { calls.has(id) }
+// One of the held calls that the late batch completes.
+pub const late_call = CallId { switch: "Harbour", reference: "H-4105" }
 
-// Whether a batch has nothing but made-up calls, even if it has been mended or carried over.
-pub fn has_batch(from: Workbench, batch: Batch) -> Bool {
-  from.entries_in(batch).all(entry => has_call(entry.call()))
+pub fn late_batch() -> Batch {
+  Batch { name: "harbour-0108.csv", switch: "Harbour", text: harbour_late }
 }
 
 const calls: List<CallId> = calls_in(bench())
@@ -36,9 +35,34 @@ fn calls_in(made: Workbench) -> List<CallId> {
   Set.of(made.batches.flat_map(batch => made.entries_in(batch)).map(entry => entry.call())).keys()
 }
 
-// One of the held calls that the late batch completes.
-pub const late_call = CallId { switch: "Harbour", reference: "H-4105" }
+// Whether this is one of the made-up calls, which nobody pays for.
+pub fn has_call(id: CallId) -> Bool { calls.has(id) }
 
-pub fn late_batch() -> Batch {
-  Batch { name: "harbour-0108.csv", switch: "Harbour", text: harbour_late }
+// Whether a batch has nothing but made-up calls, even if it has been mended or carried over.
+pub fn has_batch(from: Workbench, batch: Batch) -> Bool {
+  from.entries_in(batch).all(entry => has_call(entry.call()))
+}
+
+pub fn load(edit into: Workbench) {
+  require into.switches.is_empty() and into.batches.is_empty()
+
+  made = bench()
+  into = Workbench { ..into, switches: made.switches, batches: made.batches, is_sample: true }
+}
+
+// Takes out what's made up. Anything that has a real call in it is kept whole.
+pub fn clear(edit from: Workbench) {
+  has_real_runs = from.register.any((id, _) => not has_call(id))
+    or from.closed_runs.any(run => not has_batch(from, run.held_batch()))
+  real_batches = from.batches.filter(batch => not has_batch(from, batch))
+
+  from.batches = real_batches
+  if not has_real_runs {
+    from = Workbench { ..from, closed_runs: [], register: Map() }
+  }
+
+  from.switches = from.switches.filter(
+    switch => from.needs_switch(switch.name) or not calls.any(id => id.switch == switch.name)
+  )
+  from.is_sample = false
 }

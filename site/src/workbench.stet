@@ -23,6 +23,10 @@ Batch is Json
 pub data ClosedRun { key number: Int, balance: Balance, billable_file: Text, held_file: Text }
 ClosedRun is Json
 
+pub fn ClosedRun.held_batch(self) -> Batch {
+  Batch { name: "Held from run {@number}", switch: none, text: @held_file }
+}
+
 pub const office_hours = Period { weekdays: [0, 1, 2, 3, 4], from: 8 * 3600, to: 18 * 3600 }
 
 pub data Workbench {
@@ -268,19 +272,20 @@ pub fn Workbench.close_run(edit self) fails NotCarriedOver {
 
   number = @run_number()
   Run { outcome, balance } = @run()
-  held_file = exports.held_file(outcome, @corrections())
-  var next = Workbench { ..self, batches: [] }
-  register_billed(edit next.register, outcome.calls, number)
-  if outcome.calls.any(call => not call.is_billed()) or not outcome.unreadable.is_empty() {
-    next.batches.push(Batch { name: "Held from run {number}", switch: none, text: held_file })
-  }
-
-  next.closed_runs.push(ClosedRun {
+  finished = ClosedRun {
     number,
     balance,
     billable_file: exports.billable_file(outcome),
-    held_file,
-  })
+    held_file: exports.held_file(outcome, @corrections()),
+  }
+
+  var next = Workbench { ..self, batches: [] }
+  register_billed(edit next.register, outcome.calls, number)
+  if outcome.calls.any(call => not call.is_billed()) or not outcome.unreadable.is_empty() {
+    next.batches.push(finished.held_batch())
+  }
+
+  next.closed_runs.push(finished)
 
   // No proof follows a cell through the file's text, so it's read back before the batches go.
   if not carries_over(next.input(), outcome) { fail NotCarriedOver {} }
