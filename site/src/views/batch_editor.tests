@@ -91,3 +91,13 @@ test "a new switch can join the sample, and each resend is counted" {
   expect figures(tab) == ["25,256 s", "18,971 s", "4,127 s", "2,158 s"]
   expect tab.texts(css(".resent span")) == ["#1 resent ×2"]
 }
+
+test "Escape and then Tab leave the records, and keep them" {
+  set_time_limit(5m)
+  tab = open_tab("/")
+  tab.click("Add batch")
+  tab.paste("Records", "a,b\n1,2")
+  for key in ["escape", "tab"] { tab.press(key) }
+  expect tab.is_visible("Save batch")
+  expect tab.is_focused("Name") and tab.value("Records") == "a,b\n1,2"
+}
