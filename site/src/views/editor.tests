@@ -1,0 +1,33 @@
+import test_tabs { BrowserTab, css, open_tab }
+
+with test_tabs
+
+// A time's field takes a few presses of Tab. One that keeps that key is left by Escape first.
+fn move_on(tab: BrowserTab) {
+  here = tab.name_of(css(":focus"))
+  for _ in 0..5 {
+    tab.press("tab")
+    if tab.name_of(css(":focus")) != here { return }
+  }
+
+  for key in ["escape", "tab"] { tab.press(key) }
+}
+
+test "the keyboard alone gets through each editor" {
+  set_time_limit(5m)
+  (opener, accept) = each(
+    ("Edit valley-0107.txt", "Save batch"),
+    ("Set up Summit", "Save switch"),
+    ("Edit tariff", "Save tariff"),
+    ("Close run 1", "Close the run"),
+  )
+  tab = open_tab("/")
+  tab.press_in(opener, "enter")
+  for _ in 0..40 {
+    expect tab.is_visible(accept)
+    if tab.is_focused(accept) { break }
+    move_on(tab)
+  }
+
+  expect tab.is_focused(accept)
+}
