@@ -141,13 +141,16 @@ view Records(edit text: Text, line: Int?, on.open: Text) {
         <Icon name={icons.folder_open}/>"Open a file"
       </uploads.FileButton>
     </div>
+    // Escape frees Tab to leave the field, so it mustn't close the dialog too.
     <CodeField
       id="records"
       aria-label="Records"
       autofocus
       value={edit @text}
       marks={marks_on(@text, line)}
+      on.keydown.escape={event.prevent_default()}
     />
+    <small class="muted">"To leave the records by keyboard, press Escape and then Tab."</small>
     if not @problem.is_empty() { <p class="danger" role="alert">{@problem}</p> }
   </uploads.DropZone>
 }

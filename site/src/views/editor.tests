@@ -2,12 +2,15 @@ import test_tabs { BrowserTab, css, open_tab }
 
 with test_tabs
 
+// While a time field's picker has the focus, the field doesn't match :focus.
+fn focused(tab: BrowserTab) -> Text { tab.name_of(css(":focus, input:focus-within")) }
+
 // A time's field takes a few presses of Tab. One that keeps that key is left by Escape first.
 fn move_on(tab: BrowserTab) {
-  here = tab.name_of(css(":focus"))
+  here = focused(tab)
   for _ in 0..5 {
     tab.press("tab")
-    if tab.name_of(css(":focus")) != here { return }
+    if focused(tab) != here { return }
   }
 
   for key in ["escape", "tab"] { tab.press(key) }
