@@ -207,3 +207,10 @@ test "whatever is pasted, all that's held is carried over" (
     expect bench.run().balance == Balance { input: held, held }
   }
 }
+
+test "a first fragment isn't billed as a whole call because it's marked not_last" {
+  text = "ref,seq,not_last,start,secs\nA,1,Y,2027-01-04 09:00:00,900"
+  var bench = Workbench {}
+  bench.put_batch(Batch { name: "monday", switch: "North", text })
+  expect bench.run().balance == Balance { input: 900, held: 900 }
+}
