@@ -14,3 +14,33 @@ test "a yes in a column called partial isn't taken for an ending" {
   mapping = mapping_for(Sheet.parse("id,seq,partial\nA,1,Y"))
   expect mapping.columns.get(:ending) == "partial" and mapping.last_marks.is_empty()
 }
+
+// What a switch means by the column that tells where its calls end.
+type Meaning = is_last | is_not_last | number_of_last
+
+fn Meaning.names(self) -> List<Text> {
+  match self {
+    :is_last => ["last", "Final", "is_last", "isFinal", "last_flag", "FINAL IND"]
+    :is_not_last => [
+      "partial", "more", "not_last", "NotFinal", "non-final", "nonfinal", "before_last",
+      "final_to_come", "last_pending",
+    ]
+    :number_of_last => ["last_seq", "last_part", "final_leg", "LastFragment"]
+  }
+}
+
+test "a guess takes no fragment but a call's last for its ending, and knows a plain flag" {
+  meaning = each(Meaning.all)
+  (yes, no) = each(("Y", "N"), ("1", "0"), ("true", "false"))
+  (first, count) = (each(0, 1), each(1, 2, 3))
+  markers = List.filled_by(count, i => match meaning {
+    :is_last => "{if i == count - 1 { yes } else { no }}"
+    :is_not_last => "{if i == count - 1 { no } else { yes }}"
+    :number_of_last => "{first + count - 1}"
+  })
+
+  rows = List.filled_by(count, i => "A,{first + i},{markers[i]}").join("\n")
+  mapping = mapping_for(Sheet.parse("id,seq,{each(meaning.names())}\n{rows}"))
+  expect not markers[..count - 1].any(marker => mapping.last_marks.has(marker))
+  if meaning is :is_last { expect mapping.last_marks == [markers[count - 1]] }
+}
