@@ -57,10 +57,20 @@ fn likeliest_order(sheet: Sheet, mapping: Mapping) -> DateOrder {
     else :year_first
 }
 
-// A wrong guess here would release part of a call. So nothing is guessed for a column such as
-// "partial", in which "yes" means the opposite.
+// What may follow "last" or "final" in the name of a column in which yes means the last fragment.
+const flag_words: List<Text> = ["", "flag", "ind", "indicator"]
+const piece_words: List<Text> = ["fragment", "frag", "part", "piece", "leg", "record", "segment"]
+
+// A wrong guess here would release part of a call. So nothing is guessed unless the whole name is
+// known, since "yes" means the opposite in a column such as "partial" or "not_last".
 fn last_marks(sheet: Sheet, mapping: Mapping) -> List<Text> {
-  name = (mapping.columns.get(:ending) else "").lower_ascii()
-  if not (name.contains("last") or name.contains("final")) { return [] }
-  mapping.markers_in(sheet).filter(marker => usual_last_marks.has(marker.lower_ascii()))
+  words = (mapping.columns.get(:ending) else "").lower_ascii()
+  name = words.replace("_", "").replace("-", "").replace(" ", "")
+  subject = name.strip_prefix("is") else name
+  rest = subject.strip_prefix("last") else (subject.strip_prefix("final") else return [])
+  usual = mapping.markers_in(sheet).filter(marker => usual_last_marks.has(marker.lower_ascii()))
+  if flag_words.has(rest) { return usual }
+
+  // A 1 under "last_part" could be the last part's number.
+  if piece_words.has(rest) { usual.filter(marker => marker != "1") } else { [] }
 }
