@@ -214,3 +214,15 @@ test "a first fragment isn't billed as a whole call because it's marked not_last
   bench.put_batch(Batch { name: "monday", switch: "North", text })
   expect bench.run().balance == Balance { input: 900, held: 900 }
 }
+
+test "a call isn't billed to nobody because its batch has renamed the caller's column" {
+  var bench = Workbench {}
+  for (reference, caller) in [("A", "a_number"), ("B", "A_Number")] {
+    text = "ref,seq,last,start,secs,{caller}\n{reference},1,Y,2027-01-04 09:00:00,7,0100"
+    bench.put_batch(Batch { name: reference, switch: "North", text })
+  }
+
+  expect bench.run().outcome.calls.map(call => call.caller()) == ["0100"]
+  expect bench.run().balance == Balance { input: 14, billed: 7, held: 7 }
+  expect bench.unmapped_batch() == "B"
+}
