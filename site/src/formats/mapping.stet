@@ -79,7 +79,7 @@ pub fn Mapping.read(self, sheet: Sheet, switch: Str, batch: Str) -> List<Entry> 
 }
 
 // Whether or not a row can be read, it keeps its call, its origin and its seconds. It's a fragment
-// only if its cells are in place, and the last one only if its marker says so.
+// only if it has each mapped cell, in its place, and the last one only if its marker says so.
 pub spec fn Mapping.reads(
   self,
   sheet: Sheet,
@@ -102,6 +102,7 @@ pub spec fn Mapping.reads(
   is_kept
     and not row.has_stray_quote
     and row.cells.size == sheet.columns.size
+    and (every _, column in @columns { sheet.columns.has(column) })
     and @read_number(@cell(sheet, row, :number)) == fragment.number
     and fragment.is_last == @last_marks.has(@cell(sheet, row, :ending))
     and times.read_instant(@start_text(sheet, row), @date_order) == fragment.start
