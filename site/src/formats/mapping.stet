@@ -60,11 +60,15 @@ pub fn Mapping.markers_in(self, sheet: Sheet) -> List<Text> {
   Set.of(sheet.rows.map(row => @cell(sheet, row, :ending))).keys()
 }
 
-// Returns the first field that the sheet has to have, and doesn't.
+// Returns the first field that's required or mapped, and has no column in the sheet.
 pub fn Mapping.lacking(self, sheet: Sheet) -> Field? {
   for field in Field.all {
-    is_found = @columns.get(field) is some(name) and sheet.columns.has(name)
-    if field.is_required and not is_found { return field }
+    is_lacking = match @columns.get(field) {
+      some(name) => not sheet.columns.has(name)
+      none => field.is_required
+    }
+
+    if is_lacking { return field }
   }
 
   none

@@ -1,5 +1,6 @@
 fn plain_mapping() -> Mapping {
-  Mapping { columns: Map.of(Field.all, field => (field, "{field.name}")), last_marks: ["Y"] }
+  fields: List<Field> = [:reference, :number, :ending, :start, :seconds, :caller]
+  Mapping { columns: Map.of(fields, field => (field, "{field.name}")), last_marks: ["Y"] }
 }
 
 fn read_line(line: Str, mapping: Mapping) -> Entry {
@@ -47,6 +48,7 @@ test "an unreadable row says why, and keeps its seconds" {
 
 test "a missing column is named" {
   var mapping = plain_mapping()
-  mapping.columns[:ending] = "flag"
-  expect refusal("A,1,Y,2027-01-04 09:30:05,5,", mapping).0 == "No column is mapped to “End marker”"
+  (field, label) = each((Field.ending, "End marker"), (Field.called, "Called number"))
+  mapping.columns[field] = "flag"
+  expect refusal("A,1,Y,2027-01-04 09:30:05,5,", mapping).0 == "No column is mapped to “{label}”"
 }
