@@ -101,3 +101,14 @@ test "Escape and then Tab leave the records, and keep them" {
   expect tab.is_visible("Save batch")
   expect tab.is_focused("Name") and tab.value("Records") == "a,b\n1,2"
 }
+
+test "an editor that was left open doesn't overwrite another tab's batch of the same name" {
+  set_time_limit(5m)
+  (first, second) = (open_empty(), open_tab("/"))
+  add_north_batch(first, opening)
+  first.click("Edit Pasted batch")
+  for button in ["Close run 1", "Close the run"] { second.click(button) }
+  add_north_batch(second, ending)
+  first.click("Save batch")
+  expect figures(first) == ["237 s", "130 s", "0 s", "107 s"]
+}
