@@ -5,7 +5,7 @@ import ./workbench { Batch, Switch, Workbench }
 
 pub type Change =
   | add_batch(batch: Batch, clears_sample: Bool)
-  | edit_batch(name: Text, batch: Batch)
+  | edit_batch(opened: Batch, edited: Batch)
   | remove_batch(name: Text)
   | put_switch(Switch)
   | remove_switch(name: Text)
@@ -23,7 +23,8 @@ pub fn apply(edit bench: Workbench, change: Change) {
         and (old bench.closed_runs).is_prefix_of(bench.closed_runs))
   }
 
-  // A batch of real records goes only if it's the one that's changed, or its run is closed.
+  // A batch of real records goes only if it's removed, its run is closed, or it's edited by someone
+  // who saw it as it is.
   claim change is :close_run | :erase_everything or every batch in old bench.batches {
     sample.has_batch(old bench, batch) or change.is_about(batch) or bench.batches.has(batch)
   }
@@ -35,7 +36,7 @@ pub fn apply(edit bench: Workbench, change: Change) {
       if clears_sample { sample.clear(edit bench) }
       bench.put_batch(batch)
     }
-    :edit_batch(name, batch) => bench.put_batch(batch, replacing: name)
+    :edit_batch(opened, edited) => bench.put_batch(edited, replacing: opened.name)
     :remove_batch(name) => bench.batches.retain(other => other.name != name)
     :put_switch(switch) => bench.put_switch(switch)
     :remove_switch(name) => bench.switches.retain(other => other.name != name)
@@ -49,7 +50,8 @@ pub fn apply(edit bench: Workbench, change: Change) {
 
 spec fn Change.is_about(self, batch: Batch) -> Bool {
   match self {
-    :edit_batch(name, _) | :remove_batch(name) => name == batch.name
+    :edit_batch(opened, _) => opened == batch
+    :remove_batch(name) => name == batch.name
     else => false
   }
 }

@@ -14,6 +14,7 @@ import ./editor { EditorDialog }
 
 // `line` is the one to draw attention to, if any.
 pub view BatchEditor(batch: Batch?, line: Int?) {
+  var opened: Batch? = batch
   var text = plain_text(batch?.text else "")
   var name: Text = batch?.name else ""
   var typed_switch: Text? = batch?.switch
@@ -36,8 +37,8 @@ pub view BatchEditor(batch: Batch?, line: Int?) {
     }
 
     is_mapped = state.bench.switch_named(source else "")?.mapping.is_finished() else false
-    state.change(match batch {
-      some(edited) => :edit_batch(edited.name, saved)
+    state.change(match @opened {
+      some(original) => :edit_batch(original, saved)
       none => :add_batch(saved, clears_sample: @offers_to_clear and @clears_sample)
     })
 
