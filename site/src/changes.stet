@@ -36,7 +36,7 @@ pub fn apply(edit bench: Workbench, change: Change) {
       if clears_sample { sample.clear(edit bench) }
       bench.put_batch(batch)
     }
-    :edit_batch(opened, edited) => bench.put_batch(edited, replacing: opened.name)
+    :edit_batch(opened, edited) => bench.put_batch(edited, replacing: opened)
     :remove_batch(name) => bench.batches.retain(other => other.name != name)
     :put_switch(switch) => bench.put_switch(switch)
     :remove_switch(name) => bench.switches.retain(other => other.name != name)

@@ -92,7 +92,7 @@ fn delete_unreadable(edit bench: Workbench) {
       if not is_spoiled { text.add("{line}\n") }
     }
 
-    bench.put_batch(Batch { ..batch, text }, replacing: batch.name)
+    bench.put_batch(Batch { ..batch, text }, replacing: batch)
   }
 }
 

@@ -65,28 +65,29 @@ pub fn Workbench.batch_named(self, name: Str) -> read Batch? {
   @batches.first_where(batch => batch.name == name)
 }
 
-// Adds a batch, or puts it in the place of the one that it's `replacing`. A name that's taken gets
-// a number, since a record's origin has to lead to just one batch.
-pub fn Workbench.put_batch(edit self, take batch: Batch, replacing: Str? = none) {
+// Adds a batch, or puts it in the place of the one that it's `replacing`, unless another tab has
+// changed that one. A name that's taken gets a number, since a record's origin has to lead to just
+// one batch.
+pub fn Workbench.put_batch(edit self, take batch: Batch, replacing: Batch? = none) {
   // The text is kept as it was pasted, and no other batch is lost or overwritten.
   claim any put in @batches {
     put.text == (old batch).text and put.switch == (old batch).switch
   }
 
-  claim every other in old @batches { replacing == other.name or @batches.has(other) }
+  claim every other in old @batches { replacing == other or @batches.has(other) }
   claim @batches.size
-    == old @batches.size + if (old @batches).any(other => replacing == other.name) { 0 } else { 1 }
+    == old @batches.size + if (old @batches).any(other => replacing == other) { 0 } else { 1 }
   claim identical(self, Workbench { ..old self, switches: @switches, batches: @batches })
 
   wanted = copy batch.name
   var count = 1
-  while replacing != batch.name and @batch_named(batch.name) is not none {
+  while @batches.any(other => other.name == batch.name and replacing != other) {
     count += 1
     batch.name = "{wanted} ({count})"
   }
 
   @meet_switches(batch)
-  match @batches.find_where(other => replacing == other.name) {
+  match @batches.find_where(other => replacing == other) {
     some(place) => @batches[place] = batch
     none => @batches.push(batch)
   }

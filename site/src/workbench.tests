@@ -10,9 +10,16 @@ const ending = "A,2,Y,2027-01-04 18:00:40,30"
 test "batches get different names, and an edited one keeps its place" {
   var bench = Workbench {}
   for _ in 0..3 { bench.put_batch(batch("a", opening)) }
-  bench.put_batch(batch("a", ending), replacing: "a")
+  bench.put_batch(batch("a", ending), replacing: batch("a", opening))
   expect bench.batches.map(each_batch => "{each_batch.name}") == ["a", "a (2)", "a (3)"]
   expect bench.batches[0] == batch("a", ending)
+}
+
+test "an edit of a batch that has changed meanwhile is added beside it" {
+  var bench = Workbench {}
+  bench.put_batch(batch("a", ending))
+  bench.put_batch(batch("a", "mended"), replacing: batch("a", opening))
+  expect bench.batches == [batch("a", ending), batch("a (2)", "mended")]
 }
 
 test "a held file brings its switch's correction to another workbench" {
