@@ -233,3 +233,16 @@ test "a call isn't billed to nobody because its batch has renamed the caller's c
   expect bench.run().balance == Balance { input: 14, billed: 7, held: 7 }
   expect bench.unmapped_batch() == "B"
 }
+
+test "a call isn't billed to the party that it called because a second header swaps the two" {
+  text = """
+    ref,seq,last,start,secs,caller,called
+    A,1,Y,2027-01-04 09:00:00,7,0100,0200
+    ref,seq,last,start,secs,called,caller
+    B,1,Y,2027-01-04 09:00:00,9,0200,0100
+    """
+  var bench = Workbench {}
+  bench.put_batch(Batch { name: "two days", switch: "North", text })
+  expect bench.run().outcome.calls.map(call => call.caller()) == ["0100"]
+  expect bench.run().balance == Balance { input: 16, billed: 7, held: 9 }
+}
