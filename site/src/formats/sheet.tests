@@ -26,3 +26,29 @@ test "a stray quote spoils only its own line" {
 
 expect Sheet.parse("time,,time\n1,2,3").columns == ["time", "Column 2", "Column 3"]
 expect Sheet.parse(" \n").rows.is_empty()
+
+const names: List<Text> = ["ref", "secs", "caller", "called"]
+
+// Each file has a header, in which two names may have changed places, and one row.
+test "however files are joined, a row fits just if it lies under the batch's first header" (
+  swaps: List<(u8, u8)>,
+) {
+  orders = swaps.first_items(6).map(((a, b)) => {
+    var order: List<Int> = [0, 1, 2, 3]
+    order.swap(Int(a) % 4, Int(b) % 4)
+    order
+  })
+
+  files = orders.map(order => {
+    "{order.map(i => "{names[i]}").join(",")}\n{order.map(i => "{i}").join(",")}\n"
+  })
+
+  sheet = Sheet.parse(files.join(""))
+  for file, order in orders {
+    row = sheet.rows.first_where(found => found.line == file * 2 + 2) else panic("a row was lost")
+    expect sheet.fits(row) == (order == orders[0])
+    if sheet.fits(row) {
+      expect names.map(name => sheet.cell(row, name)) == ["0", "1", "2", "3"]
+    }
+  }
+}
