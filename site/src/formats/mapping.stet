@@ -106,6 +106,7 @@ pub spec fn Mapping.reads(
   is_kept
     and not row.has_stray_quote
     and row.cells.size == sheet.columns.size
+    and not sheet.under_other_header.has(row.line)
     and (every _, column in @columns { sheet.columns.has(column) })
     and @read_number(@cell(sheet, row, :number)) == fragment.number
     and fragment.is_last == @last_marks.has(@cell(sheet, row, :ending))
@@ -142,6 +143,10 @@ pub fn Mapping.start_text(self, sheet: Sheet, row: Row) -> Text {
 
 fn Mapping.shape_problem(self, sheet: Sheet, row: Row) -> Text? {
   if row.has_stray_quote { return "A quote is out of place" }
+  if sheet.under_other_header.has(row.line) {
+    return "The header has changed, so this needs a batch of its own"
+  }
+
   if @lacking(sheet) is some(field) { return "No column is mapped to “{field.label}”" }
   if row.cells.size == sheet.columns.size { return none }
   "The row has {row.cells.size.with_noun("cell", "cells")}, not {sheet.columns.size}"

@@ -4,7 +4,9 @@ import csv
 
 // If the line isn't valid CSV, it `has_stray_quote`, and its cells are only a best guess.
 pub data Row { line: Int, text: Text, cells: List<Text>, has_stray_quote: Bool = false }
-pub data Sheet { columns: List<Text>, rows: List<Row> }
+
+// The lines `under_other_header` come from a file with other columns, and include its header.
+pub data Sheet { columns: List<Text>, rows: List<Row>, under_other_header: Set<Int> = Set() }
 
 // Drops byte-order marks, and ends every line in the same way.
 pub fn plain_text(text: Str) -> Text {
@@ -51,9 +53,26 @@ pub fn Sheet.parse(text: Str) -> Sheet {
     return Sheet { columns: List.filled_by(first.size, i => "Column {i + 1}"), rows }
   }
 
+  under_other_header = lines_under_other_header(rows, first)
+
   // A batch that's pasted twice has its header twice.
   rows.retain(row => row.cells != first)
-  Sheet { columns: told_apart(first), rows }
+  Sheet { columns: told_apart(first), rows, under_other_header }
+}
+
+// Another header has to share half of this one's names, or any remark in a batch would count.
+fn lines_under_other_header(rows: [Row], header: [Text]) -> Set<Int> {
+  names = header.filter(name => not name.is_empty())
+  var lines = Set<Int>(), is_under_other = false
+  for row in rows {
+    if is_header(row.cells) and names.count(name => row.cells.has(name)) * 2 >= names.size {
+      is_under_other = row.cells != header
+    }
+
+    if is_under_other { lines.add(row.line) }
+  }
+
+  lines
 }
 
 // Returns "" if there's no such column, or the row is too short to have it.
@@ -77,7 +96,9 @@ fn split(line: Int, text: Str, separator: csv.Separator) -> Row {
 
 // Whether each of the row's cells can be trusted to lie in its own column.
 pub fn Sheet.fits(self, row: Row) -> Bool {
-  not row.has_stray_quote and row.cells.size == @columns.size
+  not row.has_stray_quote
+    and row.cells.size == @columns.size
+    and not @under_other_header.has(row.line)
 }
 
 // Every record has a number or a time in some cell, and a header has neither.

@@ -18,6 +18,11 @@ test "a header that comes again is passed over" {
   expect Sheet.parse("id,secs\nA,5\nid,secs\nA,5").rows.map(row => row.line) == [2, 4]
 }
 
+test "a remark or an empty row isn't taken for another header" {
+  sheet = Sheet.parse("id,seq,secs,,,\n{each("End of file", ",,,,,", "?,?,secs")}\nA,1,5,,,")
+  expect sheet.fits(sheet.rows[1])
+}
+
 test "a stray quote spoils only its own line" {
   rows = Sheet.parse("id,secs\nA,4\n\"B,5\nC,6").rows
   expect rows.map(row => row.has_stray_quote) == [false, true, false]
