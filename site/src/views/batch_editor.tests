@@ -112,3 +112,15 @@ test "an editor that was left open doesn't overwrite another tab's batch of the 
   first.click("Save batch")
   expect figures(first) == ["237 s", "130 s", "0 s", "107 s"]
 }
+
+test "a file that takes another's place gives the batch its own name" {
+  set_time_limit(5m)
+  tab = open_empty()
+  tab.click("Add batch")
+  for name in ["monday.csv", "tuesday.csv"] {
+    tab.add_file(name, "text/csv", name.bytes)
+    tab.drop_files(css(".records"), [name])
+  }
+
+  expect tab.value("Records") == "tuesday.csv" and tab.value("Name") == "tuesday.csv"
+}
