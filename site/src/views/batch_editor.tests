@@ -124,3 +124,27 @@ test "a file that takes another's place gives the batch its own name" {
 
   expect tab.value("Records") == "tuesday.csv" and tab.value("Name") == "tuesday.csv"
 }
+
+type Naming = open_monday | open_tuesday | type_a_name
+
+test "after any two steps, a batch has the name that was typed, or else its file's" {
+  set_time_limit(5m)
+  tab = open_empty()
+  for name in ["open_monday", "open_tuesday"] { tab.add_file(name, "text/csv", name.bytes) }
+  for first in Naming.all {
+    for second in Naming.all {
+      tab.click("Add batch")
+      for step in [first, second] {
+        if step is :type_a_name {
+          tab.type("Name", "Mine")
+        } else {
+          tab.drop_files(css(".records"), [step.name])
+        }
+      }
+
+      is_named = first is :type_a_name or second is :type_a_name
+      expect tab.value("Name") == if is_named { "Mine" } else { second.name }
+      tab.click("Cancel")
+    }
+  }
+}
