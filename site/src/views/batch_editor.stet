@@ -17,6 +17,7 @@ pub view BatchEditor(batch: Batch?, line: Int?) {
   var opened: Batch? = batch
   var text = plain_text(batch?.text else "")
   var name: Text = batch?.name else ""
+  var file_name = ""
   var typed_switch: Text? = batch?.switch
   var clears_sample = true
 
@@ -27,6 +28,12 @@ pub view BatchEditor(batch: Batch?, line: Int?) {
   live can_save = not @sheet.rows.is_empty() and (@is_held_file or not @switch.is_blank())
   live offers_to_clear =
     state.bench.is_sample and batch is none and @can_save and @known_switch is none
+
+  // A name that was typed is kept, and one that came from a file follows the file.
+  fn name_after(file: Str) {
+    if @name.is_blank() or @name == @file_name { @name = file }
+    @file_name = file
+  }
 
   fn save() {
     source: Text? = if @is_held_file { none } else { some(@known_switch else "{@switch.trim()}") }
@@ -56,7 +63,7 @@ pub view BatchEditor(batch: Batch?, line: Int?) {
     is_wide={true}
     on.accept={save()}
   >
-    <Records text={edit @text} line={line} on.open={if @name.is_blank() { @name = value }}/>
+    <Records text={edit @text} line={line} on.open={name_after(value)}/>
     <p class="found" role="status">{findings(@sheet)}</p>
     <div class="fields">
       <label class="double">"Name" <input value={edit @name} placeholder="Pasted batch"/></label>
