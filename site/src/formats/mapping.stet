@@ -62,6 +62,8 @@ pub fn Mapping.markers_in(self, sheet: Sheet) -> List<Text> {
 
 // Returns the first field that's required or mapped, and has no column in the sheet.
 pub fn Mapping.lacking(self, sheet: Sheet) -> Field? {
+  claim result is not none or every _, column in @columns { sheet.columns.has(column) }
+
   for field in Field.all {
     is_lacking = match @columns.get(field) {
       some(name) => not sheet.columns.has(name)
