@@ -12,14 +12,31 @@ pub fn open_empty() -> BrowserTab {
   tab
 }
 
-// Pastes rows from the switch North, and accepts the guessed mapping if it's asked for one.
-pub fn add_north_batch(tab: BrowserTab, rows: Str) {
+// Pastes rows from the switch North. If it isn't mapped yet, that leaves its dialog open.
+pub fn paste_north_batch(tab: BrowserTab, rows: Str) {
   tab.click("Add batch")
   tab.paste("Records", "ref,seq,last,start,secs\n{rows}")
   tab.type("From switch", "North")
   tab.focus("Name")
   tab.click("Save batch")
+}
+
+// The same, but the guessed mapping is saved.
+pub fn add_north_batch(tab: BrowserTab, rows: Str) {
+  paste_north_batch(tab, rows)
   if tab.is_visible("Save switch") { tab.click("Save switch") }
+}
+
+// Opens the tab Billable lines, which has to have one row, and returns that.
+pub fn only_line(tab: BrowserTab) -> Text {
+  tab.click("Billable lines 1")
+  tab.texts(css(".results tbody tr")).join("\n")
+}
+
+// Returns the text of the file that a button downloads.
+pub fn download(tab: BrowserTab, button: Str) -> Text {
+  tab.click(button)
+  (tab.downloads().last() else panic("nothing was downloaded")).text()
 }
 
 // Call B is whole, and call A waits for its ending.

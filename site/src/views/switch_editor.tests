@@ -1,5 +1,5 @@
 import test_tabs { css, open_tab, role }
-import ../pages { figures, sample_figures }
+import ../pages { download, figures, only_line, open_empty, paste_north_batch, sample_figures }
 
 with test_tabs
 
@@ -64,4 +64,57 @@ test "a switch can be removed only if nothing names it" {
   expect not tab.is_visible("Remove this switch")
   for button in ["Cancel", "Set up Valley", "Remove this switch"] { tab.click(button) }
   expect tab.texts(css(".switches strong")) == ["Harbour", "Summit"]
+}
+
+test "a mapping that was cancelled bills nothing until it's saved" {
+  set_time_limit(5m)
+  tab = open_empty()
+  paste_north_batch(tab, "A,1,Y,2027-01-04 10:00:00,90")
+  tab.click("Cancel")
+  for _ in 0..2 {
+    expect figures(tab) == ["90 s", "0 s", "90 s", "0 s"]
+    expect download(tab, "Export billable lines").lines().size == 1
+    expect tab.has_text(css(".bench .waiting"), "North is waiting")
+    tab.click("Close run 1")
+    expect tab.is_disabled("Close the run")
+    expect tab.has_text(css("dialog .waiting"), "North is waiting")
+    tab.reload()
+  }
+
+  tab.click("Map North")
+  expect tab.has_text(css("dialog"), "A duration is read as seconds")
+  tab.click("Save switch")
+  expect only_line(tab) == "A North Peak 2027-01-04 10:00:00 2027-01-04 10:01:30 90 30 120"
+  expect tab.count(css(".waiting")) == 0
+}
+
+test "dates that fit day first and month first wait for a choice" {
+  set_time_limit(5m)
+  (order, line) = each(
+    ("Month first (01/31/2027)", "Peak 2027-01-05 10:00:00 2027-01-05 10:01:30"),
+    ("Day first (31/01/2027)", "Off-peak 2027-05-01 10:00:00 2027-05-01 10:01:30"),
+  )
+  tab = open_empty()
+  paste_north_batch(tab, "A,1,Y,01/05/2027 10:00:00,90")
+  expect tab.value("Dates are written") == "" and tab.is_disabled("Save switch")
+  tab.click("Cancel")
+  tab.reload()
+  tab.click("Set up North")
+  expect tab.value("Dates are written") == "" and tab.is_disabled("Save switch")
+  tab.type("Dates are written", order)
+  tab.click("Save switch")
+  expect only_line(tab) == "A North {line} 90 30 120"
+
+  // The choice is asked for just once.
+  tab.click("Set up North")
+  expect not tab.is_disabled("Save switch")
+}
+
+test "dates that fit only day first have that chosen" {
+  set_time_limit(5m)
+  tab = open_empty()
+  paste_north_batch(tab, "A,1,Y,13/01/2027 10:00:00,90")
+  expect tab.value("Dates are written") == "day_first"
+  tab.click("Save switch")
+  expect only_line(tab) == "A North Peak 2027-01-13 10:00:00 2027-01-13 10:01:30 90 30 120"
 }
