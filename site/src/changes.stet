@@ -29,6 +29,13 @@ pub fn apply(edit bench: Workbench, change: Change) {
     sample.has_batch(old bench, batch) or change.is_about(batch) or bench.batches.has(batch)
   }
 
+  // Apart from the sample's, a mapping counts as saved only because someone saved that very one.
+  claim change is :load_sample or every switch in bench.switches {
+    not switch.has_saved_mapping()
+      or (old bench.switches).has(switch)
+      or change == :put_switch(switch)
+  }
+
   claim change is :set_tariff(_) | :erase_everything or bench.tariff == old bench.tariff
 
   match change {

@@ -13,8 +13,17 @@ import ./rules/fragments { CallId, Origin, Register }
 import ./rules/rounding { Rounding }
 import ./rules/stitch { Input, Outcome, register_billed }
 
-pub data Switch { key name: Text, mapping: Mapping = Mapping {}, correction: Correction = 0 }
+pub data Switch {
+  key name: Text,
+  mapping: Mapping = Mapping {},
+  correction: Correction = 0,
+  is_confirmed: Bool? = none,
+}
+
 Switch is Json
+
+// Older work doesn't say whether a mapping was saved or only guessed, so a finished one counts.
+pub fn Switch.has_saved_mapping(self) -> Bool { @is_confirmed else @mapping.is_finished() }
 
 // A held file has no `switch`, since each of its rows names its own.
 pub data Batch { key name: Text, switch: Text?, text: Text }
@@ -125,6 +134,12 @@ pub fn Workbench.needs_switch(self, name: Str) -> Bool {
   })
 }
 
+// Whether a batch comes from a switch whose mapping has yet to be saved. A held file needs none.
+pub fn Workbench.is_waiting(self, batch: Batch) -> Bool {
+  name = batch.switch else return false
+  not (@switch_named(name)?.has_saved_mapping() else false)
+}
+
 pub fn Workbench.entries_in(self, batch: Batch) -> List<Entry> {
   spec pasted = Sheet.parse(batch.text)
   claim result.size == pasted.rows.size
@@ -137,6 +152,11 @@ pub fn Workbench.entries_in(self, batch: Batch) -> List<Entry> {
     known.name == source and every i, row in pasted.rows {
       known.mapping.reads(pasted, row, source, batch.name, result[i])
     }
+  }
+
+  // A guess makes no fragments.
+  claim if @is_waiting(batch) {
+    every entry in result { entry is :unreadable(_) }
   }
 
   sheet = Sheet.parse(batch.text)
@@ -240,6 +260,7 @@ pub fn Workbench.close_run(edit self) fails NotCarriedOver {
   spec closed = (old self).run()
   claim if fails { identical(self, old self) }
   claim identical(@switches, old @switches) and @tariff == old @tariff
+  claim fails or every batch in old @batches { not (old self).is_waiting(batch) }
 
   // The register gains just the calls that were billed, with their fragments, and forgets none.
   claim every id, settled in old @register { @register.get(id) == settled }
