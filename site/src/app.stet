@@ -12,6 +12,7 @@ import ./views/sidebar { Sidebar }
 import ./views/switch_editor { SwitchEditor }
 import ./views/tariff_editor { TariffEditor }
 import ./views/top_bar { TopBar }
+import ./views/warnings { WaitingSwitches }
 import ./views/welcome { SampleNotice, Welcome }
 
 view Page() {
@@ -25,6 +26,7 @@ view Page() {
       </p>
     }
     if state.bench.is_sample { <SampleNotice/> }
+    <WaitingSwitches/>
     <Sidebar/>
     <main>
       if state.bench.batches.is_empty() {

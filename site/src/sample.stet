@@ -19,6 +19,7 @@ pub fn bench() -> Workbench {
   made.switches[1].mapping.last_marks = ["RELEASE"]
   made.switches[1].correction = -95
   made.switches[2].correction = 3600
+  for edit switch in made.switches { switch.is_confirmed = true }
   made
 }
 

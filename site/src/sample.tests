@@ -3,6 +3,11 @@ fn own_batch(switch: Str, marker: Str) -> Batch {
   Batch { name: "mine", switch, text }
 }
 
+fn add_mapped(edit to: Workbench, batch: Batch) {
+  to.put_batch(batch)
+  for edit switch in to.switches { switch.is_confirmed = true }
+}
+
 test "nothing is left of a sample that has only been tried out" {
   var tried = bench()
   tried.put_batch(late_batch())
@@ -15,7 +20,7 @@ test "nothing is left of a sample that has only been tried out" {
 test "a real batch outlasts the sample, even if its switch has a sample's name" {
   own = own_batch(each("North", "Harbour"), "Y")
   var mixed = bench()
-  mixed.put_batch(own)
+  add_mapped(edit mixed, own)
   clear(edit mixed)
   expect mixed.batches == [own] and mixed.switches.map(switch => some(switch.name)) == [own.switch]
   expect mixed.run().balance.billed == 7
@@ -23,7 +28,7 @@ test "a real batch outlasts the sample, even if its switch has a sample's name" 
 
 test "a closed run with a real call outlasts the sample, whether that was billed or held" {
   var mixed = bench()
-  mixed.put_batch(own_batch("North", each("Y", "N")))
+  add_mapped(edit mixed, own_batch("North", each("Y", "N")))
   mixed.close_run()
   mixed.batches = []
   var cleared = copy mixed

@@ -107,7 +107,10 @@ fn Workbench.meet_switches(edit self, batch: Batch) {
   sheet = Sheet.parse(batch.text)
   if batch.switch is some(name) {
     var switch = @switch_named(name) else Switch { name }
-    if switch.mapping.columns.is_empty() { switch.mapping = guess.mapping_for(sheet) }
+    if switch.mapping.columns.is_empty() {
+      switch = Switch { ..switch, mapping: guess.mapping_for(sheet), is_confirmed: false }
+    }
+
     @put_switch(switch)
     return
   }
@@ -140,6 +143,10 @@ pub fn Workbench.is_waiting(self, batch: Batch) -> Bool {
   not (@switch_named(name)?.has_saved_mapping() else false)
 }
 
+pub fn Workbench.waiting_switches(self) -> List<Text> {
+  Set.of(@batches.filter_map(batch => if @is_waiting(batch) { batch.switch } else { none })).keys()
+}
+
 pub fn Workbench.entries_in(self, batch: Batch) -> List<Entry> {
   spec pasted = Sheet.parse(batch.text)
   claim result.size == pasted.rows.size
@@ -166,7 +173,8 @@ pub fn Workbench.entries_in(self, batch: Batch) -> List<Entry> {
     written => @spelling_of(written) else written,
   )
   switch = @switch_named(name) else Switch { name }
-  switch.mapping.read(sheet, name, batch.name)
+  if switch.has_saved_mapping() { return switch.mapping.read(sheet, name, batch.name) }
+  switch.mapping.hold(sheet, name, batch.name, "Its switch's mapping hasn't been saved")
 }
 
 pub fn Workbench.corrections(self) -> Map<Text, Int> {
@@ -253,10 +261,11 @@ fn carries_over(next: Input, closed: Outcome) -> Bool {
   arrived == held and has_rows
 }
 
+pub data StillWaiting {}
 pub data NotCarriedOver {}
 
 // Keeps the run's files, and begins the next run with just what was held.
-pub fn Workbench.close_run(edit self) fails NotCarriedOver {
+pub fn Workbench.close_run(edit self) fails StillWaiting | NotCarriedOver {
   spec closed = (old self).run()
   claim if fails { identical(self, old self) }
   claim identical(@switches, old @switches) and @tariff == old @tariff
@@ -291,6 +300,8 @@ pub fn Workbench.close_run(edit self) fails NotCarriedOver {
     fragments.was_billed(record.fragment, @register)
       or any carried in @input().records { carried.fragment == record.fragment }
   }
+
+  if @batches.any(batch => @is_waiting(batch)) { fail StillWaiting {} }
 
   number = @run_number()
   Run { outcome, balance } = @run()

@@ -4,6 +4,14 @@ fn batch(name: Str, rows: Str) -> Batch {
   Batch { name, switch: "North", text: "ref,seq,last,start,secs\n{rows}" }
 }
 
+// Adds a batch, and saves whatever mapping was guessed for it.
+fn put_mapped(edit bench: Workbench, added: Batch) {
+  bench.put_batch(added)
+  for edit switch in bench.switches {
+    if added.switch == switch.name { switch.is_confirmed = true }
+  }
+}
+
 const opening = "A,1,N,2027-01-04 17:59:00,100\nB,1,Y,2027-01-04 09:00:00,7"
 const ending = "A,2,Y,2027-01-04 18:00:40,30"
 
@@ -24,19 +32,19 @@ test "an edit of a batch that has changed meanwhile is added beside it" {
 
 test "a held file brings its switch's correction to another workbench" {
   var first = Workbench {}, second = Workbench {}
-  first.put_batch(batch("monday", opening))
+  put_mapped(edit first, batch("monday", opening))
   first.switches[0].correction = -20
   text = exports.held_file(first.run().outcome, first.corrections())
 
   second.put_batch(Batch { name: "held", switch: none, text })
   expect second.run().balance == Balance { input: 100, held: 100 }
-  second.put_batch(batch("tuesday", ending))
+  put_mapped(edit second, batch("tuesday", ending))
   expect second.run().outcome.calls[0].lines().map(line => line.billable()) == [80, 100]
 }
 
 test "a held file doesn't undo a correction that was made since" {
   var bench = Workbench {}
-  bench.put_batch(batch("monday", opening))
+  put_mapped(edit bench, batch("monday", opening))
   text = exports.held_file(bench.run().outcome, bench.corrections())
   bench.switches[0].correction = 30
   bench.put_batch(Batch { name: "held", switch: none, text })
@@ -46,10 +54,10 @@ test "a held file doesn't undo a correction that was made since" {
 
 test "a closed run hands on what's held, and knows what it billed" {
   var bench = Workbench {}
-  bench.put_batch(batch("monday", opening))
+  put_mapped(edit bench, batch("monday", opening))
   bench.close_run()
   expect bench.run().balance == Balance { input: 100, held: 100 }
-  bench.put_batch(batch("tuesday", "{opening}\n{ending}"))
+  put_mapped(edit bench, batch("tuesday", "{opening}\n{ending}"))
   expect bench.run().balance == Balance { input: 237, billed: 130, duplicate: 107 }
   bench.close_run()
   expect bench.batches.is_empty() and bench.run_number() == 3
@@ -57,7 +65,7 @@ test "a closed run hands on what's held, and knows what it billed" {
 
 test "an unreadable row is held from run to run" {
   var bench = Workbench {}
-  bench.put_batch(batch("monday", "A,1,Y,noon,40\nB,1,Y,2027-01-04 09:00:00,2,extra\n\"C,1"))
+  put_mapped(edit bench, batch("monday", "A,1,Y,noon,40\nB,1,Y,2027-01-04 09:00:00,2,extra\n\"C,1"))
   for _ in 0..2 { bench.close_run() }
   expect bench.run().balance == Balance { input: 42, held: 42 }
   expect bench.run().outcome.unreadable[2].text == "\"C,1"
@@ -84,8 +92,9 @@ test "however fragments are resent and spread over runs, each whole call is bill
 
     if number > call { continue }
     start = times.stamp(1_799_085_540 + number * 25)
-    bench.put_batch(
-      batch("rows", "{call},{number},{if number == call { "Y" } else { "N" }},{start},25")
+    put_mapped(
+      edit bench,
+      batch("rows", "{call},{number},{if number == call { "Y" } else { "N" }},{start},25"),
     )
     seen.add((call, number))
   }
@@ -104,7 +113,7 @@ test "however fragments are resent and spread over runs, each whole call is bill
 test "an old held file bills nothing again, however it spells the switch" {
   var bench = Workbench {}
   for rows in [opening, ending] {
-    bench.put_batch(batch("rows", rows))
+    put_mapped(edit bench, batch("rows", rows))
     bench.close_run()
   }
 
@@ -121,7 +130,7 @@ test "a row with a stray quote holds its call, in this run and the next" {
     `"A",2,Y,2027-01-04 10:00:09,9"`,
   )
   var bench = Workbench {}
-  bench.put_batch(batch("monday", "A,1,Y,2027-01-04 10:00:00,9\n{spoiled}"))
+  put_mapped(edit bench, batch("monday", "A,1,Y,2027-01-04 10:00:00,9\n{spoiled}"))
   for _ in 0..2 {
     run = bench.run()
     expect run.balance == Balance { input: 18, held: 18 }
@@ -132,11 +141,11 @@ test "a row with a stray quote holds its call, in this run and the next" {
 
 test "a held file's row that's spoiled in editing holds its call, and keeps its text" {
   var bench = Workbench {}
-  bench.put_batch(batch("monday", opening))
+  put_mapped(edit bench, batch("monday", opening))
   bench.close_run()
   spoiled = each(`North,A,1,no,"2027-01-04 17:59:00`, "North,A,1,no,2027-01-04,17:59:00")
   bench.batches[0].text = bench.batches[0].text.replace("North,A,1,no,2027-01-04 17:59:00", spoiled)
-  bench.put_batch(batch("tuesday", "A,1,Y,2027-01-04 09:00:00,7"))
+  put_mapped(edit bench, batch("tuesday", "A,1,Y,2027-01-04 09:00:00,7"))
   bench.close_run()
   outcome = bench.run().outcome
   expect outcome.calls.map(call => call.fate) == [:held(:unreadable_row)]
@@ -148,8 +157,13 @@ test "a row whose reference has slipped out of its column holds its call, and no
   whole = ["A", "AB"].map(reference => "1,Y,2027-01-04 10:00:00,{reference},9").join("\n")
   header = "seq,last,start,ref,secs"
   var bench = Workbench {}
-  bench.put_batch(Batch { name: "north", switch: "North", text: "{header}\n{whole}\n{slipped}" })
-  bench.put_batch(Batch { name: "south", switch: "South", text: "{header}\n{whole}" })
+  put_mapped(edit bench, Batch {
+    name: "north",
+    switch: "North",
+    text: "{header}\n{whole}\n{slipped}",
+  })
+
+  put_mapped(edit bench, Batch { name: "south", switch: "South", text: "{header}\n{whole}" })
   expect bench.run().outcome.calls.map(call => call.is_billed()) == [false, true, true, true]
   bench.close_run()
   expect bench.run().outcome.calls.map(call => call.fate) == [:held(:unreadable_row)]
@@ -158,13 +172,13 @@ test "a row whose reference has slipped out of its column holds its call, and no
 test "a row whose cells are in place doesn't hold a call that's named like one of them" {
   var bench = Workbench {}
   spoiled = each("7,1,Y,noon,9", "7,?,Y,2027-01-04 10:00:00,9")
-  bench.put_batch(batch("monday", "9,1,Y,2027-01-04 10:00:00,5\n{spoiled}"))
+  put_mapped(edit bench, batch("monday", "9,1,Y,2027-01-04 10:00:00,5\n{spoiled}"))
   expect bench.run().balance == Balance { input: 14, billed: 5, held: 9 }
 }
 
 test "a switch that's known only from a held file with no correction isn't billed twice" {
   var first = Workbench {}, bench = Workbench {}
-  first.put_batch(batch("monday", "{opening}\n{ending}\nA,?,Y,noon,1"))
+  put_mapped(edit first, batch("monday", "{opening}\n{ending}\nA,?,Y,noon,1"))
   rows = exports.held_file(first.run().outcome, first.corrections()).lines()[..3].join("\n")
   bench.put_batch(Batch { name: "held", switch: none, text: rows.replace(",0,A row", ",,A row") })
   bench.close_run()
@@ -172,14 +186,14 @@ test "a switch that's known only from a held file with no correction isn't bille
 
   // This is how the page names the switch of a new batch.
   switch: Text = bench.spelling_of("north") else "north"
-  bench.put_batch(Batch { ..batch("resent", "{opening}\n{ending}"), switch })
+  put_mapped(edit bench, Batch { ..batch("resent", "{opening}\n{ending}"), switch })
   expect bench.run().balance == Balance { input: 137, billed: 7, duplicate: 130 }
 }
 
 test "a run isn't closed if its held file would lose a fragment" {
   // The page can't name a switch like this, which splits each of its held rows in two.
   var bench = Workbench {}
-  bench.put_batch(Batch { ..batch("monday", opening), switch: "No\nrth" })
+  put_mapped(edit bench, Batch { ..batch("monday", opening), switch: "No\nrth" })
   expect bench.close_run() fails NotCarriedOver {}
   expect bench.run_number() == 1 and bench.run().balance.input == 107
 }
@@ -197,7 +211,7 @@ test "whatever is pasted, all that's held is carried over" (
   rows: List<(List<u8>, List<u8>, Bool)>,
 ) {
   var bench = Workbench {}
-  bench.put_batch(batch("first", opening))
+  put_mapped(edit bench, batch("first", opening))
   for (reference, loose, is_quoted) in rows.first_items(8) {
     cell: Text = if is_quoted {
       "\"{scrawl(reference).replace("\"", "\"\"")}\""
@@ -205,7 +219,7 @@ test "whatever is pasted, all that's held is carried over" (
       scrawl(reference)
     }
 
-    bench.put_batch(batch("more", "{cell},2,N,2027-01-04 09:00:00,30\n{scrawl(loose)}"))
+    put_mapped(edit bench, batch("more", "{cell},2,N,2027-01-04 09:00:00,30\n{scrawl(loose)}"))
   }
 
   held = bench.run().balance.held
@@ -218,7 +232,7 @@ test "whatever is pasted, all that's held is carried over" (
 test "a first fragment isn't billed as a whole call because it's marked not_last" {
   text = "ref,seq,not_last,start,secs\nA,1,Y,2027-01-04 09:00:00,900"
   var bench = Workbench {}
-  bench.put_batch(Batch { name: "monday", switch: "North", text })
+  put_mapped(edit bench, Batch { name: "monday", switch: "North", text })
   expect bench.run().balance == Balance { input: 900, held: 900 }
 }
 
@@ -226,7 +240,7 @@ test "a call isn't billed to nobody because its batch has renamed the caller's c
   var bench = Workbench {}
   for (reference, caller) in [("A", "a_number"), ("B", "A_Number")] {
     text = "ref,seq,last,start,secs,{caller}\n{reference},1,Y,2027-01-04 09:00:00,7,0100"
-    bench.put_batch(Batch { name: reference, switch: "North", text })
+    put_mapped(edit bench, Batch { name: reference, switch: "North", text })
   }
 
   expect bench.run().outcome.calls.map(call => call.caller()) == ["0100"]
@@ -242,7 +256,42 @@ test "a call isn't billed to the party that it called because a second header sw
     B,1,Y,2027-01-04 09:00:00,9,0200,0100
     """
   var bench = Workbench {}
-  bench.put_batch(Batch { name: "two days", switch: "North", text })
+  put_mapped(edit bench, Batch { name: "two days", switch: "North", text })
   expect bench.run().outcome.calls.map(call => call.caller()) == ["0100"]
   expect bench.run().balance == Balance { input: 16, billed: 7, held: 9 }
+}
+
+test "a switch's own rows wait for its mapping, though a held file's don't" {
+  var first = Workbench {}, bench = Workbench {}
+  put_mapped(edit first, batch("monday", "{opening}\n{ending}\nA,?,Y,noon,1"))
+  rows = exports.held_file(first.run().outcome, first.corrections()).lines()[..3].join("\n")
+  bench.put_batch(Batch { name: "held", switch: none, text: rows })
+  expect bench.waiting_switches().is_empty()
+
+  // Saving a switch that has no columns yet, to set its clock, doesn't vouch for a later guess.
+  if each(true, false) { bench.switches[0].is_confirmed = true }
+  for _ in 0..2 {
+    bench.put_batch(batch("tuesday", "C,1,Y,2027-01-04 09:00:00,7"))
+  }
+
+  expect bench.waiting_switches() == ["North"]
+  expect bench.run().balance == Balance { input: 144, billed: 130, held: 14 }
+  expect bench.close_run() fails StillWaiting {}
+}
+
+test "a guess isn't billed by way of an open run's held file" {
+  var first = Workbench {}, second = Workbench {}
+  first.put_batch(batch("monday", opening))
+  text = exports.held_file(first.run().outcome, first.corrections())
+  second.put_batch(Batch { name: "held", switch: none, text })
+  expect second.run().balance == Balance { input: 107, held: 107 }
+}
+
+// The page saved this before it told a guess from a saved mapping. South's has no last marker.
+const older_work: Str = embed "older_work.json"
+
+test "in older work, a finished mapping counts as saved and no other does" {
+  bench = json.decode<Workbench>(older_work)
+  expect bench.waiting_switches() == ["South"]
+  expect bench.run().balance == Balance { input: 4958, billed: 930, held: 4028 }
 }

@@ -1,4 +1,4 @@
-// A first mapping for a new switch, which the analyst is shown and can correct.
+// A first mapping for a new switch, which bills nothing until the analyst has saved it.
 import ./mapping { Field, Mapping }
 import ./sheet { Sheet }
 import ./times { DateOrder }
@@ -19,7 +19,8 @@ const usual_last_marks: List<Text> = ["y", "yes", "true", "1", "l", "last", "fin
 
 pub fn mapping_for(sheet: Sheet) -> Mapping {
   var mapping = Mapping { columns: columns_by_name(sheet.columns) }
-  mapping.date_order = likeliest_order(sheet, mapping)
+  starts = sheet.rows.map(row => mapping.start_text(sheet, row))
+  mapping.date_order = likeliest_order(starts)
   mapping.counts_from_zero = sheet.rows.any(row => mapping.cell(sheet, row, :number).to_int() == 0)
   mapping.last_marks = last_marks(sheet, mapping)
   mapping
@@ -51,10 +52,23 @@ fn best_match(names: [Text], words: Str) -> Text? {
   none
 }
 
-fn likeliest_order(sheet: Sheet, mapping: Mapping) -> DateOrder {
-  starts = sheet.rows.first_items(200).map(row => mapping.start_text(sheet, row))
-  DateOrder.all.min_by(order => starts.count(start => times.read_instant(start, order) is none))
-    else :year_first
+fn likeliest_order(starts: [Text]) -> DateOrder {
+  DateOrder.all.min_by(order => misfits(starts.first_items(200), order)) else :year_first
+}
+
+fn misfits(starts: [Text], order: DateOrder) -> Int {
+  starts.count(start => times.read_instant(start, order) is none)
+}
+
+// The order to offer for these starts, which is none if day first and month first fit as well.
+pub fn date_order(starts: [Text]) -> DateOrder? {
+  likeliest = likeliest_order(starts)
+  if likeliest is :year_first | :unix { return likeliest }
+
+  // The one date that tells them apart may be anywhere.
+  (by_day, by_month) = (misfits(starts, :day_first), misfits(starts, :month_first))
+  if by_day == by_month { return none }
+  if by_day < by_month { DateOrder.day_first } else { DateOrder.month_first }
 }
 
 // What may follow "last" or "final" in the name of a column in which yes means the last fragment.

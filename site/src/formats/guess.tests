@@ -44,3 +44,22 @@ test "a guess takes no fragment but a call's last for its ending, and knows a pl
   expect not markers[..count - 1].any(marker => mapping.last_marks.has(marker))
   if meaning is :is_last { expect mapping.last_marks == [markers[count - 1]] }
 }
+
+type Day = Int where 1 <= it <= 28
+type Month = Int where 1 <= it <= 12
+
+test "day first or month first is offered just if some date, however late, rules out the other" (
+  dates: List<(Day, Month)>,
+) {
+  order = each(DateOrder.day_first, DateOrder.month_first)
+  written = dates.map(((day, month)) => {
+    (first, second) = if order is :day_first { (day, month) } else { (month, day) }
+    "{first.zero_pad(2)}/{second.zero_pad(2)}/2027 10:00:00"
+  })
+
+  starts: List<Text> = List.filled_by(each(1, 201), _ => "01/01/2027 10:00:00") + written
+  expect date_order(starts) == if dates.any(((day, _)) => day > 12) { some(order) } else { none }
+}
+
+expect date_order(["2027-01-05 10:00:00"]) == DateOrder.year_first
+expect date_order(["1799300880"]) == DateOrder.unix

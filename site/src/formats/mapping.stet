@@ -84,6 +84,16 @@ pub fn Mapping.read(self, sheet: Sheet, switch: Str, batch: Str) -> List<Entry> 
   sheet.rows.map(row => @read_row(sheet, row, switch, batch))
 }
 
+// Makes every row unreadable, for a mapping that can't be relied on yet.
+pub fn Mapping.hold(self, sheet: Sheet, switch: Str, batch: Str, problem: Str) -> List<Entry> {
+  claim result.size == sheet.rows.size
+  claim every i, row in sheet.rows {
+    result[i] is :unreadable(_) and @reads(sheet, row, switch, batch, result[i])
+  }
+
+  sheet.rows.map(row => refuse(@skim(sheet, row, switch, batch), problem))
+}
+
 // Whether or not a row can be read, it keeps its call, its origin and its seconds. It's a fragment
 // only if it has each mapped cell, in its place, and the last one only if its marker says so.
 pub spec fn Mapping.reads(
@@ -120,13 +130,7 @@ pub spec fn Mapping.reads(
 pub fn Mapping.read_row(self, sheet: Sheet, row: Row, switch: Str, batch: Str) -> Entry {
   claim @reads(sheet, row, switch, batch, result)
 
-  var found = Unreadable {
-    call: CallId { switch, reference: @cell(sheet, row, :reference) },
-    origin: Origin { batch, line: row.line },
-    problem: "",
-    text: row.text,
-    seconds: read_seconds(@cell(sheet, row, :seconds)),
-  }
+  var found = @skim(sheet, row, switch, batch)
 
   // Cells may have slipped into the wrong columns, so no more of them are trusted.
   if @shape_problem(sheet, row) is some(problem) { return refuse(found, problem) }
@@ -137,6 +141,17 @@ pub fn Mapping.read_row(self, sheet: Sheet, row: Row, switch: Str, batch: Str) -
   found.caller = @cell(sheet, row, :caller)
   found.called = @cell(sheet, row, :called)
   complete(found)
+}
+
+// Takes just what's needed to hold a row, and to count it.
+fn Mapping.skim(self, sheet: Sheet, row: Row, switch: Str, batch: Str) -> Unreadable {
+  Unreadable {
+    call: CallId { switch, reference: @cell(sheet, row, :reference) },
+    origin: Origin { batch, line: row.line },
+    problem: "",
+    text: row.text,
+    seconds: read_seconds(@cell(sheet, row, :seconds)),
+  }
 }
 
 pub fn Mapping.start_text(self, sheet: Sheet, row: Row) -> Text {

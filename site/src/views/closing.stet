@@ -7,6 +7,7 @@ import ../formats/exports
 import ../formats/times { in_seconds }
 import ../state
 import ./editor { EditorDialog }
+import ./warnings { WaitingSwitches }
 
 pub table Export | label: Str {
   billable       | "Billable lines"
@@ -58,6 +59,7 @@ pub view CloseRun(number: Int) {
   live balance = state.run.balance
   live billed = state.run.outcome.calls.count(call => call.is_billed())
   live unreadable = state.run.outcome.unreadable.size
+  live is_waiting = not state.bench.waiting_switches().is_empty()
   live unmapped = state.bench.unmapped_batch()
 
   fn close_run() {
@@ -76,7 +78,7 @@ pub view CloseRun(number: Int) {
   <EditorDialog
     title="Close run {number}?"
     accept="Close the run"
-    can_accept={@unmapped is none}
+    can_accept={@unmapped is none and not @is_waiting}
     on.accept={close_run()}
   >
     <ul class="consequences">
@@ -94,13 +96,14 @@ pub view CloseRun(number: Int) {
         "The batches are cleared. The switches, the tariff and this run's two files are kept."
       </li>
     </ul>
-    if @unreadable > 0 {
+    <WaitingSwitches/>
+    if @unreadable > 0 and not @is_waiting {
       <p class="alert warning">
         "{@unreadable.with_noun("row", "rows")} can't be read. If a mapping is at fault, correct "
         "it first, since it won't apply to rows that are carried over."
       </p>
     }
-    if @unmapped is some(name) {
+    if @unmapped is some(name) and not @is_waiting {
       <p class="alert danger" role="alert">
         "“{name}” isn't fully mapped. Finish its switch's mapping, or remove the batch."
       </p>

@@ -98,6 +98,7 @@ test "two tabs can't both close a run, and closing can be undone" {
 test "a run whose held file would lose a fragment stays open, and says so" {
   var bench = sample.bench()
   bench.put_batch(Batch { ..sample.late_batch(), switch: "Har\nbour" })
+  bench.switches[3].is_confirmed = true
   tab = open_tab("/")
   tab.store_file("workbench/current", json.encode(bench).bytes)
   tab.reload()

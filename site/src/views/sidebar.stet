@@ -94,7 +94,9 @@ view Switches() {
             on.click={editors.open(:switch(switch.name))}
           >
             <strong>{switch.name}</strong>
-            <small class.danger={not switch.mapping.is_finished()}>{summary(switch)}</small>
+            <small class.danger={not (switch.mapping.is_finished() and switch.has_saved_mapping())}>
+              {summary(switch)}
+            </small>
             <Icon name={icons.chevron_right}/>
           </button>
         </li>
@@ -105,6 +107,7 @@ view Switches() {
 
 fn summary(switch: Switch) -> Text {
   if not switch.mapping.is_finished() { return "Its mapping isn't finished" }
+  if not switch.has_saved_mapping() { return "Its mapping isn't saved" }
   if switch.correction == 0 { return "Clock is on time" }
   "Clock is {times.clock_length(switch.correction.abs())} {if switch.correction < 0 { "ahead" } else { "behind" }}"
 }

@@ -1,6 +1,7 @@
 // Maps a switch's fields and corrects its clock.
 import widgets/combobox { MultiSelect, Option }
 import ../editors
+import ../formats/guess
 import ../formats/mapping { Field, Mapping }
 import ../formats/sheet { Sheet }
 import ../formats/times { Correction, DateOrder }
@@ -18,19 +19,43 @@ fn correction_for(drift: Drift, amount: Str) -> Correction? {
 
 pub view SwitchEditor(switch: Switch) {
   var draft = switch.mapping
+  var chosen_order: DateOrder? = if switch.has_saved_mapping() {
+    some(switch.mapping.date_order)
+  } else {
+    none
+  }
+
   var drift = if switch.correction > 0 { Drift.behind } else { Drift.ahead }
   var amount = times.clock_length(switch.correction.abs())
   live correction = correction_for(@drift, @amount)
   live sheets = state.bench.batches
     .filter(batch => batch.switch == switch.name)
     .map(batch => Sheet.parse(batch.text))
-  live entries = @sheets.flat_map(sheet => @draft.read(sheet, switch.name, ""))
+  live starts = @sheets.flat_map(sheet => sheet.rows.map(row => @draft.start_text(sheet, row)))
+  live date_order: DateOrder? = if @chosen_order is none {
+    guess.date_order(@starts)
+  } else {
+    @chosen_order
+  }
+
+  live drafted: Mapping? = @date_order.map(order => Mapping { ..@draft, date_order: order })
+  live entries = @sheets.flat_map(sheet => match @drafted {
+    some(mapping) => mapping.read(sheet, switch.name, "")
+    none => @draft.hold(sheet, switch.name, "", "Choose how dates are written")
+  })
+
   live columns =
     Set.of(@sheets.flat_map(sheet => sheet.columns) + switch.mapping.columns.values()).keys()
   live markers = Set.of(@sheets.flat_map(sheet => @draft.markers_in(sheet))).keys()
 
   fn save() {
-    saved = Switch { name: switch.name, mapping: @draft, correction: @correction else return }
+    saved = Switch {
+      name: switch.name,
+      mapping: @drafted else return,
+      correction: @correction else return,
+      is_confirmed: true,
+    }
+
     state.change(:put_switch(saved))
     editors.close()
   }
@@ -43,7 +68,7 @@ pub view SwitchEditor(switch: Switch) {
   <EditorDialog
     title="Switch {switch.name}"
     accept="Save switch"
-    can_accept={@correction is not none}
+    can_accept={@drafted is not none and @correction is not none}
     is_wide={true}
     on.accept={save()}
   >
@@ -53,8 +78,21 @@ pub view SwitchEditor(switch: Switch) {
         <ColumnChoice field={field} columns={@columns} draft={edit @draft}/>
       }
     </div>
+    <p class="muted">"A duration is read as seconds, written as 95 or 0:01:35."</p>
     <h3>"Values"</h3>
-    <Formats markers={@markers} draft={edit @draft}/>
+    <Formats
+      markers={@markers}
+      date_order={@date_order}
+      draft={edit @draft}
+      on.order={@chosen_order = value}
+    />
+    if @date_order is none {
+      example = @starts.first_where(start => times.read_instant(start, :day_first) is not none)
+      <p class="alert warning">
+        "Dates such as “{example else ""}” could be day first or month first. "
+        "Choose how they're written."
+      </p>
+    }
     <h3>"Clock"</h3>
     <div class="fields">
       <label>
@@ -109,14 +147,19 @@ view ColumnChoice(field: Field, columns: [Text], edit draft: Mapping) {
   </label>
 }
 
-view Formats(markers: [Text], edit draft: Mapping) {
+view Formats(markers: [Text], date_order: DateOrder?, edit draft: Mapping, on.order: DateOrder?) {
   var search = ""
   live matches = markers.filter(marker => marker.lower_ascii().contains(@search.lower_ascii()))
 
   <div class="fields">
     <label>
       "Dates are written"
-      <select value={edit @draft.date_order}>
+      <select
+        value={date_order?.name else ""}
+        on.change={on.order(DateOrder.from_name(value))}
+        aria-invalid={date_order is none}
+      >
+        if date_order is none { <option value="">"Choose an order"</option> }
         for order in DateOrder.all { <option value={order.name}>{order.label}</option> }
       </select>
     </label>

@@ -118,3 +118,26 @@ test "dates that fit only day first have that chosen" {
   tab.click("Save switch")
   expect only_line(tab) == "A North Peak 2027-01-13 10:00:00 2027-01-13 10:01:30 90 30 120"
 }
+
+test "the order is asked for too when the dates' column is chosen by hand" {
+  set_time_limit(5m)
+  tab = open_empty()
+  paste_north_batch(tab, "A,1,Y,noon,01/05/2027 10:00:00")
+  expect not tab.is_disabled("Save switch")
+  tab.type("Start", "secs")
+  expect tab.is_disabled("Save switch")
+  expect tab.has_text(
+    css("dialog .alert"),
+    "“01/05/2027 10:00:00” could be day first or month first",
+  )
+}
+
+test "a switch that's waiting is mapped from the dialog that closes the run" {
+  set_time_limit(5m)
+  tab = open_empty()
+  paste_north_batch(tab, "A,1,Y,2027-01-04 10:00:00,90")
+  for button in ["Cancel", "Close run 1"] { tab.click(button) }
+  tab.click(css("dialog .waiting button"))
+  for button in ["Save switch", "Close run 1", "Close the run"] { tab.click(button) }
+  expect tab.texts(css(".closed-run small")) == ["90 s billed, 0 s held"]
+}
