@@ -1,3 +1,4 @@
+import csv
 import ./rules/balance { Balance }
 
 fn batch(name: Str, rows: Str) -> Batch {
@@ -10,6 +11,28 @@ fn put_mapped(edit bench: Workbench, added: Batch) {
   for edit switch in bench.switches {
     if added.switch == switch.name { switch.is_confirmed = true }
   }
+}
+
+// The cells of the last row in a held file.
+fn cells_of(file: Str, columns: [Text]) -> List<Text> {
+  sheet = Sheet.parse(file)
+  columns.map(column => sheet.cell(sheet.rows[sheet.rows.size - 1], column))
+}
+
+// Types into the last row of the batch that was carried over.
+fn fill_in(edit bench: Workbench, column: Str, value: Str) {
+  var sheet = Sheet.parse(bench.batches[0].text), file = csv.Writer.for_programs(',')
+  last = sheet.rows.size - 1
+  sheet.rows[last].cells[sheet.columns.find(column) else panic("there's no such column")] = value
+  file.write_row(sheet.columns)
+  for row in sheet.rows { file.write_row(row.cells) }
+  bench.batches[0].text = file.take_text()
+}
+
+// The band, seconds and rounding of each billable line.
+fn billed_lines(bench: Workbench) -> List<Text> {
+  lines = bench.run().outcome.calls.flat_map(call => call.lines())
+  lines.map(line => "{line.band.name} {line.seconds()}+{line.added}")
 }
 
 const opening = "A,1,N,2027-01-04 17:59:00,100\nB,1,Y,2027-01-04 09:00:00,7"
@@ -294,4 +317,27 @@ test "in older work, a finished mapping counts as saved and no other does" {
   bench = json.decode<Workbench>(older_work)
   expect bench.waiting_switches() == ["South"]
   expect bench.run().balance == Balance { input: 4958, billed: 930, held: 4028 }
+}
+
+const five_cells: List<Text> = ["reference", "fragment", "last", "switch_start", "seconds"]
+
+test "a row with a cell too many isn't billed for its extension's number" {
+  row = "A,1,Y,2027-01-04 10:00:00,4021,900"
+  var bench = Workbench {}
+  put_mapped(edit bench, batch("monday", row))
+  for run in 0..2 {
+    bench.close_run()
+    closed = bench.closed_runs[run]
+    expect closed.balance == Balance { input: 4021, held: 4021 }
+    expect cells_of(closed.held_file, five_cells + ["unreadable_row"]) == ["", "", "", "", "", row]
+  }
+
+  for i, value in ["A", "1", "yes", "2027-01-04 10:00:00"] {
+    fill_in(edit bench, five_cells[i], value)
+  }
+
+  expect bench.run().balance == Balance { input: 4021, held: 4021 }
+  fill_in(edit bench, "seconds", "900")
+  expect bench.run().balance == Balance { input: 900, billed: 900 }
+  expect billed_lines(bench) == ["peak 900+0"]
 }
