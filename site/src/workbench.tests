@@ -341,3 +341,44 @@ test "a row with a cell too many isn't billed for its extension's number" {
   expect bench.run().balance == Balance { input: 900, billed: 900 }
   expect billed_lines(bench) == ["peak 900+0"]
 }
+
+// Each row has A and 4021 among its cells, and is counted for what's in the duration's column.
+table Jumble  | rows: Str                            | seconds: Int {
+  too_many    | "A,2,Y,2027-01-04 10:00:05,4021,900" | 4021
+  too_few     | "4021,A,Y,2027-01-04 10:00:05"       | 0
+  stray_quote | "A,2,Y,\"2027-01-04 10:00:05,4021"   | 4021
+  new_header  | "ref,seq,last,secs,start\nA,2,Y,4021,2027-01-04 10:00:05" | 0
+  shifted     | "A,Y,2027-01-04 10:00:05,900,4021"   | 4021
+}
+
+type Fifth = Int where 0 <= it < 5
+type Mending = fill(Fifth) | empty(Fifth) | close
+
+const typed_cells: List<Text> = ["T", "1", "yes", "2027-01-04 11:00:00", "900"]
+
+test "however a jumbled row is mended, it's held as it was until all five cells are typed" (
+  steps: List<Mending>,
+  first: Fifth,
+) {
+  jumble = each(Jumble.all)
+  named = "A,1,Y,2027-01-04 10:00:00,5\n4021,1,Y,2027-01-04 10:00:00,6"
+  var bench = Workbench {}, typed: List<Text> = ["", "", "", "", ""]
+  put_mapped(edit bench, batch("monday", "{named}\n{jumble.rows}"))
+  the_rest = List.filled_by(5, i => Mending.fill((first + i) % 5))
+  for step in [Mending.close] + steps.first_items(8) + the_rest {
+    expect bench.run().balance == Balance { input: 11 + jumble.seconds, held: 11 + jumble.seconds }
+    match step {
+      :fill(i) | :empty(i) => {
+        typed[i] = if step is :fill(_) { typed_cells[i] } else { "" }
+        fill_in(edit bench, five_cells[i], typed[i])
+      }
+      :close => bench.close_run()
+    }
+
+    expect cells_of(bench.batches[0].text, five_cells) == typed
+    if typed == typed_cells { break }
+  }
+
+  expect bench.run().balance == Balance { input: 911, billed: 911 }
+  expect bench.run().outcome.calls.map(call => "{call.id.reference}") == ["A", "4021", "T"]
+}
