@@ -256,6 +256,7 @@ fn carries_over(next: Input, closed: Outcome) -> Bool {
     and every i in 0..closed.unreadable.size {
       next.unreadable[i].call == closed.unreadable[i].call
         and next.unreadable[i].seconds == closed.unreadable[i].seconds
+        and next.unreadable[i].is_jumbled() == closed.unreadable[i].is_jumbled()
     }
 
   arrived == held and has_rows

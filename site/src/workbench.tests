@@ -308,6 +308,7 @@ test "a guess isn't billed by way of an open run's held file" {
   text = exports.held_file(first.run().outcome, first.corrections())
   second.put_batch(Batch { name: "held", switch: none, text })
   expect second.run().balance == Balance { input: 107, held: 107 }
+  expect cells_of(text, five_cells) == ["", "", "", "", ""]
 }
 
 // The page saved this before it told a guess from a saved mapping. South's has no last marker.
@@ -381,4 +382,41 @@ test "however a jumbled row is mended, it's held as it was until all five cells 
 
   expect bench.run().balance == Balance { input: 911, billed: 911 }
   expect bench.run().outcome.calls.map(call => "{call.id.reference}") == ["A", "4021", "T"]
+}
+
+test "a jumbled row that's filled in wrongly stays as it was, and says why" {
+  (column, value, problem) = each(
+    ("last", "Y", "“last” has to be yes or no"),
+    ("switch_start", "noon", "The start can't be read"),
+    ("seconds", "", "The row is jumbled, so fill in: seconds"),
+  )
+  var bench = Workbench {}
+  put_mapped(edit bench, batch("monday", Jumble.too_many.rows))
+  bench.close_run()
+  for i, cell in typed_cells { fill_in(edit bench, five_cells[i], cell) }
+  fill_in(edit bench, column, value)
+  bench.close_run()
+  expect bench.run().balance == Balance { input: 4021, held: 4021 }
+  expect bench.run().outcome.unreadable[0].problem == problem
+}
+
+test "a jumbled row holds a call whose reference has a comma in it, from run to run" {
+  var bench = Workbench {}
+  row = `"A,B",1,Y,2027-01-04 10:00:00,5`
+  put_mapped(edit bench, batch("monday", "{row}\n{row},extra"))
+  for _ in 0..3 { bench.close_run() }
+  expect bench.run().balance == Balance { input: 10, held: 10 }
+}
+
+test "an older held file's jumbled row is read as before, and is blank in the next one" {
+  var bench = json.decode<Workbench>(older_work)
+  bench.batches.truncate(1)
+  var mended = copy bench
+  fill_in(edit mended, "fragment", "1")
+  fill_in(edit mended, "switch_start", "2027-01-04 10:00:00")
+  expect mended.input().records.map(record => Int(record.fragment.seconds)) == [30, 4021]
+
+  bench.close_run()
+  expect cells_of(bench.batches[0].text, five_cells) == ["", "", "", "", ""]
+  expect bench.run().balance == Balance { input: 4051, held: 4051 }
 }

@@ -3,7 +3,7 @@ import csv
 import ../rules/billing { Line }
 import ../rules/fragments { CallId, Fragment, Origin }
 import ../rules/stitch { Call, Outcome, Unreadable }
-import ./mapping { Entry, Field, Mapping }
+import ./mapping { Entry, Field, Mapping, read_seconds }
 import ./reasons
 import ./sheet { Row, Sheet }
 import ./times { Correction, stamp }
@@ -78,21 +78,25 @@ const held_columns: List<Text> = [
   "clock_correction", "held_because", "unreadable_row",
 ]
 
+// Older held files lack these. A jumbled row is held under a reference and counted for some
+// seconds, but neither is ever billed.
+const later_columns: List<Text> = ["jumbled", "held_under", "counted_as"]
+
 pub fn held_file(outcome: Outcome, corrections: Map<Text, Int>) -> Text {
   var file = csv.Writer.for_people(',')
-  file.write_row(held_columns)
+  file.write_row(held_columns + later_columns)
   for call in outcome.calls {
     :held(flaw) = call.fate else continue
     for record in call.records {
-      file.write_row(
-        fragment_cells(record.fragment) + ["{call.correction}", reasons.reason(flaw), ""]
-      )
+      notes: List<Text> = ["{call.correction}", reasons.reason(flaw), "", "", "", ""]
+      file.write_row(fragment_cells(record.fragment) + notes)
     }
   }
 
   for row in outcome.unreadable {
     correction = corrections.get(row.call.switch) else 0
-    file.write_row(unreadable_cells(row) + ["{correction}", row.problem, row.text])
+    notes: List<Text> = ["{correction}", row.problem, row.text]
+    file.write_row(unreadable_cells(row) + notes + jumble_cells(row))
   }
 
   file.take_text()
@@ -107,6 +111,11 @@ fn fragment_cells(fragment: Fragment) -> List<Text> {
 
 // What couldn't be read is left blank, so the row stays held until someone fills that in.
 fn unreadable_cells(row: Unreadable) -> List<Text> {
+  if row.is_jumbled() {
+    return ["{row.call.switch}"]
+      + held_fields.map(((_, column)) => "{row.typed.get(column) else ""}")
+  }
+
   number = row.number.map(found => "{found}") else ""
   start = row.start.map(found => stamp(found)) else ""
   seconds = row.seconds.map(found => "{found}") else ""
@@ -120,6 +129,11 @@ fn unreadable_cells(row: Unreadable) -> List<Text> {
     row.caller,
     row.called,
   ]
+}
+
+fn jumble_cells(row: Unreadable) -> List<Text> {
+  if not row.is_jumbled() { return ["", "", ""] }
+  ["yes", row.call.reference, row.seconds.map(found => "{found}") else ""]
 }
 
 fn yes_or_no(answer: Bool) -> Text {
@@ -142,10 +156,45 @@ pub fn read_held_file(sheet: Sheet, batch: Str, respell: fn(Text) -> Text) -> Li
   sheet.rows.map(escaped => {
     row = unescape(escaped)
     var entry = mapping.read_row(sheet, row, respell(sheet.cell(row, "switch")), batch)
-    original = if sheet.fits(row) { sheet.cell(row, "unreadable_row") } else { "" }
+    if not sheet.fits(row) { return entry }
+    if not sheet.cell(row, "jumbled").is_empty()
+        and left_to_mend(sheet, row, entry) is some(problem) {
+      entry = :unreadable(still_jumbled(sheet, row, entry.call().switch, batch, problem))
+    }
+
+    original = sheet.cell(row, "unreadable_row")
     if edit entry is :unreadable(found) and not original.is_empty() { found.text = original }
     entry
   })
+}
+
+// Says why a jumbled row isn't a fragment yet. `entry` is what its cells make as they are.
+fn left_to_mend(sheet: Sheet, row: Row, entry: Entry) -> Text? {
+  blank = held_fields.filter(
+    ((field, column)) => field.is_required and sheet.cell(row, column).is_empty()
+  )
+  if not blank.is_empty() {
+    return "The row is jumbled, so fill in: {blank.map(((_, column)) => "{column}").join(", ")}"
+  }
+
+  if entry is :unreadable(found) { return found.problem }
+  if sheet.cell(row, "last") is not "yes" | "no" { return "“last” has to be yes or no" }
+  none
+}
+
+fn still_jumbled(sheet: Sheet, row: Row, switch: Str, batch: Str, problem: Str) -> Unreadable {
+  reference = sheet.cell(row, "reference")
+  Unreadable {
+    call: CallId {
+      switch,
+      reference: if reference.is_empty() { sheet.cell(row, "held_under") } else { reference },
+    },
+    origin: Origin { batch, line: row.line },
+    problem,
+    text: row.text,
+    seconds: read_seconds(sheet.cell(row, "counted_as")),
+    typed: Map.of(held_fields, ((_, column)) => (column, sheet.cell(row, column))),
+  }
 }
 
 // The switches that a held file names, each with the correction that it had at the time. One

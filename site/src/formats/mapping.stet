@@ -174,7 +174,7 @@ fn Mapping.read_number(self, text: Str) -> Ordinal? {
   Ordinal.of(if @counts_from_zero { Int(number) + 1 } else { Int(number) })
 }
 
-fn read_seconds(text: Str) -> Length? { Length.of(try times.read_length(text)) }
+pub fn read_seconds(text: Str) -> Length? { Length.of(try times.read_length(text)) }
 
 // Makes a record of a row, if all that a fragment needs was found in it.
 fn complete(take found: Unreadable) -> Entry {

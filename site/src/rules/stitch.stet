@@ -4,6 +4,7 @@ import ./chain { Flaw }
 import ./fragments { CallId, Fragment, Length, Ordinal, Origin, Record, Register, Repeat, Settled }
 
 // A row that isn't a fragment, with as much of it as could be read. `text` is the row as it came.
+// If it's jumbled, `typed` has the cells that have been filled in so far, by the held file's columns.
 pub data Unreadable {
   call: CallId,
   origin: Origin,
@@ -15,14 +16,17 @@ pub data Unreadable {
   seconds: Length? = none,
   caller: Text = "",
   called: Text = "",
+  typed: Map<Text, Text> = Map(),
 }
+
+// A row that gives neither a number nor a start may have its cells in the wrong columns.
+pub fn Unreadable.is_jumbled(self) -> Bool { @number is none and @start is none }
 
 const cell_edges = ascii_set(",;\t|\"")
 
-// A row that gives neither a number nor a start may have its cells in the wrong columns, so any of
-// them could be its reference.
+// Any cell of a jumbled row could be its reference.
 fn Unreadable.stray_references(self) -> List<Text> {
-  if @number is not none or @start is not none { return [] }
+  if not @is_jumbled() { return [] }
   @text.split_in(cell_edges).map(cell => "{cell.trim()}")
 }
 
