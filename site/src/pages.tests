@@ -27,6 +27,17 @@ pub fn add_north_batch(tab: BrowserTab, rows: Str) {
   if tab.is_visible("Save switch") { tab.click("Save switch") }
 }
 
+// The columns of a held file from before it kept markers, or left jumbled rows blank.
+pub const older_header =
+  "switch,reference,fragment,last,switch_start,seconds,caller,called,clock_correction,held_because,unreadable_row"
+
+pub fn add_older_held_file(tab: BrowserTab, rows: Str) {
+  tab.click("Add batch")
+  tab.paste("Records", "{older_header}\n{rows}")
+  tab.type("Name", "held.csv")
+  tab.click("Save batch")
+}
+
 // Opens the tab Billable lines, which has to have one row, and returns that.
 pub fn only_line(tab: BrowserTab) -> Text {
   tab.click("Billable lines 1")
