@@ -1,5 +1,7 @@
-import test_tabs { css }
-import ../pages { add_north_batch, add_older_held_file, only_line, open_empty }
+import json
+import test_tabs { css, open_tab }
+import ../pages { add_north_batch, add_older_held_file, older_header, only_line, open_empty }
+import ../workbench { Batch, Switch, Workbench }
 
 with test_tabs
 
@@ -21,4 +23,56 @@ test "a held file's clock correction that isn't used is pointed out" {
   expect only_line(tab) == "A North Peak 2027-01-04 17:30:00 2027-01-04 17:36:00 360 0 360"
   tab.click("Close run 1")
   expect tab.count(css(".clock-warning")) == 0
+}
+
+table Spelling | written: Str | switch: Str | own: Int {
+  north        | "North"      | "North"     | 0
+  shouted      | "NORTH"      | "North"     | 0
+  south        | "South"      | "South"     | 5
+}
+
+table Statement | cell: Str | seconds: Int? {
+  blank         | ""        | none
+  zero          | "0"       | 0
+  five          | "5"       | 5
+  back          | "-5"      | -5
+}
+
+fn in_words(seconds: Int) -> Text {
+  "{if seconds < 0 { "−" } else { "+" }}0:00:0{seconds.abs()} ({seconds} s)"
+}
+
+test "each correction that any row states is pointed out once, unless it's the switch's own" (
+  files: (List<(Spelling, Statement)>, List<(Spelling, Statement)>),
+) {
+  set_time_limit(5m)
+  var bench = Workbench {
+    switches: [Switch { name: "North" }, Switch { name: "South", correction: 5 }],
+  }
+
+  var expected = List<List<Text>>()
+  for name, rows in Map.of([("a", files.0), ("b", files.1)], pair => pair) {
+    var text = "{older_header}", warnings = Set<Text>()
+    for (spelling, stated) in rows.first_items(6) {
+      text.add("\n{spelling.written},A,2,no,2027-01-04 18:30:00,9,,,{stated.cell},,")
+      if stated.seconds is some(seconds) and seconds != spelling.own {
+        warnings.add(
+          "“{name}” corrects {spelling.switch}'s clock by {in_words(seconds)}. "
+            + "The switch's own correction is {in_words(spelling.own)}, and that's what is used."
+        )
+      }
+    }
+
+    bench.put_batch(Batch { name, switch: none, text })
+    expected.push(warnings.keys())
+  }
+
+  tab = open_tab("/")
+  tab.store_file("workbench/current", json.encode(bench).bytes)
+  for i, warnings in expected {
+    expect tab.texts(css(".batches li:nth-child({i + 1}) .clock-warning")) == warnings
+  }
+
+  tab.click("Close run 1")
+  expect tab.texts(css("dialog .clock-warning")) == expected[0] + expected[1]
 }
