@@ -186,6 +186,23 @@ pub fn Workbench.corrections(self) -> Map<Text, Int> {
   Map.of(@switches, switch => (switch.name, Int(switch.correction)))
 }
 
+// A clock correction that a held file states, and the switch's own, which is used instead.
+pub data Overruled { switch: Text, stated: Int, used: Int }
+
+pub fn Workbench.overruled_in(self, batch: Batch) -> List<Overruled> {
+  if batch.switch is not none { return [] }
+  corrections = @corrections()
+  var found = Set<Overruled>()
+  for (written, correction) in Set.of(exports.stated_corrections(Sheet.parse(batch.text))) {
+    stated = correction else continue
+    switch: Text = @spelling_of(written) else written
+    used = corrections.get(switch) else 0
+    if stated != used { found.add(Overruled { switch, stated, used }) }
+  }
+
+  found.keys()
+}
+
 spec fn holds(input: Input, entries: [Entry]) -> Bool {
   input.records.map(record => Entry.record(record)) == entries.filter(entry => entry is :record(_))
     and input.unreadable.map(row => Entry.unreadable(row))

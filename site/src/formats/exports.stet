@@ -202,17 +202,28 @@ fn still_jumbled(sheet: Sheet, row: Row, switch: Str, batch: Str, problem: Str) 
 // another spelling.
 pub fn switches_in_held_file(sheet: Sheet) -> Map<Text, Correction> {
   var switches = Map<Text, Correction>()
-  for escaped in sheet.rows {
-    row = unescape(escaped)
-    name = sheet.cell(row, "switch")
-    if name.is_empty() or not sheet.fits(row) { continue }
+  for (name, stated) in stated_corrections(sheet) {
     edit correction = switches.get_or_insert(name, 0)
-    seconds = sheet.cell(row, "clock_correction").to_int() else continue
-    correction = Correction.of(seconds) else continue
+    correction = stated else continue
   }
 
   switches
 }
+
+// The switch that each row of a held file names, and its correction if that can be read.
+pub fn stated_corrections(sheet: Sheet) -> List<(Text, Correction?)> {
+  var stated = List<(Text, Correction?)>()
+  for escaped in sheet.rows {
+    row = unescape(escaped)
+    name = sheet.cell(row, "switch")
+    if name.is_empty() or not sheet.fits(row) { continue }
+    stated.push((name, read_correction(sheet.cell(row, "clock_correction"))))
+  }
+
+  stated
+}
+
+fn read_correction(text: Str) -> Correction? { Correction.of(try text.to_int()) }
 
 fn unescape(row: Row) -> Row {
   Row { ..row, cells: row.cells.map(cell => csv.unescape_formula(cell)) }

@@ -7,7 +7,7 @@ import ../formats/exports
 import ../formats/times { in_seconds }
 import ../state
 import ./editor { EditorDialog }
-import ./warnings { WaitingSwitches }
+import ./warnings { ClockWarnings, WaitingSwitches }
 
 pub table Export | label: Str {
   billable       | "Billable lines"
@@ -97,6 +97,7 @@ pub view CloseRun(number: Int) {
       </li>
     </ul>
     <WaitingSwitches/>
+    for batch in state.bench.batches { <ClockWarnings batch={batch}/> }
     if @unreadable > 0 and not @is_waiting {
       <p class="alert warning">
         "{@unreadable.with_noun("row", "rows")} can't be read. If a mapping is at fault, correct "

@@ -28,6 +28,7 @@ small:not(.danger) { color: var(--muted-foreground); }
 
 .item :global(.share-bar) { margin-block: 0.2rem; }
 .remove { position: absolute; inset: 0.35rem 0.25rem auto auto; color: var(--muted-foreground); }
+li :global(.clock-warning) { margin: 0.25rem 0.5rem 0.5rem; font-size: 0.85rem; overflow-wrap: anywhere; }
 .segmented { width: 100%; }
 .segmented button { flex: 1; }
 .closed-run { display: grid; gap: 0.4rem; margin-bottom: 0.4rem; }

@@ -10,6 +10,7 @@ import ../state
 import ../workbench { Batch, Switch }
 import ./closing { Export, download }
 import ./ledger { ShareBar }
+import ./warnings { ClockWarnings }
 import ./week { Week }
 
 pub view Sidebar() {
@@ -79,6 +80,7 @@ view BatchItem(batch: Batch, share: Balance) {
     >
       <Icon name={icons.x}/>
     </button>
+    <ClockWarnings batch={batch}/>
   </li>
 }
 

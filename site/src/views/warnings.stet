@@ -1,6 +1,8 @@
 // Warnings that are given both on the page and in the dialog that closes a run.
 import ../editors
+import ../formats/times
 import ../state
+import ../workbench { Batch, Overruled }
 
 pub view WaitingSwitches() {
   for name in state.bench.waiting_switches() {
@@ -14,4 +16,22 @@ pub view WaitingSwitches() {
       </button>
     </div>
   }
+}
+
+pub view ClockWarnings(batch: Batch) {
+  live overruled = state.bench.overruled_in(batch)
+
+  for i, clash in @overruled key i {
+    <p class="alert warning clock-warning">{warning_of(batch.name, clash)}</p>
+  }
+}
+
+fn warning_of(batch: Str, clash: Overruled) -> Text {
+  "“{batch}” corrects {clash.switch}'s clock by {in_both_forms(clash.stated)}. "
+    + "The switch's own correction is {in_both_forms(clash.used)}, and that's what is used."
+}
+
+// A switch's dialog shows hours, minutes and seconds, and a held file has just seconds.
+fn in_both_forms(correction: Int) -> Text {
+  "{times.signed_length(correction)} ({times.in_seconds(correction)})"
 }

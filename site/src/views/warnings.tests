@@ -1,11 +1,9 @@
 import json
 import test_tabs { css, open_tab }
 import ../pages { add_north_batch, add_older_held_file, older_header, only_line, open_empty }
-import ../workbench { Batch, Switch, Workbench }
+import ../workbench { Switch, Workbench }
 
-with test_tabs
-
-test "a held file's clock correction that isn't used is pointed out" {
+test "a held file's clock correction that isn't used is pointed out" with test_tabs {
   set_time_limit(5m)
   tab = open_empty()
   add_north_batch(tab, "A,2,Y,2027-01-04 18:35:00,60")
@@ -42,10 +40,10 @@ fn in_words(seconds: Int) -> Text {
   "{if seconds < 0 { "−" } else { "+" }}0:00:0{seconds.abs()} ({seconds} s)"
 }
 
-test "each correction that any row states is pointed out once, unless it's the switch's own" (
-  files: (List<(Spelling, Statement)>, List<(Spelling, Statement)>),
-) {
-  set_time_limit(5m)
+type Rows = List<(Spelling, Statement)>
+
+// Returns a workbench with two held files, and the warnings that each of them should get.
+fn with_held_files(files: (Rows, Rows)) -> (Workbench, List<List<Text>>) {
   var bench = Workbench {
     switches: [Switch { name: "North" }, Switch { name: "South", correction: 5 }],
   }
@@ -53,7 +51,7 @@ test "each correction that any row states is pointed out once, unless it's the s
   var expected = List<List<Text>>()
   for name, rows in Map.of([("a", files.0), ("b", files.1)], pair => pair) {
     var text = "{older_header}", warnings = Set<Text>()
-    for (spelling, stated) in rows.first_items(6) {
+    for (spelling, stated) in rows {
       text.add("\n{spelling.written},A,2,no,2027-01-04 18:30:00,9,,,{stated.cell},,")
       if stated.seconds is some(seconds) and seconds != spelling.own {
         warnings.add(
@@ -67,6 +65,23 @@ test "each correction that any row states is pointed out once, unless it's the s
     expected.push(warnings.keys())
   }
 
+  (bench, expected)
+}
+
+test "each correction that any row states is pointed out once, unless it's the switch's own" (
+  files: (Rows, Rows),
+) {
+  (bench, expected) = with_held_files(files)
+  for i, batch in bench.batches {
+    expect bench.overruled_in(batch).map(clash => warning_of(batch.name, clash)) == expected[i]
+  }
+}
+
+test "each held file's warnings are beside it, and all of them are in the closing dialog"
+    with test_tabs {
+  every_row = Spelling.all.flat_map(spelling => Statement.all.map(stated => (spelling, stated)))
+  (bench, expected) = with_held_files((every_row, [(:south, :zero)]))
+  expect expected.map(warnings => warnings.size) == [4, 1]
   tab = open_tab("/")
   tab.store_file("workbench/current", json.encode(bench).bytes)
   for i, warnings in expected {
