@@ -30,3 +30,42 @@ test "saved work that can't be read is kept until everything is erased" {
   tab.reload()
   expect figures(tab) == ["107 s", "7 s", "100 s", "0 s"] and tab.count(css(".alert")) == 0
 }
+
+type Damage = emptied | cut_short | not_text | wrong_shape | out_of_range
+
+fn Damage.done_to(self, saved: [u8]) -> List<u8> {
+  match self {
+    :emptied => []
+    :cut_short => saved[..saved.size / 2].list()
+    :not_text => [0xff, 0xfe, 0x00]
+    :wrong_shape => "[1]".bytes.list()
+    :out_of_range => saved.replace(`"tolerance":2`, `"tolerance":-2`)
+  }
+}
+
+test "whatever was open when the saved work was damaged, all that can be done is to erase it" {
+  set_time_limit(5m)
+  tab = open_tab("/")
+
+  // This leaves a step to undo, and one to redo.
+  for button in ["30/6", "60/1", "Undo"] { tab.click(button) }
+  (opener, damage) = each(
+    ("Add batch", Damage.emptied),
+    ("Set up Summit", Damage.cut_short),
+    ("Edit tariff", Damage.not_text),
+    ("Close run 1", Damage.wrong_shape),
+    ("Edit valley-0107.txt", Damage.out_of_range),
+  )
+  tab.click(opener)
+  damaged = damage.done_to(stored(tab))
+  tab.store_file("workbench/current", damaged)
+  if each(false, true) { tab.reload() }
+
+  expect tab.texts(css(":is(button, input, select, textarea, a):not(:disabled)"))
+    == ["Erase everything"]
+  expect stored(tab) == damaged
+  for button in ["Erase everything", "Erase"] { tab.click(button) }
+  expect tab.count(css("dialog[open]")) == 0
+  for button in ["30/6", "Undo"] { tab.click(button) }
+  expect tab.is_disabled("Undo") and tab.is_visible("Load the sample")
+}
