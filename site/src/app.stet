@@ -19,12 +19,24 @@ view Page() {
   if state.is_loading { return }
 
   <TopBar/>
+  if state.is_unreadable { <UnreadableWork/> } else { <Bench/> }
+  <dialog.ConfirmDialog/>
+  <toasts.ToastList/>
+  <tooltips.Tooltips/>
+}
+
+view UnreadableWork() {
+  <main class="flow narrow">
+    <p class="alert danger" role="alert">
+      "The work that's saved in this browser can't be read. It has been left as it is, and nothing "
+      "can be changed. Try reloading the page, or erase everything to start again."
+    </p>
+    <p><button class="danger" on.click={sidebar.erase()}>"Erase everything"</button></p>
+  </main>
+}
+
+view Bench() {
   <div class="bench">
-    if state.is_unreadable {
-      <p class="alert danger notice" role="alert">
-        "The work that's saved in this browser can't be read. A change made now may replace it."
-      </p>
-    }
     if state.bench.is_sample { <SampleNotice/> }
     <WaitingSwitches/>
     <Sidebar/>
@@ -39,9 +51,6 @@ view Page() {
     </main>
   </div>
   if editors.current is some(editor) { <OpenEditor editor={editor}/> }
-  <dialog.ConfirmDialog/>
-  <toasts.ToastList/>
-  <tooltips.Tooltips/>
 }
 
 view OpenEditor(editor: Editor) {

@@ -11,18 +11,43 @@ import ./workbench { Workbench }
 const storage_key = "current"
 
 // Batches can outgrow the 5 MB that a slot has, so the workbench is kept as a record.
-live saved = storage.records<Workbench>("workbench", on.outside_change: @history.clear())
+live saved = storage.records<Workbench>("workbench", on.outside_change: forget_own_changes())
 var history = undo.History<Workbench>.new(max_steps: 30)
 
-pub live is_loading = @saved.is_loading
-pub live is_unreadable = @saved.is_unavailable or not @saved.unreadable.is_empty()
-pub live bench: Workbench = @saved.all.get(storage_key) else sample.bench()
-pub live run = @bench.run()
-pub live can_undo = @history.can_undo()
-pub live can_redo = @history.can_redo()
+// A browser that refuses to be read may have work in it, until that has been erased unseen.
+var has_erased_unseen = false
 
-// Makes a change as one step that can be undone, and saves it.
+pub live is_loading = @saved.is_loading
+
+pub live is_unreadable =
+  @saved.unreadable.has(storage_key) or (@saved.is_unavailable and not @has_erased_unseen)
+
+pub live bench: Workbench = if @is_unreadable {
+  Workbench {}
+} else {
+  @saved.all.get(storage_key) else sample.bench()
+}
+
+pub live run = @bench.run()
+pub live can_undo = @history.can_undo() and not @is_unreadable
+pub live can_redo = @history.can_redo() and not @is_unreadable
+
+fn forget_own_changes() {
+  @history.clear()
+  @has_erased_unseen = false
+}
+
+// Makes a change as one step that can be undone, and saves it. Work that can't be read can only be
+// erased, and that can't be undone.
 pub fn change(wanted: Change) {
+  if @is_unreadable {
+    if wanted is not :erase_everything { return }
+    @history.clear()
+    @has_erased_unseen = @saved.is_unavailable
+    @saved.set(storage_key, Workbench {})
+    return
+  }
+
   var next = copy @bench
   changes.apply(edit next, wanted)
   if next == @bench { return }
@@ -32,12 +57,12 @@ pub fn change(wanted: Change) {
 
 pub fn step_back() {
   var next = copy @bench
-  if @history.undo(edit next) { @saved.set(storage_key, next) }
+  if @can_undo and @history.undo(edit next) { @saved.set(storage_key, next) }
 }
 
 pub fn step_forward() {
   var next = copy @bench
-  if @history.redo(edit next) { @saved.set(storage_key, next) }
+  if @can_redo and @history.redo(edit next) { @saved.set(storage_key, next) }
 }
 
 var chosen: CallId? = none

@@ -28,7 +28,7 @@ pub view Sidebar() {
   </aside>
 }
 
-action erase() {
+pub action erase() {
   skip if running
 
   detail = "Closed runs go too, so calls that they billed could be billed again."
@@ -39,6 +39,7 @@ action erase() {
     is_destructive: true,
   ) {
     state.change(:erase_everything)
+    editors.close()
   }
 }
 
