@@ -420,3 +420,33 @@ test "an older held file's jumbled row is read as before, and is blank in the ne
   expect cells_of(bench.batches[0].text, five_cells) == ["", "", "", "", ""]
   expect bench.run().balance == Balance { input: 4051, held: 4051 }
 }
+
+fn with_north(last_marks: List<Text>) -> Workbench {
+  mapping = Mapping { ..guess.mapping_for(Sheet.parse(batch("", opening).text)), last_marks }
+  Workbench { switches: [Switch { name: "North", mapping, is_confirmed: true }] }
+}
+
+test "a marker that's added after a close releases its call, just once" {
+  rows = "A,1,N,2027-01-04 10:00:00,900\nA,2,B,2027-01-04 10:15:00,30"
+  var bench = with_north(["Y"])
+  bench.put_batch(batch("monday", rows))
+  bench.close_run()
+  expect bench.closed_runs[0].balance == Balance { input: 930, held: 930 }
+
+  bench.switches[0].mapping.last_marks.push("B")
+  expect billed_lines(bench) == ["peak 930+30"]
+  bench.put_batch(batch("again", rows))
+  expect bench.run().balance == Balance { input: 1860, billed: 930, duplicate: 930 }
+
+  file = Sheet.parse(bench.closed_runs[0].held_file)
+  expect file.rows.map(row => file.cell(row, "marker")) == ["N", "B"]
+}
+
+test "a marker that's removed after a close no longer ends its call" {
+  var bench = with_north(["Y", "B"])
+  bench.put_batch(batch("monday", "C,2,B,2027-01-04 11:15:00,30"))
+  bench.close_run()
+  bench.switches[0].mapping.last_marks = ["Y"]
+  bench.put_batch(batch("tuesday", "C,1,N,2027-01-04 11:00:00,900"))
+  expect bench.run().balance == Balance { input: 930, held: 930 }
+}

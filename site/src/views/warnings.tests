@@ -23,6 +23,18 @@ test "a held file's clock correction that isn't used is pointed out" with test_t
   expect tab.count(css(".clock-warning")) == 0
 }
 
+test "an older held file ends a call by its column last, with no warning" with test_tabs {
+  set_time_limit(5m)
+  tab = open_empty()
+  add_north_batch(tab, "Z,2,Y,2027-01-04 09:00:00,1")
+  tab.click("Remove Pasted batch")
+  add_older_held_file(tab, "North,D,2,yes,2027-01-04 12:15:00,30,,,0,,")
+  add_north_batch(tab, "D,1,N,2027-01-04 12:00:00,900")
+  expect only_line(tab) == "D North Peak 2027-01-04 12:00:00 2027-01-04 12:15:30 930 30 960"
+  tab.click("Close run 1")
+  expect tab.count(css(".alert")) == 0
+}
+
 table Spelling | written: Str | switch: Str | own: Int {
   north        | "North"      | "North"     | 0
   shouted      | "NORTH"      | "North"     | 0
