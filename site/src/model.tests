@@ -37,6 +37,18 @@ fn Piece.caller(self) -> Text {
   }
 }
 
+// Each switch writes one marker on a call's final fragment, and another on the rest.
+data Mark { source: Source, is_final: Bool }
+
+fn Piece.mark(self) -> Mark { Mark { source: @source, is_final: @number == @call } }
+
+table written(source: Source, is_final: Bool) -> Str {
+  :north | true  => "Y"
+  :north | false => "N"
+  :south | true  => "END"
+  :south | false => "Y"
+}
+
 fn clock(second: Int) -> Text {
   [second / 3600, second / 60 % 60, second % 60].map(part => part.zero_pad(2)).join(":")
 }
@@ -49,15 +61,11 @@ fn Piece.row(self) -> Text {
     else => clock(@start())
   }
 
-  is_last = @number == @call
+  marker = written(@source, @mark().is_final)
   rest = "{time},C{@call},{@caller()},+44 20"
   match @source {
-    :north => "{@seconds()},{@number},{if is_last { "Y" } else { "N" }},2027-01-04,{rest}"
-    :south =>
-      "0:{@seconds()},{@number - 1},{if is_last { "END" } else { "Y" }},4/1/27,{rest}".replace(
-        ",",
-        ";",
-      )
+    :north => "{@seconds()},{@number},{marker},2027-01-04,{rest}"
+    :south => "0:{@seconds()},{@number - 1},{marker},4/1/27,{rest}".replace(",", ";")
   }
 }
 
@@ -70,8 +78,8 @@ fn set_up() -> Workbench {
   south = Mapping { columns, date_order: :day_first, counts_from_zero: true, last_marks: ["END"] }
   Workbench {
     switches: [
-      Switch { name: "north", mapping: Mapping { columns, last_marks: ["Y"] } },
-      Switch { name: "south", mapping: south },
+      Switch { name: "north", mapping: Mapping { columns, last_marks: ["Y"] }, is_confirmed: true },
+      Switch { name: "south", mapping: south, is_confirmed: true },
     ],
   }
 }
@@ -98,7 +106,11 @@ fn delete_unreadable(edit bench: Workbench) {
 
 data Model {
   arrived: List<Piece> = [],
-  billed: List<Piece> = [],
+  billed: List<(Piece, Bool)> = [],  // Each is beside whether it was billed as its call's last.
+  last_marks: List<Mark> = [
+    Mark { source: :north, is_final: true },
+    Mark { source: :south, is_final: true },
+  ],
   last_held: List<Piece> = [],
   corrections: List<Int> = [0, 0],
   rounding: Rounding = Rounding {},
@@ -107,16 +119,21 @@ data Model {
 
 data Verdict { billed: List<Piece> = [], held: List<Piece> = [], lines: List<Text> = [] }
 
+// It makes no difference in which run a piece came.
+fn Model.is_last(self, piece: Piece) -> Bool { @last_marks.has(piece.mark()) }
+
 fn Model.judge(self) -> Verdict {
   var verdict = Verdict { held: @arrived.filter(piece => not piece.version.is_readable) }
   for source in Source.all {
     for call in 1..=3 {
       own = @arrived.filter(piece => piece.source == source and piece.call == call)
-      fresh = Set.of(own.filter(piece => piece.version.is_readable and not @billed.has(piece)))
+      fresh = Set.of(
+        own.filter(piece => piece.version.is_readable and not @billed.has((piece, @is_last(piece))))
+      )
       pieces = fresh.keys().sorted_by(piece => piece.number)
-      is_billed = pieces.size == call
+      is_billed = not pieces.is_empty()
         and own.all(piece => piece.version.is_readable)
-        and not @billed.any(piece => piece.source == source and piece.call == call)
+        and not @billed.any(((piece, _)) => piece.source == source and piece.call == call)
         and @is_chain(pieces)
       if is_billed {
         verdict.billed.extend(pieces)
@@ -132,7 +149,7 @@ fn Model.judge(self) -> Verdict {
 
 fn Model.is_chain(self, pieces: [Piece]) -> Bool {
   for i, piece in pieces {
-    if piece.number != i + 1 { return false }
+    if piece.number != i + 1 or @is_last(piece) != (i == pieces.size - 1) { return false }
     if i == 0 { continue }
     gap = piece.start() - pieces[i - 1].start() - pieces[i - 1].seconds()
     if gap.abs() > @slack { return false }
@@ -178,6 +195,7 @@ type Step =
   | send_opening(Source, Third)
   | send(Piece)
   | correct(Source, i8)
+  | toggle_marker(Mark)
   | set_tariff(Rounding, Slack)
   | delete_unreadable
   | add_last_held_file
@@ -204,6 +222,17 @@ fn take_step(edit bench: Workbench, edit model: Model, step: Step) {
       bench.switches[Int(source)].correction = Int(seconds)
       model.corrections[Int(source)] = seconds
     }
+    :toggle_marker(mark) => {
+      if model.last_marks.has(mark) {
+        model.last_marks.retain(other => other != mark)
+      } else {
+        model.last_marks.push(mark)
+      }
+
+      own = model.last_marks.filter(other => other.source == mark.source)
+      bench.switches[Int(mark.source)].mapping.last_marks =
+        own.map(other => "{written(other.source, other.is_final)}")
+    }
     :set_tariff(rounding, slack) => {
       bench.tariff.rounding = rounding
       bench.tariff.tolerance = slack
@@ -223,7 +252,7 @@ fn take_step(edit bench: Workbench, edit model: Model, step: Step) {
       bench.close_run()
       file = bench.closed_runs[bench.closed_runs.size - 1].billable_file
       expect file.lines()[1..].map(line => "{line}").sorted() == verdict.lines.sorted()
-      model.billed.extend(verdict.billed)
+      model.billed.append(verdict.billed.map(piece => (piece, model.is_last(piece))))
       model.arrived = verdict.held
       model.last_held = verdict.held
     }
@@ -267,4 +296,21 @@ test "a call with any odd fragment agrees with the model, from run to run" {
     :send_call(source, 3),
   ])
   expect bench.register.size == if odd.version is :other_caller { 0 } else { 1 }
+}
+
+// Few generated runs change a marker on both sides of a close, and then resend the call.
+test "a call agrees with the model, whichever markers change between its runs" {
+  source = each(Source.north, Source.south)
+  toggles = List.filled_by(3, _ => Step.toggle_marker(Mark { source, is_final: each(true, false) }))
+  _ = expect_agreement([
+    toggles[0],
+    each(Step.send_opening(source, 2), Step.send_ending(source, 2), Step.send_call(source, 2)),
+    :close,
+    toggles[1],
+    :send_opening(source, 2),
+    :close,
+    toggles[2],
+    :add_last_held_file,
+    :send_call(source, 2),
+  ])
 }
