@@ -28,8 +28,7 @@ pub fn add_north_batch(tab: BrowserTab, rows: Str) {
 }
 
 // The columns of a held file from before it kept markers, or left jumbled rows blank.
-pub const older_header =
-  "switch,reference,fragment,last,switch_start,seconds,caller,called,clock_correction,held_because,unreadable_row"
+pub const older_header = "switch,reference,fragment,last,switch_start,seconds,caller,called,clock_correction,held_because,unreadable_row"
 
 pub fn add_older_held_file(tab: BrowserTab, rows: Str) {
   tab.click("Add batch")

@@ -9,7 +9,7 @@ import ./formats/times { Correction }
 import ./rules/balance { Balance, Run }
 import ./rules/bands { Period, Schedule }
 import ./rules/billing { Tariff }
-import ./rules/fragments { CallId, Origin, Register }
+import ./rules/fragments { CallId, Marker, Origin, Record, Register }
 import ./rules/rounding { Rounding }
 import ./rules/stitch { Input, Outcome, register_billed }
 
@@ -53,7 +53,7 @@ pub data Workbench {
 
 Workbench is Json
 
-pub fn Workbench.switch_named(self, name: Str) -> Switch? {
+pub fn Workbench.switch_named(self, name: Str) -> read Switch? {
   @switches.first_where(switch => switch.name == name)
 }
 
@@ -166,15 +166,51 @@ pub fn Workbench.entries_in(self, batch: Batch) -> List<Entry> {
     every entry in result { entry is :unreadable(_) }
   }
 
+  // Whichever run a fragment came in, its switch's present markers say whether it's the last.
+  claim every entry in result {
+    if entry is :record(Record { fragment, marker: some(marker), .. })
+        and @switch_named(fragment.call.switch) is some(known)
+        and known.has_saved_mapping()
+        and known.mapping.columns.get(:ending) == marker.column {
+      fragment.is_last == known.mapping.last_marks.has(marker.text)
+    }
+  }
+
   sheet = Sheet.parse(batch.text)
-  name = batch.switch else return exports.read_held_file(
-    sheet,
-    batch.name,
-    written => @spelling_of(written) else written,
-  )
+  name = batch.switch else {
+    carried =
+      exports.read_held_file(sheet, batch.name, written => @spelling_of(written) else written)
+    return carried.map(entry => @judged_again(entry))
+  }
+
   switch = @switch_named(name) else Switch { name }
   if switch.has_saved_mapping() { return switch.mapping.read(sheet, name, batch.name) }
   switch.mapping.hold(sheet, name, batch.name, "Its switch's mapping hasn't been saved")
+}
+
+// A held file's `last` stands only where its marker can't be judged here.
+fn Workbench.judged_again(self, take entry: Entry) -> Entry {
+  match edit entry {
+    :record(record) => if @is_ending(record.fragment.call.switch, record.marker) is some(is_last) {
+      record.fragment.is_last = is_last
+    }
+    :unreadable(row) => if @is_ending(row.call.switch, row.marker) is some(is_last) {
+      row.is_last = is_last
+    }
+  }
+
+  entry
+}
+
+// A marker from another column could mean the opposite, so it gets no answer.
+fn Workbench.is_ending(self, switch: Str, marker: Marker?) -> Bool? {
+  kept = try marker
+  known = try @switch_named(switch)
+  if not known.has_saved_mapping() or known.mapping.columns.get(:ending) != kept.column {
+    return none
+  }
+
+  known.mapping.last_marks.has(kept.text)
 }
 
 pub fn Workbench.corrections(self) -> Map<Text, Int> {

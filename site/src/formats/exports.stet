@@ -1,7 +1,7 @@
 // The two files that a run gives out. The held file can be read back in as a batch.
 import csv
 import ../rules/billing { Line }
-import ../rules/fragments { CallId, Fragment, Origin }
+import ../rules/fragments { CallId, Fragment, Marker, Origin }
 import ../rules/stitch { Call, Outcome, Unreadable }
 import ./mapping { Entry, Field, Mapping, read_seconds }
 import ./reasons
@@ -80,7 +80,7 @@ const held_columns: List<Text> = [
 
 // Older held files lack these. A jumbled row is held under a reference and counted for some
 // seconds, but neither is ever billed.
-const later_columns: List<Text> = ["jumbled", "held_under", "counted_as"]
+const later_columns: List<Text> = ["marker", "marker_column", "jumbled", "held_under", "counted_as"]
 
 pub fn held_file(outcome: Outcome, corrections: Map<Text, Int>) -> Text {
   var file = csv.Writer.for_people(',')
@@ -88,15 +88,16 @@ pub fn held_file(outcome: Outcome, corrections: Map<Text, Int>) -> Text {
   for call in outcome.calls {
     :held(flaw) = call.fate else continue
     for record in call.records {
-      notes: List<Text> = ["{call.correction}", reasons.reason(flaw), "", "", "", ""]
-      file.write_row(fragment_cells(record.fragment) + notes)
+      notes: List<Text> = ["{call.correction}", reasons.reason(flaw), ""]
+      file.write_row(fragment_cells(record.fragment) + notes + later_cells(record.marker))
     }
   }
 
   for row in outcome.unreadable {
     correction = corrections.get(row.call.switch) else 0
     notes: List<Text> = ["{correction}", row.problem, row.text]
-    file.write_row(unreadable_cells(row) + notes + jumble_cells(row))
+    later = if row.is_jumbled() { jumble_cells(row) } else { later_cells(row.marker) }
+    file.write_row(unreadable_cells(row) + notes + later)
   }
 
   file.take_text()
@@ -131,9 +132,19 @@ fn unreadable_cells(row: Unreadable) -> List<Text> {
   ]
 }
 
+// A marker may be blank, so it's the column's name that tells whether one was kept.
+fn later_cells(marker: Marker?) -> List<Text> {
+  [marker?.text else "", marker?.column else "", "", "", ""]
+}
+
+fn kept_marker(sheet: Sheet, row: Row) -> Marker? {
+  column = sheet.cell(row, "marker_column")
+  if column.is_empty() { return none }
+  Marker { text: sheet.cell(row, "marker"), column }
+}
+
 fn jumble_cells(row: Unreadable) -> List<Text> {
-  if not row.is_jumbled() { return ["", "", ""] }
-  ["yes", row.call.reference, row.seconds.map(found => "{found}") else ""]
+  ["", "", "yes", row.call.reference, row.seconds.map(found => "{found}") else ""]
 }
 
 fn yes_or_no(answer: Bool) -> Text {
@@ -157,6 +168,11 @@ pub fn read_held_file(sheet: Sheet, batch: Str, respell: fn(Text) -> Text) -> Li
     row = unescape(escaped)
     var entry = mapping.read_row(sheet, row, respell(sheet.cell(row, "switch")), batch)
     if not sheet.fits(row) { return entry }
+    match edit entry {
+      :record(record) => record.marker = kept_marker(sheet, row)
+      :unreadable(found) => found.marker = kept_marker(sheet, row)
+    }
+
     if not sheet.cell(row, "jumbled").is_empty()
         and left_to_mend(sheet, row, entry) is some(problem) {
       entry = :unreadable(still_jumbled(sheet, row, entry.call().switch, batch, problem))

@@ -30,14 +30,14 @@ test "the held file keeps the switch's own time, and its correction beside it" {
   input.corrections["North"] = -90
   sheet = Sheet.parse(held_text(input))
   expect sheet.rows.map(row => row.cells.join(","))
-    == ["North,A,2,yes,2027-01-07 00:00:00,5,,,-90,Fragment 1 is missing,,,,"]
+    == ["North,A,2,yes,2027-01-07 00:00:00,5,,,-90,Fragment 1 is missing,,,,,,"]
   expect switches_in_held_file(sheet).get("North") == -90
 }
 
 test "a row whose cells have slipped doesn't set its switch's correction" {
   var input = Input { records: [piece(2, thursday, 5)] }
   input.corrections["North"] = -90
-  slipped = "North,B,2,no,2027-01-07,00:00:00,5,0100,0200,-90,Fragment 1 is missing,,,,"
+  slipped = "North,B,2,no,2027-01-07,00:00:00,5,0100,0200,-90,Fragment 1 is missing,,,,,,"
   expect switches_in_held_file(Sheet.parse(held_text(input) + slipped)).get("North") == -90
 }
 
@@ -56,6 +56,7 @@ test "a held fragment reads back the same, whatever is in its cells" {
   )
   var record = piece(2, thursday, 5, call: CallId { switch: odd, reference: odd }, line: 2)
   record.fragment.caller = odd
+  record.marker = Marker { text: each(odd, ""), column: odd }
   sheet = Sheet.parse(held_text(Input { records: [record] }))
   expect is_held_file(sheet)
     and read_held_file(sheet, "test", name => name) == [Entry.record(record)]

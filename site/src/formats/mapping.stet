@@ -1,6 +1,6 @@
 // How one switch's columns become fragments.
 import json { Json }
-import ../rules/fragments { CallId, Fragment, Length, Ordinal, Origin, Record }
+import ../rules/fragments { CallId, Fragment, Length, Marker, Ordinal, Origin, Record }
 import ../rules/stitch { Unreadable }
 import ./sheet { Row, Sheet }
 import ./times { DateOrder }
@@ -114,7 +114,7 @@ pub spec fn Mapping.reads(
     and origin.batch == batch
     and origin.line == row.line
     and seconds == read_seconds(@cell(sheet, row, :seconds))
-  :record(Record { fragment, .. }) = entry else return is_kept
+  :record(Record { fragment, marker, .. }) = entry else return is_kept
   is_kept
     and not row.has_stray_quote
     and row.cells.size == sheet.columns.size
@@ -122,6 +122,8 @@ pub spec fn Mapping.reads(
     and (every _, column in @columns { sheet.columns.has(column) })
     and @read_number(@cell(sheet, row, :number)) == fragment.number
     and fragment.is_last == @last_marks.has(@cell(sheet, row, :ending))
+    and marker?.text == @columns.get(:ending).map(column => sheet.cell(row, column))
+    and marker?.column == @columns.get(:ending)
     and times.read_instant(@start_text(sheet, row), @date_order) == fragment.start
     and fragment.caller == @cell(sheet, row, :caller)
     and fragment.called == @cell(sheet, row, :called)
@@ -137,6 +139,8 @@ pub fn Mapping.read_row(self, sheet: Sheet, row: Row, switch: Str, batch: Str) -
 
   found.number = @read_number(@cell(sheet, row, :number))
   found.is_last = @last_marks.has(@cell(sheet, row, :ending))
+  found.marker =
+    @columns.get(:ending).map(column => Marker { text: sheet.cell(row, column), column })
   found.start = times.read_instant(@start_text(sheet, row), @date_order)
   found.caller = @cell(sheet, row, :caller)
   found.called = @cell(sheet, row, :called)
@@ -185,9 +189,9 @@ fn complete(take found: Unreadable) -> Entry {
   seconds =
     found.seconds else return refuse(found, "The duration isn't whole seconds, up to 7 days")
 
-  Unreadable { call, is_last, caller, called, origin, .. } = take found
+  Unreadable { call, is_last, marker, caller, called, origin, .. } = take found
   fragment = Fragment { call, number, is_last, start, seconds, caller, called }
-  :record(Record { fragment, origin })
+  :record(Record { fragment, origin, marker })
 }
 
 fn refuse(found: Unreadable, problem: Str) -> Entry { :unreadable(Unreadable { ..found, problem }) }

@@ -24,8 +24,9 @@ test "a row becomes a fragment" {
     caller: "0100",
   }
 
+  marker = Marker { text: "Y", column: "ending" }
   expect read_line("A,2,Y,2027-01-04 09:30:05,1:35,0100", plain_mapping())
-    == :record(Record { fragment, origin: Origin { batch: "n.csv", line: 2 } })
+    == :record(Record { fragment, origin: Origin { batch: "n.csv", line: 2 }, marker })
 }
 
 test "a switch may count from zero, and an unknown marker isn't an ending" {

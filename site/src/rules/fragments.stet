@@ -29,8 +29,12 @@ pub data Origin { batch: Text, line: Int }
 
 pub fn Origin.label(self) -> Text { "{@batch}, line {@line}" }
 
-// One arrival of a fragment.
-pub data Record { fragment: Fragment, origin: Origin }
+// A fragment's end marker as its switch wrote it, and the column that it was in.
+pub data Marker { text: Text, column: Text }
+
+// One arrival of a fragment. Its marker plays no part in telling a repeat, since the register and
+// older held files have none.
+pub data Record { fragment: Fragment, origin: Origin, marker: Marker? = none }
 
 pub fn total_seconds(records: [Record]) -> Int {
   records.sum(record => Int(record.fragment.seconds))

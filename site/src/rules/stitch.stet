@@ -1,10 +1,13 @@
 // A whole run, from the records that were read to the calls that are billed or held.
 import ./billing { Line, Tariff }
 import ./chain { Flaw }
-import ./fragments { CallId, Fragment, Length, Ordinal, Origin, Record, Register, Repeat, Settled }
+import ./fragments {
+  CallId, Fragment, Length, Marker, Ordinal, Origin, Record, Register, Repeat, Settled,
+}
 
 // A row that isn't a fragment, with as much of it as could be read. `text` is the row as it came.
-// If it's jumbled, `typed` has the cells that have been filled in so far, by the held file's columns.
+// If it's jumbled, `typed` has the cells that have been filled in so far, by the held file's
+// columns.
 pub data Unreadable {
   call: CallId,
   origin: Origin,
@@ -12,6 +15,7 @@ pub data Unreadable {
   text: Text,
   number: Ordinal? = none,
   is_last: Bool = false,
+  marker: Marker? = none,
   start: Int? = none,
   seconds: Length? = none,
   caller: Text = "",

@@ -101,7 +101,7 @@ pub view CloseRun(number: Int) {
     if @unreadable > 0 and not @is_waiting {
       <p class="alert warning">
         "{@unreadable.with_noun("row", "rows")} can't be read. If a mapping is at fault, correct "
-        "it first, since it won't apply to rows that are carried over."
+        "it first, since only its end markers will apply to rows that are carried over."
       </p>
     }
     if @unmapped is some(name) and not @is_waiting {

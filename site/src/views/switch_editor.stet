@@ -17,6 +17,15 @@ fn correction_for(drift: Drift, amount: Str) -> Correction? {
   Correction.of(if drift is :ahead { -seconds } else { seconds })
 }
 
+// After a close, the marker that's keeping a call held may be in none of the switch's own batches.
+fn held_markers(switch: Str, mapping: Mapping) -> List<Text> {
+  held = state.run.outcome.calls.filter(call => call.id.switch == switch and not call.is_billed())
+  markers = held.flat_map(call => call.records.filter_map(record => record.marker))
+  markers
+    .filter(marker => mapping.columns.get(:ending) == marker.column)
+    .map(marker => "{marker.text}")
+}
+
 pub view SwitchEditor(switch: Switch) {
   var draft = switch.mapping
   var chosen_order: DateOrder? = if switch.has_saved_mapping() {
@@ -46,7 +55,9 @@ pub view SwitchEditor(switch: Switch) {
 
   live columns =
     Set.of(@sheets.flat_map(sheet => sheet.columns) + switch.mapping.columns.values()).keys()
-  live markers = Set.of(@sheets.flat_map(sheet => @draft.markers_in(sheet))).keys()
+  live markers = Set.of(
+    @sheets.flat_map(sheet => @draft.markers_in(sheet)) + held_markers(switch.name, @draft)
+  ).keys()
 
   fn save() {
     saved = Switch {

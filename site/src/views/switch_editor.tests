@@ -1,5 +1,7 @@
 import test_tabs { css, open_tab, role }
-import ../pages { download, figures, only_line, open_empty, paste_north_batch, sample_figures }
+import ../pages {
+  add_north_batch, download, figures, only_line, open_empty, paste_north_batch, sample_figures,
+}
 
 with test_tabs
 
@@ -140,4 +142,18 @@ test "a switch that's waiting is mapped from the dialog that closes the run" {
   tab.click(css("dialog .waiting button"))
   for button in ["Save switch", "Close run 1", "Close the run"] { tab.click(button) }
   expect tab.texts(css(".closed-run small")) == ["90 s billed, 0 s held"]
+}
+
+test "a marker that's only in carried rows is offered, and releases their call" {
+  set_time_limit(5m)
+  tab = open_empty()
+  add_north_batch(
+    tab,
+    "A,1,N,2027-01-04 10:00:00,900\nA,2,B,2027-01-04 10:15:00,30\nZ,1,Y,2027-01-04 09:00:00,1",
+  )
+  for button in ["Close run 1", "Close the run", "Dismiss", "Set up North"] { tab.click(button) }
+  tab.click("End markers that mean the last fragment")
+  tab.click(role(:option, "B"))
+  tab.click("Save switch")
+  expect only_line(tab) == "A North Peak 2027-01-04 10:00:00 2027-01-04 10:15:30 930 30 960"
 }
