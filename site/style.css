@@ -82,6 +82,9 @@ body { font-variant-numeric: tabular-nums; }
 .history { --gap: 0; margin-inline-start: auto; }
 .notice { grid-column: 1 / -1; }
 
+/* Toasts stay above a dialog, so they move out of the corner where its buttons are. */
+:root:has(.editor) .toasts { --toasts-inset: 1rem 1rem auto auto; }
+
 .editor { width: 46rem; }
 .editor-wide { width: 58rem; }
 .editor form { gap: 0.75rem; max-width: none; grid-template-columns: minmax(0, 1fr); }

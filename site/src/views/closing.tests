@@ -106,3 +106,15 @@ test "a run whose held file would lose a fragment stays open, and says so" {
   expect tab.is_visible("The run stays open, since its held file wouldn't keep all that's held.")
   expect tab.count(css(".closed-run")) == 0 and figures(tab)[0] == "26,726 s"
 }
+
+test "the message that a run is closed doesn't cover Save switch" {
+  set_time_limit(5m)
+  tab = open_tab("/")
+  (width, height) = each((1280, 720), (1024, 768), (390, 800))
+  tab.resize(width, height)
+  for button in ["Close run 1", "Close the run", "Set up Summit"] { tab.click(button) }
+  tab.focus("Save switch")
+  toast = tab.bounding_box(css(".toast"))
+  save = tab.bounding_box("Save switch")
+  expect toast.height > 0.0 and toast.y + toast.height <= save.y
+}

@@ -151,7 +151,7 @@ test "a marker that's only in carried rows is offered, and releases their call" 
     tab,
     "A,1,N,2027-01-04 10:00:00,900\nA,2,B,2027-01-04 10:15:00,30\nZ,1,Y,2027-01-04 09:00:00,1",
   )
-  for button in ["Close run 1", "Close the run", "Dismiss", "Set up North"] { tab.click(button) }
+  for button in ["Close run 1", "Close the run", "Set up North"] { tab.click(button) }
   tab.click("End markers that mean the last fragment")
   tab.click(role(:option, "B"))
   tab.click("Save switch")
