@@ -180,7 +180,8 @@ fn Model.lines_of(self, pieces: [Piece]) -> List<Text> {
     (band, from, to) = parts[i]
     added = if i == carrier { rounded - (end - start) } else { 0 }
     times = "2027-01-04 {clock(from)},2027-01-04 {clock(to)}"
-    line = "{call},{i + 1},{band},{times},{to - from},{added},{to - from + added}"
+    seconds = "{to - from},{added},{to - from + added}"
+    line = "{call},{i + 1},{band},{times},{seconds},2027-01-04 {clock(start)}"
 
     // A row with a + in it has all of its cells in quotes, for the sake of spreadsheets.
     "\"{line.replace(",", "\",\"")}\""

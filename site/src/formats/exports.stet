@@ -10,7 +10,7 @@ import ./times { Correction, stamp }
 
 const billable_columns: List<Text> = [
   "switch", "reference", "caller", "called", "line", "band", "from", "to", "seconds", "rounding",
-  "billable_seconds",
+  "billable_seconds", "call_start",
 ]
 
 pub fn billable_file(outcome: Outcome) -> Text {
@@ -20,7 +20,7 @@ pub fn billable_file(outcome: Outcome) -> Text {
 // The total of the column billable_seconds, over the rows that name a call.
 pub spec fn charged_in(rows: [List<Text>], id: CallId) -> Int {
   rows.sum(row => {
-    is_named = row.size == 11 and row[0] == id.switch and row[1] == id.reference
+    is_named = row.size == 12 and row[0] == id.switch and row[1] == id.reference
     if is_named { parsed_int(row[10]) else 0 } else { 0 }
   })
 }
@@ -51,6 +51,7 @@ fn rows_for(call: Call) -> List<List<Text>> {
     rows.push([
       call.id.switch, call.id.reference, call.caller(), call.called(), "{i + 1}", line.band.name,
       stamp(line.from), stamp(line.to), "{line.seconds()}", "{line.added}", "{line.billable()}",
+      stamp(call.start()),
     ])
   }
 
@@ -58,7 +59,7 @@ fn rows_for(call: Call) -> List<List<Text>> {
 }
 
 spec fn shows(row: [Text], line: Line) -> Bool {
-  row.size == 11
+  row.size == 12
     and row[5] == line.band.name
     and parsed_int(row[8]) == line.to - line.from
     and parsed_int(row[9]) == line.added

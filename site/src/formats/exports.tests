@@ -19,9 +19,9 @@ test "the billable file has a row for each band, and no held call" {
   input.records[1].fragment.caller = "0100"
   input.corrections["North"] = 10
   expect billable_file(stitch(input, short_peak)).lines() == [
-    "switch,reference,caller,called,line,band,from,to,seconds,rounding,billable_seconds",
-    "North,A,0100,0200,1,off_peak,2027-01-07 00:01:10,2027-01-07 00:01:40,30,0,30",
-    "North,A,0100,0200,2,peak,2027-01-07 00:01:40,2027-01-07 00:02:11,31,59,90",
+    "switch,reference,caller,called,line,band,from,to,seconds,rounding,billable_seconds,call_start",
+    "North,A,0100,0200,1,off_peak,2027-01-07 00:01:10,2027-01-07 00:01:40,30,0,30,2027-01-07 00:01:10",
+    "North,A,0100,0200,2,peak,2027-01-07 00:01:40,2027-01-07 00:02:11,31,59,90,2027-01-07 00:01:10",
   ]
 }
 

@@ -18,8 +18,8 @@ test "the billable file has the lines that are shown" {
   (name, text) = latest_file(tab)
   expect name == "run-1-billable.csv" and text.lines().size == 20
   expect text.lines().filter(line => line.contains("V-90")) == [
-    "Valley,V-90,01134960893,07700900828,1,off_peak,2027-01-07 06:48:00,2027-01-07 08:00:00,4320,0,4320",
-    "Valley,V-90,01134960893,07700900828,2,peak,2027-01-07 08:00:00,2027-01-07 08:05:10,310,50,360",
+    "Valley,V-90,01134960893,07700900828,1,off_peak,2027-01-07 06:48:00,2027-01-07 08:00:00,4320,0,4320,2027-01-07 06:48:00",
+    "Valley,V-90,01134960893,07700900828,2,peak,2027-01-07 08:00:00,2027-01-07 08:05:10,310,50,360,2027-01-07 06:48:00",
   ]
 }
 
