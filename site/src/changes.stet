@@ -1,5 +1,6 @@
 // Every change that the page can make to the workbench, and what none of them may lose.
 import ./rules/billing { Tariff }
+import ./rules/fragments { billed_under }
 import ./sample
 import ./workbench { Batch, Switch, Workbench }
 
@@ -17,9 +18,9 @@ pub type Change =
 
 pub fn apply(edit bench: Workbench, change: Change) {
   // Once a real call has been billed, it's remembered, and so are the files of every run.
-  claim change is :erase_everything or every id, settled in old bench.register {
+  claim change is :erase_everything or every id, calls in old bench.register {
     sample.has_call(id)
-      or (bench.register.get(id) == settled
+      or (calls.is_prefix_of(billed_under(bench.register, id))
         and (old bench.closed_runs).is_prefix_of(bench.closed_runs))
   }
 

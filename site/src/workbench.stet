@@ -9,7 +9,7 @@ import ./formats/times { Correction }
 import ./rules/balance { Balance, Run }
 import ./rules/bands { Period, Schedule }
 import ./rules/billing { Tariff }
-import ./rules/fragments { CallId, Marker, Origin, Record, Register }
+import ./rules/fragments { CallId, Marker, Origin, Record, Register, Settled, billed_under }
 import ./rules/rounding { Rounding }
 import ./rules/stitch { Input, Outcome, register_billed }
 
@@ -51,7 +51,46 @@ pub data Workbench {
   is_sample: Bool = false,
 }
 
-Workbench is Json
+pub Workbench is Json {
+  is_saved = true
+  version = 2
+  fn upgrade(take old: WorkbenchV1) -> Workbench {
+    Workbench {
+      switches: old.switches,
+      batches: old.batches,
+      tariff: old.tariff,
+      closed_runs: old.closed_runs,
+      register: in_lists(old.register),
+      is_sample: old.is_sample,
+    }
+  }
+}
+
+// Work from when the register had just one call for each switch and reference.
+data WorkbenchV1 {
+  switches: List<Switch> = [],
+  batches: List<Batch> = [],
+  tariff: Tariff = Tariff {
+    schedule: Schedule { periods: [office_hours] },
+    rounding: Rounding {},
+    tolerance: 2,
+  },
+  closed_runs: List<ClosedRun> = [],
+  register: Map<CallId, Settled> = Map(),
+  is_sample: Bool = false,
+}
+
+pub WorkbenchV1 is Json
+
+fn in_lists(older: Map<CallId, Settled>) -> Register {
+  claim every id: CallId {
+    result.get(id) == older.get(id).map(settled => [settled].list())
+  }
+
+  var register: Register = Map()
+  for id, settled in older { register[id] = [settled] }
+  register
+}
 
 pub fn Workbench.switch_named(self, name: Str) -> read Switch? {
   @switches.first_where(switch => switch.name == name)
@@ -326,7 +365,7 @@ pub fn Workbench.close_run(edit self) fails StillWaiting | NotCarriedOver {
   claim fails or every batch in old @batches { not (old self).is_waiting(batch) }
 
   // The register gains just the calls that were billed, with their fragments, and forgets none.
-  claim every id, settled in old @register { @register.get(id) == settled }
+  claim every id, calls in old @register { calls.is_prefix_of(billed_under(@register, id)) }
   claim fails or every id: CallId {
     @register.has(id)
       == ((old @register).has(id)

@@ -496,3 +496,14 @@ test "an unreadable row keeps its marker, and no other correction reaches it" {
   fill_in(edit bench, "switch_start", "2027-01-13 10:00:00")
   expect billed_lines(bench) == ["peak 90+30"]
 }
+
+// The page saved this when its register had one call for each reference.
+const one_call_billed: Str = embed "one_call_billed.json"
+
+test "older work keeps its register and its files, also once it's saved again" {
+  var bench = json.decode<Workbench>(one_call_billed)
+  if each(false, true) { bench = json.decode<Workbench>(json.encode(bench)) }
+  expect Sheet.parse(bench.closed_runs[0].billable_file).columns.size == 11
+  bench.put_batch(batch("again", "A,1,Y,2027-01-04 10:00:00,90\nA,1,Y,2027-01-05 10:00:00,30"))
+  expect bench.run().balance == Balance { input: 120, held: 30, duplicate: 90 }
+}

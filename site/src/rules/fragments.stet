@@ -1,7 +1,8 @@
 // The pieces that switches report, and the rule that tells a resent one from a new one.
 import json { Json }
 
-// Each switch numbers its own calls, so a reference means nothing without its switch.
+// Each switch numbers its own calls, so a reference means nothing without its switch. If the switch
+// reuses references, several calls share one id.
 pub data CallId { switch: Text, reference: Text }
 CallId is Json
 
@@ -43,7 +44,9 @@ pub fn total_seconds(records: [Record]) -> Int {
 // The calls that closed runs have billed, each with its run's number.
 pub data Settled { run: Int, fragments: List<Fragment> }
 Settled is Json
-pub type Register = Map<CallId, Settled>
+pub type Register = Map<CallId, List<Settled>>
+
+pub fn billed_under(register: Register, id: CallId) -> [Settled] { register.get(id) else [] }
 
 // Where a repeated fragment was seen first.
 pub type Original = in_this_run(Origin) | billed_in_run(Int)
@@ -52,7 +55,30 @@ pub data Repeat { record: Record, original: Original }
 pub data Sifted { kept: List<Record>, repeats: List<Repeat> }
 
 pub spec fn was_billed(fragment: Fragment, register: Register) -> Bool {
-  register.get(fragment.call) is some(settled) and settled.fragments.has(fragment)
+  any settled in billed_under(register, fragment.call) { settled.fragments.has(fragment) }
+}
+
+// The run that billed each fragment, for the ids that these records have. Thousands of calls may
+// share an id, which is too many to search for each record.
+fn runs_that_billed(records: [Record], register: Register) -> Map<Fragment, Int> {
+  claim every record in records {
+    result.has(record.fragment) == was_billed(record.fragment, register)
+  }
+
+  var runs = Map<Fragment, Int>(), done = Set<CallId>()
+  for record in records {
+    id = record.fragment.call
+    calls = billed_under(register, id)
+    if calls.is_empty() or done.has(id) { continue }
+    done.add(id)
+    for settled in calls {
+      for fragment in settled.fragments {
+        if fragment.call == id { runs[fragment] = settled.run }
+      }
+    }
+  }
+
+  runs
 }
 
 // Keeps the first arrival of each fragment that hasn't been billed. A repeat has to match in every
@@ -75,6 +101,7 @@ pub fn sift(records: [Record], register: Register) -> Sifted {
       or any kept in result.kept { kept.fragment == record.fragment }
   }
 
+  billed = runs_that_billed(records, register)
   var kept = List<Record>(), repeats = List<Repeat>()
   var places = Map<Fragment, Int>()
   for record in records {
@@ -86,8 +113,8 @@ pub fn sift(records: [Record], register: Register) -> Sifted {
     invariant every first in kept { places.has(first.fragment) }
 
     fragment = record.fragment
-    if register.get(fragment.call) is some(settled) and settled.fragments.has(fragment) {
-      repeats.push(Repeat { record, original: :billed_in_run(settled.run) })
+    if billed.get(fragment) is some(run) {
+      repeats.push(Repeat { record, original: :billed_in_run(run) })
     } else if places.get(fragment) is some(place) {
       repeats.push(Repeat { record, original: :in_this_run(kept[place].origin) })
     } else {

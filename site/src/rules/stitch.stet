@@ -3,6 +3,7 @@ import ./billing { Line, Tariff }
 import ./chain { Flaw }
 import ./fragments {
   CallId, Fragment, Length, Marker, Ordinal, Origin, Record, Register, Repeat, Settled,
+  billed_under,
 }
 
 // A row that isn't a fragment, with as much of it as could be read. `text` is the row as it came.
@@ -258,7 +259,7 @@ fn settle(id: CallId, group: [Record], is_doubted: Bool, input: Input, tariff: T
 
   records = group.sorted_by(record => record.fragment.number)
   correction = input.corrections.get(id.switch) else 0
-  fate: Fate = if input.register.get(id) is some(settled) {
+  fate: Fate = if billed_under(input.register, id).first() is some(settled) {
     :held(:already_billed(settled.run))
   } else if is_doubted {
     :held(:unreadable_row)
@@ -272,29 +273,28 @@ fn settle(id: CallId, group: [Record], is_doubted: Bool, input: Input, tariff: T
   Call { id, records, correction, fate }
 }
 
+// A billed call as the register keeps it.
+pub fn Call.settled_in(self, run: Int) -> Settled {
+  Settled { run, fragments: @records.map(record => record.fragment) }
+}
+
 // Enters a run's billed calls in the register, so that no later run can bill them again.
 pub fn register_billed(edit register: Register, calls: [Call], run: Int) {
-  proved require calls.all_distinct(call => call.id)
   claim every id: CallId {
     register.has(id)
       == ((old register).has(id) or any call in calls { call.id == id and call.is_billed() })
   }
 
-  // Each billed fragment will be known if it's resent, and no other will be taken for a resend.
-  claim every call in calls {
-    not call.is_billed()
-      or (register.get(call.id) is some(settled)
-        and settled.run == run
-        and settled.fragments == call.records.map(record => record.fragment))
-  }
-
-  // What earlier runs billed is left alone.
-  claim every id, settled in old register {
-    register.get(id) == settled or any call in calls { call.id == id and call.is_billed() }
+  // What earlier runs billed is left alone, and just the calls that this one billed are added.
+  claim every id: CallId {
+    billed_under(register, id)
+      == billed_under(old register, id)
+        + calls.filter(call => call.id == id and call.is_billed()).map(call => call.settled_in(run))
   }
 
   for call in calls {
-    if not call.is_billed() { continue }
-    register[call.id] = Settled { run, fragments: call.records.map(record => record.fragment) }
+    if call.is_billed() {
+      register.get_or_insert(call.id, []).push(call.settled_in(run))
+    }
   }
 }

@@ -50,7 +50,7 @@ test "an unreadable row holds its own call, and no other" {
 
 test "a new version of a call that was billed is held" {
   var input = Input { records: [piece(1, 0, 6, is_last: true)] }
-  input.register[call_a] = Settled { run: 2, fragments: [piece(1, 0, 5, is_last: true).fragment] }
+  input.register[call_a] = [Settled { run: 2, fragments: [piece(1, 0, 5, is_last: true).fragment] }]
   expect fates(input) == [Fate.held(:already_billed(2))]
 }
 
