@@ -12,12 +12,15 @@ import ./rules/billing { Tariff }
 import ./rules/fragments { CallId, Marker, Origin, Record, Register, Settled, billed_under }
 import ./rules/rounding { Rounding }
 import ./rules/stitch { Input, Outcome, register_billed }
+import ./rules/timeline { Minutes }
 
+// A switch that never reuses a reference has no `reuse_after`.
 pub data Switch {
   key name: Text,
   mapping: Mapping = Mapping {},
   correction: Correction = 0,
   is_confirmed: Bool? = none,
+  reuse_after: Minutes? = none,
 }
 
 Switch is Json
@@ -261,6 +264,20 @@ pub fn Workbench.corrections(self) -> Map<Text, Int> {
   Map.of(@switches, switch => (switch.name, Int(switch.correction)))
 }
 
+pub fn Workbench.reuse_settings(self) -> Map<Text, Minutes> {
+  claim every switch in @switches { switch.reuse_after is none or result.has(switch.name) }
+  claim every name, minutes in result {
+    any switch in @switches { switch.name == name and switch.reuse_after == minutes }
+  }
+
+  var settings = Map<Text, Minutes>()
+  for switch in @switches {
+    if switch.reuse_after is some(minutes) { settings[switch.name] = minutes }
+  }
+
+  settings
+}
+
 // A clock correction that a held file states, and the switch's own, which is used instead.
 pub data Overruled { switch: Text, stated: Int, used: Int }
 
@@ -288,8 +305,14 @@ pub fn Workbench.input(self) -> Input {
   // Each row of each batch goes into the run, just once.
   claim holds(result, @batches.flat_map(batch => @entries_in(batch)))
   claim identical(result.register, @register) and identical(result.corrections, @corrections())
+  claim identical(result.reuse_after, @reuse_settings())
 
-  var input = Input { corrections: @corrections(), register: @register }
+  var input = Input {
+    corrections: @corrections(),
+    reuse_after: @reuse_settings(),
+    register: @register,
+  }
+
   for at, batch in @batches {
     invariant holds(input, @batches[..at].flat_map(done => @entries_in(done)))
 

@@ -1,5 +1,6 @@
 // The pieces that switches report, and the rule that tells a resent one from a new one.
 import json { Json }
+import ./timeline { Span }
 
 // Each switch numbers its own calls, so a reference means nothing without its switch. If the switch
 // reuses references, several calls share one id.
@@ -25,6 +26,8 @@ pub data Fragment {
 }
 
 Fragment is Json
+
+pub fn Fragment.span(self) -> Span { Span { start: @start, seconds: @seconds } }
 
 pub data Origin { batch: Text, line: Int }
 

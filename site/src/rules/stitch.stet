@@ -5,6 +5,7 @@ import ./fragments {
   CallId, Fragment, Length, Marker, Ordinal, Origin, Record, Register, Repeat, Settled,
   billed_under,
 }
+import ./timeline { Minutes, Reuse, Span, Timeline }
 
 // A row that isn't a fragment, with as much of it as could be read. `text` is the row as it came.
 // If it's jumbled, `typed` has the cells that have been filled in so far, by the held file's
@@ -67,12 +68,18 @@ fn calls_named_by(rows: [Unreadable]) -> Set<CallId> {
   named
 }
 
-// `corrections` has the seconds to add to each switch's clock.
+// `corrections` has the seconds to add to each switch's clock, and `reuse_after` has the setting of
+// each switch that reuses its references.
 pub data Input {
   records: List<Record> = [],
   unreadable: List<Unreadable> = [],
   corrections: Map<Text, Int> = Map(),
+  reuse_after: Map<Text, Minutes> = Map(),
   register: Register = Map(),
+}
+
+pub fn Input.reuse_for(self, id: CallId, tariff: Tariff) -> Reuse {
+  Reuse { after: @reuse_after.get(id.switch), slack: tariff.tolerance }
 }
 
 pub spec fn Input.seconds(self) -> Int {
@@ -82,8 +89,16 @@ pub spec fn Input.seconds(self) -> Int {
 
 pub type Fate = billed(List<Line>) | held(Flaw)
 
-// `records` are in the order of their numbers, without repeats.
-pub data Call { id: CallId, records: List<Record>, correction: Int, fate: Fate }
+// `records` are in the order of their numbers, without repeats. `span` runs from the earliest start
+// to the latest end, of those and of any billed fragments that they fall into one call with.
+pub data Call {
+  id: CallId,
+  span: Span,
+  records: List<Record>,
+  correction: Int,
+  reuse: Reuse,
+  fate: Fate,
+}
 
 pub fn Call.is_billed(self) -> Bool { @fate is :billed(_) }
 
@@ -241,36 +256,62 @@ pub fn stitch(input: Input, tariff: Tariff) -> Outcome {
 
   var calls = List<Call>()
   for id, group in groups {
-    calls.push(settle(id, group, doubted.has(id), input, tariff))
+    calls.append(calls_under(id, group, doubted.has(id), input, tariff))
   }
 
   Outcome { calls, repeats: sifted.repeats, unreadable: input.unreadable }
 }
 
-// An unreadable row might be one more fragment, so a call that has one `is_doubted`, and is held.
-fn settle(id: CallId, group: [Record], is_doubted: Bool, input: Input, tariff: Tariff) -> Call {
-  proved require is_doubted == any row in input.unreadable { row.names(id) }
-  proved require group.all_distinct(record => record.fragment)
-  claim result.id == id and is_permutation(result.records, group) and is_in_order(result.records)
-  claim result.correction == (input.corrections.get(id.switch) else 0)
-  claim result.accounted() == group.sum(record => Int(record.fragment.seconds))
-  claim result.is_sound(input, tariff)
-  claim result.is_billed() == result.is_due(input, tariff)
+// A fragment that a closed run billed.
+data Billed { span: Span, run: Int }
 
-  records = group.sorted_by(record => record.fragment.number)
+// Tells apart the calls that have one id, and bills or holds each of them. An unreadable row might be
+// one more fragment, so an id that has one `is_doubted`, and its calls are held.
+fn calls_under(
+  id: CallId,
+  group: [Record],
+  is_doubted: Bool,
+  input: Input,
+  tariff: Tariff,
+) -> List<Call> {
+  reuse = input.reuse_for(id, tariff)
   correction = input.corrections.get(id.switch) else 0
-  fate: Fate = if billed_under(input.register, id).first() is some(settled) {
-    :held(:already_billed(settled.run))
-  } else if is_doubted {
-    :held(:unreadable_row)
-  } else {
-    match chain.judge(records, tariff.tolerance) {
-      :whole(call) => :billed(billing.lines_for(call, correction, tariff))
-      :held(flaw) => :held(flaw)
+  billed = billed_in_order(billed_under(input.register, id))
+  spans = group.map(record => record.fragment.span()) + billed.map(fragment => fragment.span)
+  line = Timeline.of(spans, reuse)
+
+  var calls = List<Call>()
+  for place, own in group.group_by(record => line.place_of(record.fragment.start)) {
+    span = line.stretches[place]
+    records = own.sorted_by(record => record.fragment.number)
+    fate: Fate = if first_run_in(span, billed) is some(run) {
+      :held(:already_billed(run))
+    } else if is_doubted {
+      :held(:unreadable_row)
+    } else {
+      match chain.judge(records, tariff.tolerance) {
+        :whole(call) => :billed(billing.lines_for(call, correction, tariff))
+        :held(flaw) => :held(flaw)
+      }
     }
+
+    calls.push(Call { id, span, records, correction, reuse, fate })
   }
 
-  Call { id, records, correction, fate }
+  calls
+}
+
+fn billed_in_order(calls: [Settled]) -> List<Billed> {
+  calls
+    .flat_map(call => call.fragments.map(fragment => Billed { span: fragment.span(), run: call.run }))
+    .sorted_by(fragment => fragment.span.start)
+}
+
+// The run that billed the earliest of the fragments that start in a span.
+fn first_run_in(span: Span, billed: [Billed]) -> Int? {
+  first = try billed.get(billed.partition_point(fragment => fragment.span.start < span.start))
+  if first.span.start > span.start + span.seconds { return none }
+  first.run
 }
 
 // A billed call as the register keeps it.

@@ -61,7 +61,7 @@ pub view SwitchEditor(switch: Switch) {
 
   fn save() {
     saved = Switch {
-      name: switch.name,
+      ..switch,
       mapping: @drafted else return,
       correction: @correction else return,
       is_confirmed: true,
