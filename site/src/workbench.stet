@@ -370,6 +370,7 @@ fn carries_over(next: Input, closed: Outcome) -> Bool {
   has_rows = next.unreadable.size == closed.unreadable.size
     and every i in 0..closed.unreadable.size {
       next.unreadable[i].call == closed.unreadable[i].call
+        and next.unreadable[i].start == closed.unreadable[i].start
         and next.unreadable[i].seconds == closed.unreadable[i].seconds
         and next.unreadable[i].is_jumbled() == closed.unreadable[i].is_jumbled()
     }

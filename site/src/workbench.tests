@@ -637,3 +637,38 @@ test "a switch's setting reaches no other switch, and no held file" {
   other.put_batch(bench.batches[0])
   expect other.run().balance == Balance { input: 120, held: 120 }
 }
+
+// Says which of Monday's and Tuesday's calls are billed, beside a row that can't be read.
+fn billed_beside(row: Str, minutes: Minutes?) -> List<Bool> {
+  bench = reusing(minutes, [monday, tuesday, row])
+  bench.run().outcome.calls.map(call => call.is_billed())
+}
+
+test billed_beside {
+  "A,?,Y,2027-01-05 10:30:00,5", 60       => [true, false]
+  "A,?,Y,2027-01-05 11:00:29,5", 60       => [true, false]
+  "A,?,Y,2027-01-05 11:00:30,5", 60       => [true, true]
+  "A,?,Y,2027-01-05 08:59:56,5", 60       => [true, false]
+  "A,?,Y,2027-01-05 08:59:55,5", 60       => [true, true]
+  "A,2,Y,2027-01-05 09:00:01,?", 60       => [true, false]
+  "A,2,Y,2027-01-05 09:00:00,?", 60       => [true, true]
+  "A,?,Y,2027-01-04 10:30:00,86400", 60   => [false, false]
+  "B,?,Y,2027-01-05 10:00:00,5", 60       => [true, true]
+  "A,2,Y,?,5", 60                         => [false, false]
+  "2,A,Y,2027-01-05 10:30:00,5,extra", 60 => [false, false]
+}
+
+test "an unreadable row holds the same calls in the next run" {
+  (row, billed) = each(("A,?,Y,2027-01-05 10:30:00,5", 90), ("A,2,Y,?,5", 0))
+  var bench = reusing(60, [monday, tuesday, row])
+  expect bench.run().balance == Balance { input: 125, billed, held: 125 - billed }
+  bench.close_run()
+  expect bench.run().balance == Balance { input: 125 - billed, held: 125 - billed }
+  add_rows(edit bench, ["A,1,Y,2027-01-06 10:00:00,7"])
+  expect bench.run().balance.billed == if billed == 0 { 0 } else { 7 }
+}
+
+test "with never, an unreadable row holds its call however far away it starts" {
+  expect fates(reusing(none, [monday, "A,?,Y,2999-01-05 10:30:00,5"]))
+    == ["90: A row that names this call can't be read"]
+}

@@ -41,17 +41,27 @@ pub spec fn Unreadable.names(self, id: CallId) -> Bool {
   @call == id or (@call.switch == id.switch and @stray_references().has(id.reference))
 }
 
+// The time that a row takes up, if it has a start. A duration that can't be read counts as zero.
+pub fn Unreadable.span(self) -> Span? { Span { start: try @start, seconds: @seconds else 0 } }
+
+// Whether the row might be one more fragment of a call, which then has to be held.
+pub spec fn Unreadable.holds(self, call: Call) -> Bool {
+  @names(call.id) and not (@span() is some(span) and call.reuse.is_well_clear(span, call.span))
+}
+
+// The ids that are named by a row which has no start, and so could be in any of their calls.
 fn calls_named_by(rows: [Unreadable]) -> Set<CallId> {
   claim every id: CallId {
-    result.has(id) == any row in rows { row.names(id) }
+    result.has(id) == any row in rows { row.start is none and row.names(id) }
   }
 
   var named = Set<CallId>()
   for at, row in rows {
     invariant every id: CallId {
-      named.has(id) == any done in rows[..at] { done.names(id) }
+      named.has(id) == any done in rows[..at] { done.start is none and done.names(id) }
     }
 
+    if row.start is not none { continue }
     named.add(row.call)
     spec before = named
     strays = row.stray_references()
@@ -66,6 +76,16 @@ fn calls_named_by(rows: [Unreadable]) -> Set<CallId> {
   }
 
   named
+}
+
+// The time that's taken up by each of the other rows, by the id that it names.
+fn spans_named_by(rows: [Unreadable]) -> Map<CallId, List<Span>> {
+  var spans = Map<CallId, List<Span>>()
+  for row in rows {
+    if row.span() is some(span) { spans.get_or_insert(row.call, []).push(span) }
+  }
+
+  spans
 }
 
 // `corrections` has the seconds to add to each switch's clock, and `reuse_after` has the setting of
@@ -253,10 +273,11 @@ pub fn stitch(input: Input, tariff: Tariff) -> Outcome {
     record => Int(record.fragment.seconds),
   )
   doubted = calls_named_by(input.unreadable)
+  spoiled = spans_named_by(input.unreadable)
 
   var calls = List<Call>()
   for id, group in groups {
-    calls.append(calls_under(id, group, doubted.has(id), input, tariff))
+    calls.append(calls_under(id, group, doubted.has(id), spoiled.get(id) else [], input, tariff))
   }
 
   Outcome { calls, repeats: sifted.repeats, unreadable: input.unreadable }
@@ -265,12 +286,13 @@ pub fn stitch(input: Input, tariff: Tariff) -> Outcome {
 // A fragment that a closed run billed.
 data Billed { span: Span, run: Int }
 
-// Tells apart the calls that have one id, and bills or holds each of them. An unreadable row might be
-// one more fragment, so an id that has one `is_doubted`, and its calls are held.
+// Tells apart the calls that have one id, and bills or holds each of them. The id `is_doubted` if
+// it has an unreadable row with no start, and `spoiled` has the spans of its other unreadable rows.
 fn calls_under(
   id: CallId,
   group: [Record],
   is_doubted: Bool,
+  spoiled: [Span],
   input: Input,
   tariff: Tariff,
 ) -> List<Call> {
@@ -280,13 +302,16 @@ fn calls_under(
   spans = group.map(record => record.fragment.span()) + billed.map(fragment => fragment.span)
   line = Timeline.of(spans, reuse)
 
+  // These have a timeline of their own, so that they join no calls together.
+  doubts = Timeline.of(spoiled, reuse)
+
   var calls = List<Call>()
   for place, own in group.group_by(record => line.place_of(record.fragment.start)) {
     span = line.stretches[place]
     records = own.sorted_by(record => record.fragment.number)
     fate: Fate = if first_run_in(span, billed) is some(run) {
       :held(:already_billed(run))
-    } else if is_doubted {
+    } else if is_doubted or not doubts.is_clear_of(span) {
       :held(:unreadable_row)
     } else {
       match chain.judge(records, tariff.tolerance) {
