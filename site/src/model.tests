@@ -3,6 +3,7 @@
 import ./formats/mapping { Field, Mapping }
 import ./rules/balance { Balance }
 import ./rules/rounding { Rounding }
+import ./rules/timeline { Minutes }
 import ./workbench { Batch, Switch, Workbench }
 
 type Source = north | south
@@ -13,20 +14,41 @@ table Version  | is_readable: Bool {
   no_caller    | true
   other_caller | true
   late         | true
+  bad_number   | false
+  bad_seconds  | false
   bad_start    | false
   stray_quote  | false
   slipped      | false
 }
 
+// Each reference is used four times. Call 2 lasts for 55 seconds, so its second use is just a
+// minute clear of its first, and its third is a second short of that.
+table Use | delay: Int {
+  first   | 0
+  second  | 115
+  third   | 229
+  fourth  | 480
+}
+
 // Both switches have calls 1 to 3, and call n has n fragments.
-data Piece { source: Source, call: Third, number: Third, version: Version = :plain }
+data Piece {
+  source: Source,
+  call: Third,
+  number: Third,
+  version: Version = :plain,
+  use: Use = :first,
+}
 
-fn Piece.seconds(self) -> Int { 20 + @call * 3 + @number }
+fn Piece.seconds(self) -> Int {
+  if @version is :bad_seconds { 0 } else { 20 + @call * 3 + @number }
+}
 
-// The time of day on the switch's clock, shortly before peak hours end.
+fn Piece.has_start(self) -> Bool { @version is not :bad_start | :stray_quote | :slipped }
+
+// The time of day on the switch's clock, close to when peak hours end.
 fn Piece.start(self) -> Int {
   earlier = (@number - 1) * (20 + @call * 3) + @number * (@number - 1) / 2
-  18 * 3600 - 40 + earlier + if @version is :late { 3 } else { 0 }
+  18 * 3600 - 40 + @use.delay + earlier + if @version is :late { 3 } else { 0 }
 }
 
 fn Piece.caller(self) -> Text {
@@ -63,9 +85,13 @@ fn Piece.row(self) -> Text {
 
   marker = written(@source, @mark().is_final)
   rest = "{time},C{@call},{@caller()},+44 20"
+  (length, place) = (
+    if @version is :bad_seconds { "?" } else { "" },
+    if @version is :bad_number { "?" } else { "" },
+  )
   match @source {
-    :north => "{@seconds()},{@number},{marker},2027-01-04,{rest}"
-    :south => "0:{@seconds()},{@number - 1},{marker},4/1/27,{rest}".replace(",", ";")
+    :north => "{@seconds()}{length},{@number}{place},{marker},2027-01-04,{rest}"
+    :south => "0:{@seconds()}{length},{@number - 1}{place},{marker},4/1/27,{rest}".replace(",", ";")
   }
 }
 
@@ -113,11 +139,17 @@ data Model {
   ],
   last_held: List<Piece> = [],
   corrections: List<Int> = [0, 0],
+  settings: List<Int?> = [none, none],
   rounding: Rounding = Rounding {},
   slack: Int = 2,
 }
 
-data Verdict { billed: List<Piece> = [], held: List<Piece> = [], lines: List<Text> = [] }
+data Verdict {
+  billed: List<Piece> = [],
+  held: List<Piece> = [],
+  lines: List<Text> = [],
+  calls: Int = 0,
+}
 
 // It makes no difference in which run a piece came.
 fn Model.is_last(self, piece: Piece) -> Bool { @last_marks.has(piece.mark()) }
@@ -130,21 +162,47 @@ fn Model.judge(self) -> Verdict {
       fresh = Set.of(
         own.filter(piece => piece.version.is_readable and not @billed.has((piece, @is_last(piece))))
       )
-      pieces = fresh.keys().sorted_by(piece => piece.number)
-      is_billed = not pieces.is_empty()
-        and own.all(piece => piece.version.is_readable)
-        and not @billed.any(((piece, _)) => piece.source == source and piece.call == call)
-        and @is_chain(pieces)
-      if is_billed {
-        verdict.billed.extend(pieces)
-        verdict.lines.append(@lines_of(pieces))
-      } else {
-        verdict.held.extend(pieces)
+      before = @billed
+        .map(((piece, _)) => piece)
+        .filter(piece => piece.source == source and piece.call == call)
+      all = fresh.keys() + before
+      for nth, unsorted in fresh.keys().group_by(piece => @calls_begun_by(piece, all)) {
+        pieces = unsorted.sorted_by(piece => piece.number)
+        is_billed = own.all(row => row.version.is_readable or @stays_out_of(row, pieces))
+          and not before.any(piece => @calls_begun_by(piece, all) == nth)
+          and @is_chain(pieces)
+        verdict.calls += 1
+        if is_billed {
+          verdict.billed.extend(pieces)
+          verdict.lines.append(@lines_of(pieces))
+        } else {
+          verdict.held.extend(pieces)
+        }
       }
     }
   }
 
   verdict
+}
+
+fn Model.is_well_after(self, later: Piece, earlier: Piece) -> Bool {
+  minutes = @settings[Int(later.source)] else return false
+  gap = later.start() - (earlier.start() + earlier.seconds())
+  gap >= minutes * 60 and gap > @slack
+}
+
+// Two pieces are in one call if no call begins between them, so if this is the same for both.
+fn Model.calls_begun_by(self, piece: Piece, all: [Piece]) -> Int {
+  all.count(
+    opener => opener.start() <= piece.start()
+      and all.all(other => other.start() >= opener.start() or @is_well_after(opener, other))
+  )
+}
+
+fn Model.stays_out_of(self, row: Piece, call: [Piece]) -> Bool {
+  row.has_start()
+    and (call.all(piece => @is_well_after(row, piece))
+      or call.all(piece => @is_well_after(piece, row)))
 }
 
 fn Model.is_chain(self, pieces: [Piece]) -> Bool {
@@ -188,13 +246,16 @@ fn Model.lines_of(self, pieces: [Piece]) -> List<Text> {
   })
 }
 
-type Slack = Int where 2 <= it <= 3
+// The longest of these is more than the shortest setting.
+type Slack = Int where 2 <= it <= 3 or it == 60
 
 type Step =
   | send_call(Source, Third)
   | send_ending(Source, Third)
   | send_opening(Source, Third)
   | send(Piece)
+  | send_again(Source, Third, Use)
+  | set_reuse(Source, Third?)
   | correct(Source, i8)
   | toggle_marker(Mark)
   | set_tariff(Rounding, Slack)
@@ -219,6 +280,16 @@ fn take_step(edit bench: Workbench, edit model: Model, step: Step) {
     :send(piece) => paste(edit bench, edit model, piece.source, [
       Piece { ..piece, number: min(piece.number, piece.call) },
     ])
+    :send_again(source, call, use) => paste(
+      edit bench,
+      edit model,
+      source,
+      call_of(source, call).map(piece => Piece { ..piece, use }),
+    )
+    :set_reuse(source, minutes) => {
+      bench.switches[Int(source)].reuse_after = minutes.map(count => Minutes(count))
+      model.settings[Int(source)] = minutes.map(count => Int(count))
+    }
     :correct(source, seconds) => {
       bench.switches[Int(source)].correction = Int(seconds)
       model.corrections[Int(source)] = seconds
@@ -268,6 +339,7 @@ fn expect_agreement(steps: [Step]) -> Workbench {
     (input, billed, held) =
       (seconds_in(model.arrived), seconds_in(verdict.billed), seconds_in(verdict.held))
     expect bench.run().balance == Balance { input, billed, held, duplicate: input - billed - held }
+    expect bench.run().outcome.calls.size == verdict.calls
   }
 
   bench
@@ -313,5 +385,50 @@ test "a call agrees with the model, whichever markers change between its runs" {
     toggles[2],
     :add_last_held_file,
     :send_call(source, 2),
+  ])
+}
+
+type Reusing =
+  | whole(Use)
+  | part(Third, Version, Use)
+  | setting(Third?)
+  | slack(Slack)
+  | mend
+  | close
+
+// Few generated runs stay with one reference for long.
+test "one reference agrees with the model, however it's reused and its setting changes" (
+  source: Source,
+  call: Third,
+  steps: List<Reusing>,
+) {
+  taken = steps.first_items(30).map(step => match step {
+    :whole(use) => Step.send_again(source, call, use)
+    :part(number, version, use) => Step.send(Piece { source, call, number, version, use })
+    :setting(minutes) => Step.set_reuse(source, minutes)
+    :slack(seconds) => Step.set_tariff(Rounding {}, seconds)
+    :mend => Step.delete_unreadable
+    :close => Step.close
+  })
+
+  _ = expect_agreement([Step.set_reuse(source, 1)].list() + taken)
+}
+
+test "an unreadable row between two calls agrees with the model, and doesn't join them" {
+  row = Piece {
+    source: :north,
+    call: 2,
+    number: each(1, 2),
+    version: each(Version.all),
+    use: each(Use.all),
+  }
+
+  _ = expect_agreement([
+    :set_reuse(:north, each(1, 2)),
+    :send_call(:north, 2),
+    :send_again(:north, 2, :third),
+    :send(row),
+    :close,
+    :delete_unreadable,
   ])
 }
