@@ -27,6 +27,12 @@ pub fn add_north_batch(tab: BrowserTab, rows: Str) {
   if tab.is_visible("Save switch") { tab.click("Save switch") }
 }
 
+pub fn set_reuse(tab: BrowserTab, minutes: Str) {
+  tab.click("Set up North")
+  tab.type("Reuses a reference after", minutes)
+  tab.click("Save switch")
+}
+
 // The columns of a held file from before it kept markers, or left jumbled rows blank.
 pub const older_header = "switch,reference,fragment,last,switch_start,seconds,caller,called,clock_correction,held_because,unreadable_row"
 

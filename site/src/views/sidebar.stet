@@ -100,6 +100,9 @@ view Switches() {
             <small class.danger={not (switch.mapping.is_finished() and switch.has_saved_mapping())}>
               {summary(switch)}
             </small>
+            if switch.reuse_after is some(minutes) {
+              <small>"Reuses a reference after {minutes.with_noun("minute", "minutes")}"</small>
+            }
             <Icon name={icons.chevron_right}/>
           </button>
         </li>

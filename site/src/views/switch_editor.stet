@@ -1,10 +1,11 @@
-// Maps a switch's fields and corrects its clock.
+// Maps a switch's fields, corrects its clock, and says how soon it reuses a reference.
 import widgets/combobox { MultiSelect, Option }
 import ../editors
 import ../formats/guess
 import ../formats/mapping { Field, Mapping }
 import ../formats/sheet { Sheet }
 import ../formats/times { Correction, DateOrder }
+import ../rules/timeline { Minutes }
 import ../state
 import ../workbench { Switch }
 import ./editor { EditorDialog }
@@ -15,6 +16,16 @@ type Drift = ahead | behind
 fn correction_for(drift: Drift, amount: Str) -> Correction? {
   seconds = try times.read_length(amount.trim())
   Correction.of(if drift is :ahead { -seconds } else { seconds })
+}
+
+fn means_never(typed: Str) -> Bool { typed.trim().lower_ascii() is "" | "never" }
+
+// A comma is allowed only after the thousands, so that 1,5 isn't taken for 15.
+fn read_minutes(typed: Str) -> Minutes? {
+  text = typed.trim()
+  minutes = try Minutes.of(try u32.of(try text.replace(",", "").parse_digits(10)))
+  if text.has(',') and text != minutes.with_commas() { return none }
+  minutes
 }
 
 // After a close, the marker that's keeping a call held may be in none of the switch's own batches.
@@ -37,6 +48,8 @@ pub view SwitchEditor(switch: Switch) {
   var drift = if switch.correction > 0 { Drift.behind } else { Drift.ahead }
   var amount = times.clock_length(switch.correction.abs())
   live correction = correction_for(@drift, @amount)
+  var reuse = switch.reuse_after.map(minutes => "{minutes}") else ""
+  live is_reuse_valid = means_never(@reuse) or read_minutes(@reuse) is not none
   live sheets = state.bench.batches
     .filter(batch => batch.switch == switch.name)
     .map(batch => Sheet.parse(batch.text))
@@ -65,6 +78,7 @@ pub view SwitchEditor(switch: Switch) {
       mapping: @drafted else return,
       correction: @correction else return,
       is_confirmed: true,
+      reuse_after: read_minutes(@reuse),
     }
 
     state.change(:put_switch(saved))
@@ -79,7 +93,7 @@ pub view SwitchEditor(switch: Switch) {
   <EditorDialog
     title="Switch {switch.name}"
     accept="Save switch"
-    can_accept={@drafted is not none and @correction is not none}
+    can_accept={@drafted is not none and @correction is not none and @is_reuse_valid}
     is_wide={true}
     on.accept={save()}
   >
@@ -122,11 +136,38 @@ pub view SwitchEditor(switch: Switch) {
         }
       </p>
     </div>
+    <h3>"References"</h3>
+    <ReuseField typed={edit @reuse} is_valid={@is_reuse_valid}/>
     <Preview entries={@entries} correction={@correction else 0}/>
     if not state.bench.needs_switch(switch.name) {
       <p><button type="button" class="small" on.click={remove()}>"Remove this switch"</button></p>
     }
   </EditorDialog>
+}
+
+view ReuseField(edit typed: Text, is_valid: Bool) {
+  <div class="fields">
+    <label>
+      "Reuses a reference after"
+      <input
+        inputmode="numeric"
+        placeholder="never"
+        value={edit @typed}
+        aria-invalid={not is_valid}
+      />
+    </label>
+    <p class="field-note reuse-note" role="status">
+      if not is_valid {
+        <span class="danger">
+          "Enter whole minutes from 1 to 43,200, or leave it blank for never."
+        </span>
+      } else if read_minutes(@typed) is some(minutes) {
+        "A gap of {minutes.with_noun("minute", "minutes")} or more begins a new call, if it's over the tariff's slack."
+      } else {
+        "A reference is always one call. If this switch's come round again, enter minutes."
+      }
+    </p>
+  </div>
 }
 
 view ColumnChoice(field: Field, columns: [Text], edit draft: Mapping) {

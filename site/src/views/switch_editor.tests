@@ -1,6 +1,7 @@
 import test_tabs { css, open_tab, role }
 import ../pages {
   add_north_batch, download, figures, only_line, open_empty, paste_north_batch, sample_figures,
+  set_reuse,
 }
 
 with test_tabs
@@ -156,4 +157,70 @@ test "a marker that's only in carried rows is offered, and releases their call" 
   tab.click(role(:option, "B"))
   tab.click("Save switch")
   expect only_line(tab) == "A North Peak 2027-01-04 10:00:00 2027-01-04 10:15:30 930 30 960"
+}
+
+test read_minutes {
+  "1"      => 1
+  " 60 "   => 60
+  "43200"  => 43_200
+  "43,200" => 43_200
+  "43201"  => none
+  "0"      => none
+  "-5"     => none
+  "1.5"    => none
+  "1,5"    => none
+  "1e3"    => none
+  "never"  => none
+}
+
+test "only never or whole minutes can be saved, and the setting is one step to undo" {
+  set_time_limit(5m)
+  tab = open_empty()
+  add_north_batch(tab, "A,1,Y,2027-01-04 10:00:00,90\nA,1,Y,2027-01-05 19:00:00,30")
+  expect figures(tab) == ["120 s", "0 s", "120 s", "0 s"]
+  tab.click("Set up North")
+  for refused in ["0", "1.5", "43201", "soon"] {
+    tab.type("Reuses a reference after", refused)
+    expect tab.is_disabled("Save switch")
+    tab.press_in("Reuses a reference after", "enter")
+    expect tab.has_text(css("dialog .danger"), "whole minutes from 1 to 43,200")
+  }
+
+  tab.type("Reuses a reference after", "60")
+  tab.type("By", "0:01:00")
+  tab.click("Save switch")
+  expect download(tab, "Export billable lines").lines()[1..] == [
+    "North,A,,,1,peak,2027-01-04 09:59:00,2027-01-04 10:00:30,90,30,120,2027-01-04 09:59:00",
+    "North,A,,,1,off_peak,2027-01-05 18:59:00,2027-01-05 18:59:30,30,30,60,2027-01-05 18:59:00",
+  ]
+  expect tab.texts(css(".ledger .muted"))[1] == "2 whole calls"
+  tab.click("Undo")
+  expect figures(tab) == ["120 s", "0 s", "120 s", "0 s"]
+}
+
+// The page saved this before a switch had the setting.
+const one_call_billed: Str = embed "../one_call_billed.json"
+
+test "older work has never, and a setting is kept and listed until it's never again" {
+  set_time_limit(5m)
+  tab = open_tab("/")
+  tab.store_file("workbench/current", one_call_billed.bytes)
+  tab.reload()
+  older_file = download(tab, "Billable lines of run 1")
+  expect older_file.lines().map(line => line.split(',').list().size) == [11, 11]
+  add_north_batch(tab, "A,1,Y,2027-01-04 10:00:00,90\nA,1,Y,2027-01-05 10:00:00,30")
+  expect figures(tab) == ["120 s", "0 s", "30 s", "90 s"]
+  expect tab.texts(css(".switches small")) == ["Clock is on time"]
+
+  set_reuse(tab, "60")
+  tab.reload()
+  for button in ["Set up North", "Save switch"] { tab.click(button) }
+  expect figures(tab) == ["120 s", "30 s", "0 s", "90 s"]
+  expect tab.texts(css(".switches small"))
+    == ["Clock is on time", "Reuses a reference after 60 minutes"]
+  expect download(tab, "Billable lines of run 1") == older_file
+
+  set_reuse(tab, each("", "Never"))
+  expect figures(tab) == ["120 s", "0 s", "30 s", "90 s"]
+  expect tab.texts(css(".switches small")) == ["Clock is on time"]
 }
