@@ -1,4 +1,5 @@
-// The rows of the page's tables. Every time in them is on the billing clock.
+// The rows of the page's tables. Every time that they show is on the billing clock. A row's
+// `switch_start` isn't shown, and tells which of its reference's calls it belongs to.
 import fields
 import ./formats/reasons { reason }
 import ./formats/times { stamp }
@@ -8,6 +9,7 @@ import ./rules/stitch { Call, Outcome }
 pub data CallRow {
   reference: Text,
   switch: Text,
+  switch_start: Int,
   start: Text,
   caller: Text,
   called: Text,
@@ -30,6 +32,7 @@ pub fn calls(outcome: Outcome) -> List<CallRow> {
   outcome.calls.map(call => CallRow {
     reference: call.id.reference,
     switch: call.id.switch,
+    switch_start: call.switch_start(),
     start: stamp(call.start()),
     caller: call.caller(),
     called: call.called(),
@@ -43,6 +46,7 @@ pub fn calls(outcome: Outcome) -> List<CallRow> {
 pub data LineRow {
   reference: Text,
   switch: Text,
+  switch_start: Int,
   band: Text,
   from: Text,
   to: Text,
@@ -59,6 +63,7 @@ pub fn lines(outcome: Outcome) -> List<LineRow> {
   outcome.calls.flat_map(call => call.lines().map(line => LineRow {
     reference: call.id.reference,
     switch: call.id.switch,
+    switch_start: call.switch_start(),
     band: line.band.label,
     from: stamp(line.from),
     to: stamp(line.to),
@@ -72,6 +77,7 @@ pub fn lines(outcome: Outcome) -> List<LineRow> {
 pub data UnbilledRow {
   reference: Text,
   switch: Text,
+  switch_start: Int?,
   fragment: Int?,
   seconds: Int?,
   why: Text,
@@ -94,6 +100,7 @@ pub fn held(outcome: Outcome) -> List<UnbilledRow> {
     rows.push(UnbilledRow {
       reference: row.call.reference,
       switch: row.call.switch,
+      switch_start: row.start,
       fragment: row.number.map(number => Int(number)),
       seconds: row.seconds.map(seconds => Int(seconds)),
       why: row.problem,
@@ -123,6 +130,7 @@ fn unbilled(record: fragments.Record, why: Str) -> UnbilledRow {
   UnbilledRow {
     reference: record.fragment.call.reference,
     switch: record.fragment.call.switch,
+    switch_start: record.fragment.start,
     fragment: Int(record.fragment.number),
     seconds: Int(record.fragment.seconds),
     why,

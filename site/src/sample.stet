@@ -1,4 +1,5 @@
 // A day's records from three made-up switches, which the page shows until it's given real ones.
+import ./finding { Bookmark }
 import ./rules/fragments { CallId }
 import ./workbench { Batch, Workbench }
 
@@ -24,7 +25,10 @@ pub fn bench() -> Workbench {
 }
 
 // One of the held calls that the late batch completes.
-pub const late_call = CallId { switch: "Harbour", reference: "H-4105" }
+pub const late_call = Bookmark {
+  id: CallId { switch: "Harbour", reference: "H-4105" },
+  instant: 1_799_338_831,  // This is when it began, at 16:20:31.
+}
 
 pub fn late_batch() -> Batch {
   Batch { name: "harbour-0108.csv", switch: "Harbour", text: harbour_late }

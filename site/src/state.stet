@@ -3,7 +3,7 @@ import storage
 import extra/undo
 import ./changes { Change }
 import ./diagram
-import ./rules/fragments { CallId }
+import ./finding { Bookmark }
 import ./rules/stitch { Call }
 import ./sample
 import ./workbench { Workbench }
@@ -65,16 +65,16 @@ pub fn step_forward() {
   if @can_redo and @history.redo(edit next) { @saved.set(storage_key, next) }
 }
 
-var chosen: CallId? = none
+var chosen: Bookmark? = none
 
 pub live shown_call: Call? = find_call(@run.outcome.calls, @chosen)
 
-fn find_call(calls: [Call], id: CallId?) -> Call? {
-  if calls.first_where(call => id == call.id) is some(found) { return found }
+fn find_call(calls: [Call], bookmark: Bookmark?) -> Call? {
+  if bookmark is some(wanted) and finding.marked(calls, wanted) is some(found) { return found }
   diagram.most_telling(calls)
 }
 
-pub fn show_call(id: CallId) {
-  @chosen = id
+pub fn show_call(bookmark: Bookmark) {
+  @chosen = bookmark
   Window.scroll_into_view("call")
 }

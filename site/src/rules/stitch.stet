@@ -138,8 +138,9 @@ pub fn Call.billable(self) -> Int {
   @lines().sum(line => line.billable())
 }
 
-// When the first fragment that has come began, on the billing clock.
-pub fn Call.start(self) -> Int { @records[0].fragment.start + @correction }
+// When the first fragment that has come began, on the switch's clock and on the billing clock.
+pub fn Call.switch_start(self) -> Int { @records[0].fragment.start }
+pub fn Call.start(self) -> Int { @switch_start() + @correction }
 
 pub fn Call.caller(self) -> Text { chain.caller_of(@records) }
 

@@ -2,6 +2,7 @@
 import icons { Icon }
 import ../diagram { Piece, percent }
 import ../editors
+import ../finding
 import ../formats/reasons
 import ../formats/times { in_seconds }
 import ../rules/billing { Line }
@@ -21,6 +22,7 @@ pub view CallPanel(call: Call) {
     class.is-held={not call.is_billed()}
   >
     <Heading call={call}/>
+    <Steps call={call}/>
     <div class="drawing">
       if @pieces.any(piece => piece.times_resent > 0) { <Resent pieces={@pieces} whole={@whole}/> }
       <Fragments pieces={@pieces} whole={@whole}/>
@@ -58,6 +60,32 @@ view Heading(call: Call) {
       }
     </span>
   </header>
+}
+
+// Leads to the run's other calls with the same switch and reference, if there are any.
+view Steps(call: Call) {
+  live marks =
+    finding.sharing(state.run.outcome.calls, call.id).map(other => finding.bookmark_of(other))
+
+  place = @marks.find(finding.bookmark_of(call)) else return
+
+  if @marks.size == 1 { return }
+  <nav class="row steps" aria-label="Calls with this reference">
+    <button class="small" disabled={place == 0} on.click={state.show_call(@marks[place - 1])}>
+      <Icon name={icons.chevron_left}/>"Previous call"
+    </button>
+    <button
+      class="small"
+      disabled={place == @marks.size - 1}
+      on.click={state.show_call(@marks[place + 1])}
+    >
+      "Next call"<Icon name={icons.chevron_right}/>
+    </button>
+    <span class="muted" role="status">
+      "{(place + 1).with_commas()} of {@marks.size.with_commas()} with this reference, "
+      "from {times.stamp(call.start())}"
+    </span>
+  </nav>
 }
 
 view Resent(pieces: [Piece], whole: Int) {

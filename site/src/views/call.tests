@@ -1,4 +1,5 @@
 import test_tabs { css, open_tab }
+import ../pages { add_north_batch, open_empty, set_reuse }
 
 with test_tabs
 
@@ -39,4 +40,36 @@ test "a held call shows what it lacks, and has no bands" {
   expect tab.count(css(".bands")) == 0
   tab.click("H-4108")
   expect tab.texts(css(".fragments b")) == ["#1", "#2", "#3…"]
+}
+
+test "each call of a reference has its own drawing, and they're stepped through in order of time" {
+  set_time_limit(5m)
+  tab = open_empty()
+  add_north_batch(tab, """
+    A,1,Y,2027-01-05 19:00:00,30
+    A,1,N,2027-01-06 10:00:00,7
+    B,1,Y,2027-01-05 12:00:00,5
+    A,1,Y,2027-01-04 10:00:00,90
+    A,1,Y,2027-01-05 19:00:00,30
+    """)
+  expect tab.texts(css(".fragments b")) == ["#1"] and not tab.is_visible("Next call")
+  set_reuse(tab, "60")
+  tab.click(css(".results tbody tr:first-child .call-link"))
+  expect tab.texts(css(".steps .muted")) == ["1 of 3 with this reference, from 2027-01-04 10:00:00"]
+  expect tab.texts(css(".fragments span")) == ["90 s"] and tab.count(css(".resent")) == 0
+  expect tab.is_disabled("Previous call")
+
+  tab.click("Next call")
+  expect tab.texts(css(".fragments span")) == ["30 s"]
+  expect tab.texts(css(".resent span")) == ["#1 resent"]
+  tab.click("Next call")
+  expect tab.texts(css(".fragments span")) == ["7 s", "to come"] and tab.is_disabled("Next call")
+  tab.click("Previous call")
+  expect tab.texts(css(".fragments span")) == ["30 s"]
+
+  // The call that's shown follows its fragment through a regrouping.
+  tab.click("Undo")
+  expect tab.texts(css(".fragments span")) == ["30 s", "7 s", "90 s"]
+  tab.click("Redo")
+  expect tab.texts(css(".fragments span")) == ["30 s"]
 }

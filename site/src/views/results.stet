@@ -2,6 +2,7 @@
 import extra/data_table { DataTable, column }
 import widgets/tabs
 import ../editors
+import ../finding { Bookmark }
 import ../formats/times { in_seconds }
 import ../listings { LineRow, UnbilledRow }
 import ../rules/bands { Band }
@@ -69,13 +70,21 @@ view Calls() {
     column("billable", "Billable"),
   ]
   live rows = listings.calls(state.run.outcome)
-  live table =
-    data_table.table(@rows, row => "{row.switch}\n{row.reference}", @columns, default_sort: "start")
+  live table = data_table.table(
+    @rows,
+    row => "{row.switch}\n{row.reference}\n{row.switch_start}",
+    @columns,
+    default_sort: "start",
+  )
 
   <DataTable table={@table} label="Calls" empty="There are no calls yet.">
     view cell(row, field) {
       match field {
-        "reference" => <CallLink switch={row.switch} reference={row.reference}/>
+        "reference" => <CallLink
+          switch={row.switch}
+          reference={row.reference}
+          start={row.switch_start}
+        />
         "status" => <span
           class="tag"
           class.is-billed={row.billable is not none}
@@ -101,7 +110,11 @@ view Lines() {
     column("billable", "Billable"),
   ]
   live rows = listings.lines(state.run.outcome)
-  live table = data_table.table(@rows, row => "{row.switch}\n{row.reference}\n{row.from}", @columns)
+  live table = data_table.table(
+    @rows,
+    row => "{row.switch}\n{row.reference}\n{row.switch_start}\n{row.from}",
+    @columns,
+  )
 
   <dl class="stats band-totals">
     for band in Band.all {
@@ -113,7 +126,11 @@ view Lines() {
     view cell(row, field) {
       is_peak = row.band == Band.peak.label
       match field {
-        "reference" => <CallLink switch={row.switch} reference={row.reference}/>
+        "reference" => <CallLink
+          switch={row.switch}
+          reference={row.reference}
+          start={row.switch_start}
+        />
         "band" => <span class="tag" class.is-peak={is_peak} class.is-off_peak={not is_peak}>
           {row.band}
         </span>
@@ -145,7 +162,11 @@ view Unbilled(rows: List<UnbilledRow>, label: Str, empty: Str) {
   <DataTable table={@table} label={label} empty={empty}>
     view cell(row, field) {
       match field {
-        "reference" if has_call(row) => <CallLink switch={row.switch} reference={row.reference}/>
+        "reference" if start_of_call(row) is some(start) => <CallLink
+          switch={row.switch}
+          reference={row.reference}
+          start={start}
+        />
         "batch" => <button class="link" on.click={editors.open(:batch(row.batch, row.line))}>
           "{row.batch}, line {row.line}"
         </button>
@@ -155,19 +176,18 @@ view Unbilled(rows: List<UnbilledRow>, label: Str, empty: Str) {
   </DataTable>
 }
 
-// An unreadable row, or a repeat of what an earlier run billed, may have no call in this run.
-fn has_call(row: UnbilledRow) -> Bool {
+fn start_of_call(row: UnbilledRow) -> Int? {
   id = CallId { switch: row.switch, reference: row.reference }
-  state.run.outcome.calls.any(call => call.id == id)
+  finding.for_row(state.run.outcome.calls, id, row.switch_start, row.seconds)?.switch_start()
 }
 
-view CallLink(switch: Str, reference: Str) {
-  live id = CallId { switch, reference }
+view CallLink(switch: Str, reference: Str, start: Int) {
+  live bookmark = Bookmark { id: CallId { switch, reference }, instant: start }
 
   <button
     class="link call-link"
-    class.is-shown={state.shown_call?.id == @id}
-    on.click={state.show_call(@id)}
+    class.is-shown={state.shown_call.map(call => finding.bookmark_of(call)) == @bookmark}
+    on.click={state.show_call(@bookmark)}
   >
     {reference}
   </button>

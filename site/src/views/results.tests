@@ -1,4 +1,5 @@
-import test_tabs { css, open_tab }
+import test_tabs { BrowserTab, css, open_tab }
+import ../pages { add_north_batch, open_empty, set_reuse }
 
 with test_tabs
 
@@ -51,4 +52,48 @@ test "each duplicate names the row that it repeats" {
     "H-4106 Harbour 1 900 Repeats harbour-0107.csv, line 12 harbour-0107-resent.csv, line 3",
     "H-4106 Harbour 2 900 Repeats harbour-0107.csv, line 13 harbour-0107-resent.csv, line 4",
   ]
+}
+
+// Clicks each row of a table in turn, and gives the fragments that are then drawn.
+fn opened_from(tab: BrowserTab, listing: Str) -> List<Text> {
+  tab.click(listing)
+  var drawn = List<Text>()
+  for row in 1..=tab.count(css(".results tbody tr")) {
+    link = ".results tbody tr:nth-child({row}) .call-link"
+    if tab.count(css(link)) == 0 {
+      drawn.push("no link")
+      continue
+    }
+
+    tab.click(css(link))
+    expect tab.count(css("{link}.is-shown")) == 1
+    drawn.push(tab.texts(css(".fragments span")).join(", "))
+  }
+
+  drawn
+}
+
+test "a click in any table opens the right one of the calls that share a reference" {
+  set_time_limit(5m)
+  tab = open_empty()
+  closed = "A,1,Y,2027-01-02 10:00:00,1\nA,1,Y,2027-01-03 10:00:00,2"
+  add_north_batch(tab, closed)
+  set_reuse(tab, "60")
+  for button in ["Close run 1", "Close the run"] { tab.click(button) }
+  add_north_batch(tab, """
+    {closed}
+    A,1,Y,2027-01-03 10:20:00,3
+    A,1,Y,2027-01-04 10:00:00,4
+    A,1,Y,2027-01-05 17:59:58,5
+    A,1,Y,2027-01-05 17:59:58,5
+    A,1,Y,2027-01-06 10:00:00,6
+    A,?,Y,2027-01-06 09:30:00,7
+    A,?,Y,2027-01-07 10:00:00,8
+    """)
+  expect tab.texts(css(".ledger .muted"))[1..3] == ["2 whole calls", "2 calls, 2 unreadable rows"]
+  expect opened_from(tab, "Calls 4") == ["3 s", "4 s", "5 s", "6 s"]
+  expect tab.count(css(".is-shown")) == 1
+  expect opened_from(tab, "Billable lines 3") == ["4 s", "5 s", "5 s"]
+  expect opened_from(tab, "Held 4") == ["3 s", "6 s", "6 s", "no link"]
+  expect opened_from(tab, "Duplicates 3") == ["no link", "3 s", "5 s"]
 }
