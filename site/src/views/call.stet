@@ -12,6 +12,9 @@ import ../state
 
 pub view CallPanel(call: Call) {
   live pieces = diagram.pieces(call, state.run.outcome.repeats)
+  live sharing = finding.sharing(state.run.outcome.calls, call.id)
+  live place = @sharing.count(other => other.span.start < call.span.start)
+  live beside = [@sharing.get(@place - 1), @sharing.get(@place + 1)].filter_map(other => other)
   live added = call.lines().sum(line => line.added)
   live whole = @pieces.sum(piece => piece.seconds) + @added
 
@@ -22,7 +25,7 @@ pub view CallPanel(call: Call) {
     class.is-held={not call.is_billed()}
   >
     <Heading call={call}/>
-    <Steps call={call}/>
+    if @sharing.size > 1 { <Steps calls={@sharing} place={@place}/> }
     <div class="drawing">
       if @pieces.any(piece => piece.times_resent > 0) { <Resent pieces={@pieces} whole={@whole}/> }
       <Fragments pieces={@pieces} whole={@whole}/>
@@ -31,7 +34,13 @@ pub view CallPanel(call: Call) {
     <p class="verdict">
       if call.fate is :held(flaw) {
         <Icon name={icons.circle_pause}/>
-        <span><strong>"{reasons.reason(flaw)}. "</strong>{reasons.advice(flaw)}</span>
+        <span>
+          <strong>"{reasons.reason(flaw)}. "</strong>
+          if reasons.reuse_advice(call, @beside, state.run.outcome.unreadable) is some(advice) {
+            "{advice} "
+          }
+          {reasons.advice(flaw)}
+        </span>
       } else {
         <Icon name={icons.circle_check}/>
         <span>
@@ -62,28 +71,22 @@ view Heading(call: Call) {
   </header>
 }
 
-// Leads to the run's other calls with the same switch and reference, if there are any.
-view Steps(call: Call) {
-  live marks =
-    finding.sharing(state.run.outcome.calls, call.id).map(other => finding.bookmark_of(other))
+// Leads to the run's other calls with the same switch and reference.
+view Steps(calls: [Call], place: Int) {
+  fn show(other: Int) { state.show_call(finding.bookmark_of(calls[other])) }
 
-  place = @marks.find(finding.bookmark_of(call)) else return
+  shown = calls.get(place) else return
 
-  if @marks.size == 1 { return }
   <nav class="row steps" aria-label="Calls with this reference">
-    <button class="small" disabled={place == 0} on.click={state.show_call(@marks[place - 1])}>
+    <button class="small" disabled={place == 0} on.click={show(place - 1)}>
       <Icon name={icons.chevron_left}/>"Previous call"
     </button>
-    <button
-      class="small"
-      disabled={place == @marks.size - 1}
-      on.click={state.show_call(@marks[place + 1])}
-    >
+    <button class="small" disabled={place == calls.size - 1} on.click={show(place + 1)}>
       "Next call"<Icon name={icons.chevron_right}/>
     </button>
     <span class="muted" role="status">
-      "{(place + 1).with_commas()} of {@marks.size.with_commas()} with this reference, "
-      "from {times.stamp(call.start())}"
+      "{(place + 1).with_commas()} of {calls.size.with_commas()} with this reference, "
+      "from {times.stamp(shown.start())}"
     </span>
   </nav>
 }

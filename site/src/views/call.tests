@@ -37,7 +37,7 @@ test "a held call shows what it lacks, and has no bands" {
   tab.click("H-4105")
   expect tab.texts(css(".fragments span")) == ["900 s", "missing", "900 s", "344 s"]
   expect tab.texts(css(".verdict strong")) == ["Fragment 2 is missing."]
-  expect tab.count(css(".bands")) == 0
+  expect tab.count(css(".bands")) == 0 and not tab.has_text(css(".verdict"), "Reuses")
   tab.click("H-4108")
   expect tab.texts(css(".fragments b")) == ["#1", "#2", "#3…"]
 }
@@ -70,6 +70,7 @@ test "each call of a reference has its own drawing, and they're stepped through 
   // The call that's shown follows its fragment through a regrouping.
   tab.click("Undo")
   expect tab.texts(css(".fragments span")) == ["30 s", "7 s", "90 s"]
+  expect tab.has_text(css(".verdict"), "check “Reuses a reference after” for North")
   tab.click("Redo")
   expect tab.texts(css(".fragments span")) == ["30 s"]
 }
