@@ -1,6 +1,6 @@
 // Every change that the page can make to the workbench, and what none of them may lose.
 import ./rules/billing { Tariff }
-import ./rules/fragments { billed_under }
+import ./rules/fragments { billed_under, has_no_overlap }
 import ./sample
 import ./workbench { Batch, Switch, Workbench }
 
@@ -23,6 +23,9 @@ pub fn apply(edit bench: Workbench, change: Change) {
       or (calls.is_prefix_of(billed_under(bench.register, id))
         and (old bench.closed_runs).is_prefix_of(bench.closed_runs))
   }
+
+  // However the settings change from run to run, no time is billed twice under one reference.
+  claim if has_no_overlap(old bench.register) { has_no_overlap(bench.register) }
 
   // A batch of real records goes only if it's removed, its run is closed, or it's edited by someone
   // who saw it as it is.

@@ -6,7 +6,9 @@ import ./rules/timeline { Span }
 // Names a call by an instant on its switch's clock, so it's still found after a regrouping.
 pub data Bookmark { id: CallId, instant: Int }
 
-pub fn bookmark_of(call: Call) -> Bookmark { Bookmark { id: call.id, instant: call.switch_start() } }
+pub fn bookmark_of(call: Call) -> Bookmark {
+  Bookmark { id: call.id, instant: call.switch_start() }
+}
 
 // The run's calls with one id, in order of time.
 pub fn sharing(calls: [Call], id: CallId) -> List<Call> {

@@ -90,6 +90,8 @@ fn in_lists(older: Map<CallId, Settled>) -> Register {
     result.get(id) == older.get(id).map(settled => [settled].list())
   }
 
+  claim fragments.has_no_overlap(result)
+
   var register: Register = Map()
   for id, settled in older { register[id] = [settled] }
   register
@@ -335,7 +337,7 @@ pub fn Workbench.input(self) -> Input {
 // The open run. The page shows this, and closing the run keeps it.
 pub fn Workbench.run(self) -> Run {
   claim identical(result, Run.of(@input(), @tariff))
-  claim every call in result.outcome.calls { not (call.is_billed() and @register.has(call.id)) }
+  claim every call in result.outcome.calls { not call.is_billed() or call.is_clear_of(@register) }
 
   Run.of(@input(), @tariff)
 }
@@ -390,6 +392,9 @@ pub fn Workbench.close_run(edit self) fails StillWaiting | NotCarriedOver {
 
   // The register gains just the calls that were billed, with their fragments, and forgets none.
   claim every id, calls in old @register { calls.is_prefix_of(billed_under(@register, id)) }
+  claim fails
+    or stitch.has_gained(old @register, @register, closed.outcome.calls, old @run_number())
+  claim if fragments.has_no_overlap(old @register) { fragments.has_no_overlap(@register) }
   claim fails or every id: CallId {
     @register.has(id)
       == ((old @register).has(id)

@@ -2,6 +2,7 @@
 import json { Json }
 import ./billing { Tariff }
 import ./fragments { total_seconds }
+import ./parts
 import ./stitch { Call, Input, Outcome, Unreadable, stitch }
 
 pub data Balance { input: Int = 0, billed: Int = 0, held: Int = 0, duplicate: Int = 0 }
@@ -14,11 +15,15 @@ pub fn Run.of(input: Input, tariff: Tariff) -> Run {
   // So all that stitch claims is true of the run, for this very input and tariff.
   claim identical(result.outcome, stitch(input, tariff))
 
-  // Nothing that a closed run billed is billed again, or held.
   claim every call in result.outcome.calls {
-    not (call.is_billed() and input.register.has(call.id))
+    not call.is_billed() or stands_clear(call, input, tariff)
   }
 
+  claim every call in result.outcome.calls {
+    not call.is_billed() or call.is_clear_of(input.register)
+  }
+
+  // Nothing that a closed run billed is billed again, or held.
   claim every call in result.outcome.calls {
     every record in call.records { not fragments.was_billed(record.fragment, input.register) }
   }
@@ -60,6 +65,24 @@ pub fn Run.of(input: Input, tariff: Tariff) -> Run {
   }
 
   Run { outcome, balance }
+}
+
+// Each of a call's fragments is well clear of every other with its id, in the run or billed before.
+// If its switch never reuses a reference, that means that there is no other.
+pub spec fn stands_clear(call: Call, input: Input, tariff: Tariff) -> Bool {
+  reuse = input.reuse_for(call.id, tariff)
+  every own in call.records {
+    (every other in input.records {
+      other.fragment.call != call.id
+        or call.has(other.fragment)
+        or reuse.is_well_clear(own.fragment.span(), other.fragment.span())
+    })
+      and parts.is_clear_of_billed(
+        own.fragment.span(),
+        fragments.billed_under(input.register, call.id),
+        reuse,
+      )
+  }
 }
 
 fn known_seconds(rows: [Unreadable]) -> Int { rows.sum(row => Int(row.seconds else 0)) }

@@ -51,6 +51,24 @@ pub type Register = Map<CallId, List<Settled>>
 
 pub fn billed_under(register: Register, id: CallId) -> [Settled] { register.get(id) else [] }
 
+// No fragment of a billed call has an instant in common with one of another call with its id, so
+// none is in two calls either.
+pub spec fn has_no_overlap(register: Register) -> Bool {
+  every _, calls in register {
+    every later in 0..calls.size {
+      every earlier in 0..later { are_disjoint(calls[earlier], calls[later]) }
+    }
+  }
+}
+
+pub spec fn are_disjoint(one: Settled, other: Settled) -> Bool {
+  every a in one.fragments {
+    every b in other.fragments {
+      a.start + a.seconds < b.start or b.start + b.seconds < a.start
+    }
+  }
+}
+
 // Where a repeated fragment was seen first.
 pub type Original = in_this_run(Origin) | billed_in_run(Int)
 
@@ -69,19 +87,49 @@ fn runs_that_billed(records: [Record], register: Register) -> Map<Fragment, Int>
   }
 
   var runs = Map<Fragment, Int>(), done = Set<CallId>()
-  for record in records {
+  for at, record in records {
+    invariant every fragment: Fragment {
+      runs.has(fragment) == (done.has(fragment.call) and was_billed(fragment, register))
+    }
+
+    invariant every seen in records[..at] {
+      done.has(seen.fragment.call) or billed_under(register, seen.fragment.call).is_empty()
+    }
+
     id = record.fragment.call
     calls = billed_under(register, id)
     if calls.is_empty() or done.has(id) { continue }
     done.add(id)
-    for settled in calls {
-      for fragment in settled.fragments {
-        if fragment.call == id { runs[fragment] = settled.run }
-      }
-    }
+    note_runs(edit runs, id, calls)
   }
 
   runs
+}
+
+fn note_runs(edit runs: Map<Fragment, Int>, id: CallId, calls: [Settled]) {
+  claim every sought: Fragment {
+    runs.has(sought)
+      == ((old runs).has(sought)
+        or (sought.call == id and any call in calls { call.fragments.has(sought) }))
+  }
+
+  for at, call in calls {
+    invariant every sought: Fragment {
+      runs.has(sought)
+        == ((old runs).has(sought)
+          or (sought.call == id and any done in calls[..at] { done.fragments.has(sought) }))
+    }
+
+    spec before = runs
+    for i, fragment in call.fragments {
+      invariant every sought: Fragment {
+        runs.has(sought)
+          == (before.has(sought) or (sought.call == id and call.fragments[..i].has(sought)))
+      }
+
+      if fragment.call == id { runs[fragment] = call.run }
+    }
+  }
 }
 
 // Keeps the first arrival of each fragment that hasn't been billed. A repeat has to match in every

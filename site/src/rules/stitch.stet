@@ -5,6 +5,7 @@ import ./fragments {
   CallId, Fragment, Length, Marker, Ordinal, Origin, Record, Register, Repeat, Settled,
   billed_under,
 }
+import ./parts { Part }
 import ./timeline { Minutes, Reuse, Span, Timeline }
 
 // A row that isn't a fragment, with as much of it as could be read. `text` is the row as it came.
@@ -45,8 +46,8 @@ pub spec fn Unreadable.names(self, id: CallId) -> Bool {
 pub fn Unreadable.span(self) -> Span? { Span { start: try @start, seconds: @seconds else 0 } }
 
 // Whether the row might be one more fragment of a call, which then has to be held.
-pub spec fn Unreadable.holds(self, call: Call) -> Bool {
-  @names(call.id) and not (@span() is some(span) and call.reuse.is_well_clear(span, call.span))
+pub spec fn Unreadable.holds(self, id: CallId, call: Span, reuse: Reuse) -> Bool {
+  @names(id) and not (@span() is some(span) and reuse.is_well_clear(span, call))
 }
 
 // The ids that are named by a row which has no start, and so could be in any of their calls.
@@ -80,6 +81,13 @@ fn calls_named_by(rows: [Unreadable]) -> Set<CallId> {
 
 // The time that's taken up by each of the other rows, by the id that it names.
 fn spans_named_by(rows: [Unreadable]) -> Map<CallId, List<Span>> {
+  claim every id: CallId {
+    every span: Span {
+      (result.get(id) else []).has(span)
+        == any row in rows { row.call == id and row.span() == span }
+    }
+  }
+
   var spans = Map<CallId, List<Span>>()
   for row in rows {
     if row.span() is some(span) { spans.get_or_insert(row.call, []).push(span) }
@@ -100,6 +108,11 @@ pub data Input {
 
 pub fn Input.reuse_for(self, id: CallId, tariff: Tariff) -> Reuse {
   Reuse { after: @reuse_after.get(id.switch), slack: tariff.tolerance }
+}
+
+// The time of each fragment with an id, whether it came in this run or was billed before.
+pub spec fn Input.spans_under(self, id: CallId) -> [Span] {
+  parts.spans_of(@records.filter(record => record.fragment.call == id), billed_under(@register, id))
 }
 
 pub spec fn Input.seconds(self) -> Int {
@@ -153,10 +166,33 @@ pub type Outcome {
   pub readonly unreadable: List<Unreadable>,
 }
   // Nobody is billed twice for one call, or for another call's fragment.
-  claim @calls.all_distinct(call => call.id)
-  claim every call in @calls {
-    every record in call.records { record.fragment.call == call.id }
+  claim are_apart(@calls)
+  claim every call in @calls { call.has_only_its_own() }
+
+// Any two calls with one id are well clear of each other.
+pub spec fn are_apart(calls: [Call]) -> Bool {
+  every later in 0..calls.size {
+    every earlier in 0..later {
+      calls[earlier].id != calls[later].id
+        or calls[later].reuse.is_well_clear(calls[earlier].span, calls[later].span)
+    }
   }
+}
+
+pub spec fn Call.has_only_its_own(self) -> Bool {
+  every record in @records {
+    record.fragment.call == @id and @span.covers(record.fragment.span())
+  }
+}
+
+pub spec fn Call.has(self, fragment: Fragment) -> Bool {
+  any kept in @records { kept.fragment == fragment }
+}
+
+// Whether the call is well clear of each fragment that was billed under its id.
+pub spec fn Call.is_clear_of(self, register: Register) -> Bool {
+  parts.is_clear_of_billed(@span, billed_under(register, @id), @reuse)
+}
 
 // A billed call accounts for the seconds on its lines, and a held one for those in its fragments.
 pub spec fn Call.accounted(self) -> Int {
@@ -189,25 +225,23 @@ pub fn Outcome.held_fragments(self) -> List<Fragment> {
 
 // Whether a fragment is in one of the run's calls.
 pub spec fn Outcome.has(self, fragment: Fragment) -> Bool {
-  any call in @calls {
-    any kept in call.records { kept.fragment == fragment }
-  }
+  any call in @calls { call.has(fragment) }
 }
 
 // What has to be true of a call before it's billed.
 spec fn Call.is_sound(self, input: Input, tariff: Tariff) -> Bool {
   :billed(lines) = @fate else return true
   chain.is_unbroken(@records)
-    and not input.register.has(@id)
-    and (every row in input.unreadable { not row.names(@id) })
+    and @is_clear_of(input.register)
+    and (every row in input.unreadable { not row.holds(@id, @span, @reuse) })
     and billing.bills_exactly(lines, @records, input.corrections.get(@id.switch) else 0, tariff)
 }
 
 // What's enough for a call to be billed.
 spec fn Call.is_due(self, input: Input, tariff: Tariff) -> Bool {
   chain.is_whole(@records, tariff.tolerance)
-    and not input.register.has(@id)
-    and every row in input.unreadable { not row.names(@id) }
+    and @is_clear_of(input.register)
+    and every row in input.unreadable { not row.holds(@id, @span, @reuse) }
 }
 
 // Neither the order in which its fragments came nor a resend can keep a call from being whole.
@@ -242,6 +276,12 @@ pub fn stitch(input: Input, tariff: Tariff) -> Outcome {
   claim every call in result.calls { call.records.size > 0 and is_in_order(call.records) }
   claim every call in result.calls {
     call.correction == (input.corrections.get(call.id.switch) else 0)
+      and call.reuse == input.reuse_for(call.id, tariff)
+  }
+
+  // A call begins with just those fragments that are well clear of every earlier one.
+  claim every call in result.calls {
+    call.reuse.is_one_call(call.span, input.spans_under(call.id))
   }
 
   // A call has only fragments that came, and that no earlier run billed.
@@ -253,15 +293,15 @@ pub fn stitch(input: Input, tariff: Tariff) -> Outcome {
 
   // No call is left out of the run, and no fragment out of its call.
   claim every record in input.records {
-    fragments.was_billed(record.fragment, input.register)
-      or any call in result.calls { call.id == record.fragment.call }
+    fragments.was_billed(record.fragment, input.register) or result.has(record.fragment)
   }
 
   claim every call in result.calls {
     every record in input.records {
       record.fragment.call != call.id
         or fragments.was_billed(record.fragment, input.register)
-        or any kept in call.records { kept.fragment == record.fragment }
+        or call.has(record.fragment)
+        or call.reuse.is_well_clear(call.span, record.fragment.span())
     }
   }
 
@@ -278,14 +318,57 @@ pub fn stitch(input: Input, tariff: Tariff) -> Outcome {
 
   var calls = List<Call>()
   for id, group in groups {
+    invariant are_apart(calls)
+    invariant calls.sum(call => call.accounted())
+      == groups.entry_list()[..groups.size - _rest.size()]
+        .sum(entry => entry.value.sum(record => Int(record.fragment.seconds)))
+    invariant every call in calls { call.is_settled(input, tariff) and not _rest.has(call.id) }
+    invariant every record in sifted.kept {
+      _rest.has(record.fragment.call) or any call in calls { call.has(record.fragment) }
+    }
+
     calls.append(calls_under(id, group, doubted.has(id), spoiled.get(id) else [], input, tariff))
   }
 
   Outcome { calls, repeats: sifted.repeats, unreadable: input.unreadable }
 }
 
-// A fragment that a closed run billed.
-data Billed { span: Span, run: Int }
+// All that `stitch` claims of each call by itself.
+spec fn Call.is_settled(self, input: Input, tariff: Tariff) -> Bool {
+  opaque
+  @records.size > 0
+    and is_in_order(@records)
+    and @has_only_its_own()
+    and @correction == (input.corrections.get(@id.switch) else 0)
+    and @reuse == input.reuse_for(@id, tariff)
+    and @is_sound(input, tariff)
+    and @is_billed() == @is_due(input, tariff)
+    and @reuse.is_one_call(@span, input.spans_under(@id))
+    and (every record in @records {
+      input.records.has(record) and not fragments.was_billed(record.fragment, input.register)
+    })
+    and every record in input.records {
+      record.fragment.call != @id
+        or fragments.was_billed(record.fragment, input.register)
+        or @has(record.fragment)
+        or @reuse.is_well_clear(@span, record.fragment.span())
+    }
+}
+
+// Whether a group has each fragment with this id that came and hasn't been billed, just once.
+spec fn is_all_that_came(group: [Record], id: CallId, input: Input) -> Bool {
+  group.all_distinct(record => record.fragment)
+    and (every record in group {
+      record.fragment.call == id
+        and input.records.has(record)
+        and not fragments.was_billed(record.fragment, input.register)
+    })
+    and every record in input.records {
+      record.fragment.call != id
+        or fragments.was_billed(record.fragment, input.register)
+        or any kept in group { kept.fragment == record.fragment }
+    }
+}
 
 // Tells apart the calls that have one id, and bills or holds each of them. The id `is_doubted` if
 // it has an unreadable row with no start, and `spoiled` has the spans of its other unreadable rows.
@@ -297,47 +380,92 @@ fn calls_under(
   input: Input,
   tariff: Tariff,
 ) -> List<Call> {
-  reuse = input.reuse_for(id, tariff)
-  correction = input.corrections.get(id.switch) else 0
-  billed = billed_in_order(billed_under(input.register, id))
-  spans = group.map(record => record.fragment.span()) + billed.map(fragment => fragment.span)
-  line = Timeline.of(spans, reuse)
+  proved require is_all_that_came(group, id, input)
+  proved require is_doubted == any row in input.unreadable { row.start is none and row.names(id) }
+  proved require every span: Span {
+    spoiled.has(span) == any row in input.unreadable { row.call == id and row.span() == span }
+  }
 
-  // These have a timeline of their own, so that they join no calls together.
+  claim result.sum(call => call.accounted()) == group.sum(record => Int(record.fragment.seconds))
+  claim are_apart(result)
+  claim every call in result { call.id == id and call.is_settled(input, tariff) }
+  claim every record in group {
+    any call in result { call.has(record.fragment) }
+  }
+
+  // Unreadable rows have a timeline of their own, so that they join no calls together.
+  reuse = input.reuse_for(id, tariff)
   doubts = Timeline.of(spoiled, reuse)
+  found = parts.split(group, billed_under(input.register, id), reuse)
 
   var calls = List<Call>()
-  for place, own in group.group_by(record => line.place_of(record.fragment.start)) {
-    span = line.stretches[place]
-    records = own.sorted_by(record => record.fragment.number)
-    fate: Fate = if first_run_in(span, billed) is some(run) {
-      :held(:already_billed(run))
-    } else if is_doubted or not doubts.is_clear_of(span) {
-      :held(:unreadable_row)
-    } else {
-      match chain.judge(records, tariff.tolerance) {
-        :whole(call) => :billed(billing.lines_for(call, correction, tariff))
-        :held(flaw) => :held(flaw)
-      }
+  for at, part in found {
+    invariant calls.size == at
+    invariant every i, call in calls {
+      call.id == id
+        and call.reuse == reuse
+        and call.span == found[i].span
+        and call.is_settled(input, tariff)
+        and every record in found[i].records { call.has(record.fragment) }
     }
 
-    calls.push(Call { id, span, records, correction, reuse, fate })
+    is_held_up = is_doubted or not doubts.is_clear_of(part.span)
+    prove is_held_up == any row in input.unreadable { row.holds(id, part.span, reuse) }
+    calls.push(settle(id, part, is_held_up, group, input, tariff))
   }
 
   calls
 }
 
-fn billed_in_order(calls: [Settled]) -> List<Billed> {
-  calls
-    .flat_map(call => call.fragments.map(fragment => Billed { span: fragment.span(), run: call.run }))
-    .sorted_by(fragment => fragment.span.start)
+// An unreadable row might be one more fragment, so a call that has one `is_doubted`, and is held.
+fn settle(
+  id: CallId,
+  part: Part,
+  is_doubted: Bool,
+  group: [Record],
+  input: Input,
+  tariff: Tariff,
+) -> Call {
+  proved require is_all_that_came(group, id, input)
+  proved require part.is_cut_from(
+    group,
+    billed_under(input.register, id),
+    input.reuse_for(id, tariff),
+  )
+  proved require is_doubted
+    == any row in input.unreadable { row.holds(id, part.span, input.reuse_for(id, tariff)) }
+  claim result.id == id and result.span == part.span and result.reuse == input.reuse_for(id, tariff)
+  claim every record in part.records { result.has(record.fragment) }
+  claim result.accounted() == part.records.sum(record => Int(record.fragment.seconds))
+  claim result.is_settled(input, tariff)
+
+  proof ignores_repeats(part.span, input.reuse_for(id, tariff), group, id, input)
+  records = part.records.sorted_by(record => record.fragment.number)
+  correction = input.corrections.get(id.switch) else 0
+  fate: Fate = if part.billed_in is some(run) {
+    :held(:already_billed(run))
+  } else if is_doubted {
+    :held(:unreadable_row)
+  } else {
+    match chain.judge(records, tariff.tolerance) {
+      :whole(call) => :billed(billing.lines_for(call, correction, tariff))
+      :held(flaw) => :held(flaw)
+    }
+  }
+
+  Call { id, span: part.span, records, correction, reuse: input.reuse_for(id, tariff), fate }
 }
 
-// The run that billed the earliest of the fragments that start in a span.
-fn first_run_in(span: Span, billed: [Billed]) -> Int? {
-  first = try billed.get(billed.partition_point(fragment => fragment.span.start < span.start))
-  if first.span.start > span.start + span.seconds { return none }
-  first.run
+// Leaving out the repeats makes no difference to where a call begins and ends.
+proof fn ignores_repeats(call: Span, reuse: Reuse, group: [Record], id: CallId, input: Input) {
+  spec sifted = parts.spans_of(group, billed_under(input.register, id))
+
+  require is_all_that_came(group, id, input) and reuse.is_one_call(call, sifted)
+
+  claim reuse.is_one_call(call, input.spans_under(id))
+
+  prove every span in sifted { input.spans_under(id).has(span) }
+  prove every span in input.spans_under(id) { sifted.has(span) }
 }
 
 // A billed call as the register keeps it.
@@ -347,21 +475,40 @@ pub fn Call.settled_in(self, run: Int) -> Settled {
 
 // Enters a run's billed calls in the register, so that no later run can bill them again.
 pub fn register_billed(edit register: Register, calls: [Call], run: Int) {
+  proved require are_apart(calls)
+  proved require every call in calls {
+    call.has_only_its_own() and (not call.is_billed() or call.is_clear_of(register))
+  }
+
+  claim has_gained(old register, register, calls, run)
   claim every id: CallId {
     register.has(id)
       == ((old register).has(id) or any call in calls { call.id == id and call.is_billed() })
   }
 
-  // What earlier runs billed is left alone, and just the calls that this one billed are added.
-  claim every id: CallId {
-    billed_under(register, id)
-      == billed_under(old register, id)
-        + calls.filter(call => call.id == id and call.is_billed()).map(call => call.settled_in(run))
+  // Each billed fragment will be known if it's resent, and no other will be taken for a resend.
+  claim every fragment: Fragment {
+    fragments.was_billed(fragment, register)
+      == (fragments.was_billed(fragment, old register)
+        or any call in calls { call.is_billed() and call.has(fragment) })
   }
 
-  for call in calls {
+  claim if fragments.has_no_overlap(old register) { fragments.has_no_overlap(register) }
+
+  for at, call in calls {
+    invariant has_gained(old register, register, calls[..at], run)
+
     if call.is_billed() {
       register.get_or_insert(call.id, []).push(call.settled_in(run))
     }
+  }
+}
+
+// What earlier runs billed is left alone, and just the calls that this one billed are added.
+pub spec fn has_gained(before: Register, after: Register, calls: [Call], run: Int) -> Bool {
+  every id: CallId {
+    billed_under(after, id)
+      == billed_under(before, id)
+        + calls.filter(call => call.id == id and call.is_billed()).map(call => call.settled_in(run))
   }
 }

@@ -23,10 +23,19 @@ pub spec fn Reuse.is_well_clear(self, a: Span, b: Span) -> Bool {
   @is_well_after(a.start, b) or @is_well_after(b.start, a)
 }
 
+pub spec fn Reuse.is_clear_of_all(self, span: Span, others: [Span]) -> Bool {
+  every other in others { @is_well_clear(other, span) }
+}
+
 // Whether a stretch is the time of just one call, where `spans` are all the fragments with its id.
 pub spec fn Reuse.is_one_call(self, stretch: Span, spans: [Span]) -> Bool {
-  (every span in spans { stretch.covers(span) or @is_well_clear(stretch, span) })
-    and (any first in spans { first.start == stretch.start })
+  @is_filled(stretch, spans)
+    and every span in spans { stretch.covers(span) or @is_well_clear(stretch, span) }
+}
+
+// Whether a stretch begins and ends with one of the spans, and no new call could begin inside it.
+pub spec fn Reuse.is_filled(self, stretch: Span, spans: [Span]) -> Bool {
+  (any first in spans { first.start == stretch.start })
     and (any last in spans { last.end() == stretch.end() })
     and every instant in stretch.start + 1..=stretch.end() { @is_too_soon(instant, spans) }
 }
@@ -66,19 +75,70 @@ pub fn Timeline.of(spans: [Span], reuse: Reuse) -> Timeline {
   }
 
   claim every stretch in result.stretches { reuse.is_one_call(stretch, spans) }
-
-  var stretches = List<Span>()
-  for span in spans.sorted_by(span => span.start) {
-    last = stretches.size - 1
-    if last < 0 or reuse.separates(stretches[last], span) {
-      stretches.push(span)
-    } else {
-      edit stretch = stretches[last]
-      stretch.seconds = max(stretch.seconds, span.start - stretch.start + span.seconds)
-    }
+  claim every other: Span {
+    reuse.is_clear_of_all(other, result.stretches) == reuse.is_clear_of_all(other, spans)
   }
 
-  Timeline { reuse, stretches }
+  sorted = spans.sorted_by(span => span.start)
+  var line = Timeline { reuse, stretches: [] }
+  for at, span in sorted {
+    invariant line.reuse == reuse
+    invariant every stretch in line.stretches {
+      every later in sorted[at..] { stretch.start <= later.start }
+    }
+
+    invariant every done in sorted[..at] {
+      any stretch in line.stretches { stretch.covers(done) }
+    }
+
+    invariant every stretch in line.stretches { reuse.is_filled(stretch, spans) }
+    invariant every other: Span {
+      reuse.is_clear_of_all(other, line.stretches) == reuse.is_clear_of_all(other, sorted[..at])
+    }
+
+    spec before = line.stretches
+    line.add(span)
+    proof stays_filled(reuse, before, line.stretches, span, spans)
+  }
+
+  line
+}
+
+fn Timeline.add(edit self, span: Span) {
+  proved require every stretch in @stretches { stretch.start <= span.start }
+  claim @reuse == old @reuse and has_taken_in(@reuse, old @stretches, @stretches, span)
+  claim every stretch in @stretches { stretch.start <= span.start }
+  claim any stretch in @stretches { stretch.covers(span) }
+  claim every i, stretch in old @stretches { @stretches[i].covers(stretch) }
+  claim every other: Span {
+    @reuse.is_clear_of_all(other, @stretches)
+      == (@reuse.is_clear_of_all(other, old @stretches) and @reuse.is_well_clear(span, other))
+  }
+
+  last = @stretches.size - 1
+  if last < 0 or @reuse.separates(@stretches[last], span) {
+    @stretches.push(span)
+  } else {
+    edit stretch = @stretches[last]
+    stretch.seconds = max(stretch.seconds, span.start - stretch.start + span.seconds)
+  }
+}
+
+spec fn has_taken_in(reuse: Reuse, before: [Span], after: [Span], span: Span) -> Bool {
+  every stretch in after {
+    stretch == span
+      or before.has(stretch)
+      or (before.last() is some(last)
+        and not reuse.is_well_after(span.start, last)
+        and stretch.start == last.start
+        and stretch.end() == span.end())
+  }
+}
+
+proof fn stays_filled(reuse: Reuse, before: [Span], after: [Span], span: Span, spans: [Span]) {
+  require has_taken_in(reuse, before, after, span) and spans.has(span)
+  require every stretch in before { reuse.is_filled(stretch, spans) }
+  claim every stretch in after { reuse.is_filled(stretch, spans) }
 }
 
 // The position of the stretch that has an instant in it, if any has.
@@ -91,7 +151,7 @@ pub fn Timeline.place_of(self, instant: Int) -> Int {
 }
 
 pub fn Timeline.is_clear_of(self, span: Span) -> Bool {
-  claim result == every stretch in @stretches { @reuse.is_well_clear(stretch, span) }
+  claim result == @reuse.is_clear_of_all(span, @stretches)
 
   next = @stretches.partition_point(stretch => stretch.start <= span.start)
   (next == 0 or @reuse.separates(@stretches[next - 1], span))
