@@ -113,13 +113,7 @@ fn note_runs(edit runs: Map<Fragment, Int>, id: CallId, calls: [Settled]) {
         or (sought.call == id and any call in calls { call.fragments.has(sought) }))
   }
 
-  for at, call in calls {
-    invariant every sought: Fragment {
-      runs.has(sought)
-        == ((old runs).has(sought)
-          or (sought.call == id and any done in calls[..at] { done.fragments.has(sought) }))
-    }
-
+  for call in calls {
     spec before = runs
     for i, fragment in call.fragments {
       invariant every sought: Fragment {

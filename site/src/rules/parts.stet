@@ -118,15 +118,9 @@ proof fn is_cut(part: Part, place: Int, line: Timeline, group: [Record], earlier
 
   claim part.is_cut_from(group, earlier, line.reuse)
 
-  filter_keeps_distinct(group, record => line.place_of(record.fragment.start) == place)
   prove every call in earlier {
     every fragment in call.fragments { spans_of(group, earlier).has(fragment.span()) }
   }
-}
-
-proof fn filter_keeps_distinct(records: [Record], keep: fn(Record) -> Bool) {
-  require records.all_distinct(record => record.fragment)
-  claim records.filter(keep).all_distinct(record => record.fragment)
 }
 
 fn billed_in_order(calls: [Settled]) -> List<Billed> {

@@ -401,13 +401,6 @@ fn calls_under(
   var calls = List<Call>()
   for at, part in found {
     invariant calls.size == at
-    invariant every i, call in calls {
-      call.id == id
-        and call.reuse == reuse
-        and call.span == found[i].span
-        and call.is_settled(input, tariff)
-        and every record in found[i].records { call.has(record.fragment) }
-    }
 
     is_held_up = is_doubted or not doubts.is_clear_of(part.span)
     prove is_held_up == any row in input.unreadable { row.holds(id, part.span, reuse) }

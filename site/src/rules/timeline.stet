@@ -81,20 +81,8 @@ pub fn Timeline.of(spans: [Span], reuse: Reuse) -> Timeline {
 
   sorted = spans.sorted_by(span => span.start)
   var line = Timeline { reuse, stretches: [] }
-  for at, span in sorted {
-    invariant line.reuse == reuse
-    invariant every stretch in line.stretches {
-      every later in sorted[at..] { stretch.start <= later.start }
-    }
-
-    invariant every done in sorted[..at] {
-      any stretch in line.stretches { stretch.covers(done) }
-    }
-
+  for span in sorted {
     invariant every stretch in line.stretches { reuse.is_filled(stretch, spans) }
-    invariant every other: Span {
-      reuse.is_clear_of_all(other, line.stretches) == reuse.is_clear_of_all(other, sorted[..at])
-    }
 
     spec before = line.stretches
     line.add(span)
