@@ -672,3 +672,13 @@ test "with never, an unreadable row holds its call however far away it starts" {
   expect fates(reusing(none, [monday, "A,?,Y,2999-01-05 10:30:00,5"]))
     == ["90: A row that names this call can't be read"]
 }
+
+test "30,000 rows that share 30 references are each billed once, and then known" {
+  set_time_limit(5m)
+  rows = List.filled_by(30_000, i => "R{i % 30},1,Y,{times.stamp(1_799_056_800 + i * 300)},90")
+  var bench = reusing(60, rows)
+  bench.close_run()
+  expect bench.closed_runs[0].balance == Balance { input: 2_700_000, billed: 2_700_000 }
+  add_rows(edit bench, rows)
+  expect bench.run().balance == Balance { input: 2_700_000, duplicate: 2_700_000 }
+}

@@ -1,6 +1,6 @@
 import json
 import test_tabs { BrowserTab, css, open_tab }
-import ../pages { figures, open_empty, sample_figures }
+import ../pages { add_north_batch, figures, open_empty, sample_figures, set_reuse }
 import ../sample
 import ../workbench { Batch }
 
@@ -117,4 +117,28 @@ test "the message that a run is closed doesn't cover Save switch" {
   toast = tab.bounding_box(css(".toast"))
   save = tab.bounding_box("Save switch")
   expect toast.height > 0.0 and toast.y + toast.height <= save.y
+}
+
+test "calls that two runs billed under one reference are both known after a reload" {
+  set_time_limit(5m)
+  (monday, tuesday) = ("A,1,Y,2027-01-04 10:00:00,90", "A,1,Y,2027-01-05 10:00:00,30")
+  tab = open_empty()
+  add_north_batch(tab, monday)
+  set_reuse(tab, "60")
+  for button in ["Close run 1", "Close the run"] { tab.click(button) }
+  add_north_batch(tab, tuesday)
+  for button in ["Close run 2", "Close the run"] { tab.click(button) }
+  tab.reload()
+  add_north_batch(
+    tab,
+    "{monday}\n{tuesday}\nA,1,Y,2027-01-05 10:20:00,20\nA,1,Y,2027-01-03 10:00:00,10",
+  )
+  expect figures(tab) == ["150 s", "10 s", "20 s", "120 s"]
+  set_reuse(tab, "19")
+  tab.click("Close run 3")
+  expect tab.texts(css(".consequences strong")) == ["Billed: 30 s in 2 calls.", "Held: 0 s."]
+  tab.click("Cancel")
+  set_reuse(tab, "")
+  expect figures(tab) == ["150 s", "0 s", "30 s", "120 s"]
+  expect tab.texts(css(".verdict strong")) == ["Run 1 billed this call with other fragments."]
 }
