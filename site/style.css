@@ -83,7 +83,7 @@ body { font-variant-numeric: tabular-nums; }
 .notice { grid-column: 1 / -1; }
 
 /* Toasts stay above a dialog, so they move out of the corner where its buttons are. */
-:root:has(.editor) .toasts { --toasts-inset: 1rem 1rem auto auto; }
+.toasts.over-editor { --toasts-inset: 1rem 1rem auto auto; }
 
 .editor { width: 46rem; }
 .editor-wide { width: 58rem; }

@@ -21,7 +21,7 @@ view Page() {
   <TopBar/>
   if state.is_unreadable { <UnreadableWork/> } else { <Bench/> }
   <dialog.ConfirmDialog/>
-  <toasts.ToastList/>
+  <toasts.ToastList class={if editors.current is none { "" } else { "over-editor" }}/>
   <tooltips.Tooltips/>
 }
 
