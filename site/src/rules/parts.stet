@@ -73,6 +73,7 @@ pub fn split(group: [Record], earlier: [Settled], reuse: Reuse) -> List<Part> {
   parts
 }
 
+// The prover couldn't apply sum_by_groups to the closure in `split` without this step between.
 proof fn groups_add_up(all: [Record], key: fn(Record) -> Int, groups: Map<Int, List<Record>>) {
   require every record in all { groups.has(key(record)) }
   require every name, group in groups {
@@ -85,6 +86,7 @@ proof fn groups_add_up(all: [Record], key: fn(Record) -> Int, groups: Map<Int, L
   sum_by_groups(all, key, groups, record => Int(record.fragment.seconds))
 }
 
+// Whether each stretch is one call, and each record is found in the stretch that covers it.
 spec fn lays_out(line: Timeline, group: [Record], earlier: [Settled]) -> Bool {
   (every record in group {
     place = line.place_of(record.fragment.start)

@@ -112,6 +112,7 @@ fn Timeline.add(edit self, span: Span) {
   }
 }
 
+// Each stretch is the new span, an old stretch, or the last one drawn out to where the span ends.
 spec fn has_taken_in(reuse: Reuse, before: [Span], after: [Span], span: Span) -> Bool {
   every stretch in after {
     stretch == span
