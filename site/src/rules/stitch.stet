@@ -107,6 +107,8 @@ pub data Input {
 }
 
 pub fn Input.reuse_for(self, id: CallId, tariff: Tariff) -> Reuse {
+  claim result.after == @reuse_after.get(id.switch) and result.slack == tariff.tolerance
+
   Reuse { after: @reuse_after.get(id.switch), slack: tariff.tolerance }
 }
 
