@@ -103,6 +103,22 @@ body { font-variant-numeric: tabular-nums; }
 .labelled { display: grid; }
 .labelled > label { margin-bottom: 0.375rem; }
 
+/* Only the body scrolls. Its padding leaves room for a field's focus ring. */
+.pins-buttons[open] { display: flex; flex-direction: column; }
+.pins-buttons form { min-height: 0; grid-template-rows: auto minmax(0, 1fr) auto; }
+.pins-buttons form > footer { margin-top: -0.5rem; padding-top: 1rem; border-top: 1px solid var(--border); }
+
+.editor-body {
+  position: relative;
+  display: grid;
+  grid-template-columns: minmax(0, 1fr);
+  grid-auto-rows: max-content;
+  gap: 0.75rem;
+  margin: -0.25rem;
+  padding: 0.25rem 0.25rem 0.75rem;
+  overflow-y: auto;
+}
+
 .editor .records {
   --code-min-height: 14rem;
   --code-max-height: 42vh;

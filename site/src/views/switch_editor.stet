@@ -95,6 +95,7 @@ pub view SwitchEditor(switch: Switch) {
     accept="Save switch"
     can_accept={@drafted is not none and @correction is not none and @is_reuse_valid}
     is_wide={true}
+    pins_buttons={true}
     on.accept={save()}
   >
     <h3>"Columns"</h3>

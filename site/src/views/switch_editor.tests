@@ -1,4 +1,4 @@
-import test_tabs { css, open_tab, role }
+import test_tabs { BrowserTab, becomes_true, css, open_tab, role, wait }
 import ../pages {
   add_north_batch, download, figures, only_line, open_empty, paste_north_batch, sample_figures,
   set_reuse,
@@ -223,4 +223,52 @@ test "older work has never, and a setting is kept and listed until it's never ag
   set_reuse(tab, each("", "Never"))
   expect figures(tab) == ["120 s", "0 s", "30 s", "90 s"]
   expect tab.texts(css(".switches small")) == ["Clock is on time"]
+}
+
+// Whether all of an element is in view, and above its buttons.
+fn is_clear_of_buttons(tab: BrowserTab, target: Str) -> Bool {
+  box = tab.bounding_box(target)
+  box.y >= tab.bounding_box(css(".editor-body")).y
+    and box.y + box.height <= tab.bounding_box(css("dialog[open] form > footer")).y
+}
+
+fn expect_buttons_in_view(tab: BrowserTab) {
+  frame = tab.bounding_box(css("dialog[open]"))
+  for button in ["Cancel", "Save switch"] {
+    box = tab.bounding_box(button)
+    expect box.y >= frame.y and box.y + box.height <= min(frame.y + frame.height, 800.0)
+
+    // This fails if something covers the button.
+    tab.point_at(button, 5.0, 5.0)
+  }
+}
+
+test "Cancel and Save switch stay in view, and the rest scrolls clear of them" {
+  set_time_limit(5m)
+  rows = each(1, 30, 0)
+  tab = open_empty()
+  tab.resize(1280, 800)
+  add_north_batch(
+    tab,
+    List.filled_by(max(rows, 1), i => "R{i},1,Y,2027-01-04 10:00:00,90").join("\n"),
+  )
+  if rows == 0 { tab.click("Remove Pasted batch") }
+  tab.click("Set up North")
+  wait(1s)
+  expect_buttons_in_view(tab)
+  for field in [
+    "Call reference",
+    "Called number",
+    "Dates are written",
+    "By",
+    "Reuses a reference after",
+  ] {
+    tab.focus(field)
+    expect is_clear_of_buttons(tab, field)
+  }
+
+  tab.scroll_by("By", 0.0, 2000.0)
+  expect becomes_true(5s, () => is_clear_of_buttons(tab, css(".preview")))
+  expect rows > 0 or is_clear_of_buttons(tab, "Remove this switch")
+  expect_buttons_in_view(tab)
 }
