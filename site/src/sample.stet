@@ -43,6 +43,11 @@ fn calls_in(made: Workbench) -> List<CallId> {
 // Whether this is one of the made-up calls, which nobody pays for.
 pub fn has_call(id: CallId) -> Bool { calls.has(id) }
 
+// Whether this is one of the made-up switches, while the page says that it shows them.
+pub fn has_switch(from: Workbench, name: Str) -> Bool {
+  from.is_sample and calls.any(id => id.switch == name)
+}
+
 // Whether a batch has nothing but made-up calls, even if it has been mended or carried over.
 pub fn has_batch(from: Workbench, batch: Batch) -> Bool {
   from.entries_in(batch).all(entry => has_call(entry.call()))

@@ -28,8 +28,9 @@ Switch is Json
 // Older work doesn't say whether a mapping was saved or only guessed, so a finished one counts.
 pub fn Switch.has_saved_mapping(self) -> Bool { @is_confirmed else @mapping.is_finished() }
 
-// A held file has no `switch`, since each of its rows names its own.
-pub data Batch { key name: Text, switch: Text?, text: Text }
+// A held file has no `switch`, since each of its rows names its own. If one of those has been
+// renamed since, `renamed` leads from the name as it's written to the present one.
+pub data Batch { key name: Text, switch: Text?, text: Text, renamed: Map<Text, Text> = Map() }
 Batch is Json
 
 pub data ClosedRun { key number: Int, balance: Balance, billable_file: Text, held_file: Text }
@@ -107,6 +108,11 @@ pub fn Workbench.spelling_of(self, typed: Str) -> Text? {
   @switches.first_where(switch => unicode.name_key(switch.name) == wanted)?.name
 }
 
+// The present name of the switch that a held file's row means.
+pub fn Workbench.switch_in(self, batch: Batch, written: Str) -> Text {
+  batch.renamed.get(written) else (@spelling_of(written) else written)
+}
+
 // Returns the switch whose columns a sheet has, unless several have them.
 pub fn Workbench.likely_switch(self, sheet: Sheet) -> Text? {
   fitting = @switches.filter(switch => switch.mapping.lacking(sheet) is none)
@@ -121,7 +127,7 @@ pub fn Workbench.batch_named(self, name: Str) -> read Batch? {
 // Adds a batch, or puts it in the place of the one that it's `replacing`, unless another tab has
 // changed that one. A name that's taken gets a number, since a record's origin has to lead to just
 // one batch.
-pub fn Workbench.put_batch(edit self, take batch: Batch, replacing: Batch? = none) {
+pub fn Workbench.put_batch(edit self, take batch: Batch, replacing: read Batch? = none) {
   // The text is kept as it was pasted, and no other batch is lost or overwritten.
   claim any put in @batches {
     put.text == (old batch).text and put.switch == (old batch).switch
@@ -139,6 +145,7 @@ pub fn Workbench.put_batch(edit self, take batch: Batch, replacing: Batch? = non
     batch.name = "{wanted} ({count})"
   }
 
+  if replacing is some(opened) { batch.renamed = opened.renamed }
   @meet_switches(batch)
   match @batches.find_where(other => replacing == other) {
     some(place) => @batches[place] = batch
@@ -160,7 +167,9 @@ fn Workbench.meet_switches(edit self, batch: Batch) {
   }
 
   for name, correction in exports.switches_in_held_file(sheet) {
-    if @spelling_of(name) is none { @put_switch(Switch { name, correction }) }
+    if @switch_named(@switch_in(batch, name)) is none {
+      @put_switch(Switch { name: @switch_in(batch, name), correction })
+    }
   }
 }
 
@@ -177,7 +186,7 @@ pub fn Workbench.needs_switch(self, name: Str) -> Bool {
   @batches.any(batch => match batch.switch {
     some(switch) => switch == name
     none => exports.switches_in_held_file(Sheet.parse(batch.text))
-      .any((written, _) => @spelling_of(written) == name)
+      .any((written, _) => @switch_in(batch, written) == name)
   })
 }
 
@@ -222,8 +231,7 @@ pub fn Workbench.entries_in(self, batch: Batch) -> List<Entry> {
 
   sheet = Sheet.parse(batch.text)
   name = batch.switch else {
-    carried =
-      exports.read_held_file(sheet, batch.name, written => @spelling_of(written) else written)
+    carried = exports.read_held_file(sheet, batch.name, written => @switch_in(batch, written))
     return carried.map(entry => @judged_again(entry))
   }
 
@@ -289,7 +297,7 @@ pub fn Workbench.overruled_in(self, batch: Batch) -> List<Overruled> {
   var found = Set<Overruled>()
   for (written, correction) in Set.of(exports.stated_corrections(Sheet.parse(batch.text))) {
     stated = correction else continue
-    switch: Text = @spelling_of(written) else written
+    switch = @switch_in(batch, written)
     used = corrections.get(switch) else 0
     if stated != used { found.add(Overruled { switch, stated, used }) }
   }

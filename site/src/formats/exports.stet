@@ -251,6 +251,11 @@ pub fn switches_in_held_file(sheet: Sheet) -> Map<Text, Correction> {
   switches
 }
 
+// Each name in a held file's column for the switch, even if it's only in a row that's spoiled.
+pub fn names_in_held_file(sheet: Sheet) -> List<Text> {
+  Set.of(sheet.rows.map(row => csv.unescape_formula(sheet.cell(row, "switch")))).keys()
+}
+
 // The switch that each row of a held file names, and its correction if that can be read.
 pub fn stated_corrections(sheet: Sheet) -> List<(Text, Correction?)> {
   var stated = List<(Text, Correction?)>()

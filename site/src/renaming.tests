@@ -1,0 +1,154 @@
+import json
+import ./rules/balance { Balance }
+
+// Adds rows from a switch, and saves its mapping with Y as the last marker.
+fn add(edit bench: Workbench, switch: Str, rows: Str) {
+  bench.put_batch(Batch { name: "rows", switch, text: "ref,seq,last,start,secs\n{rows}" })
+  for edit known in bench.switches {
+    if known.name != switch { continue }
+    known.mapping.last_marks = ["Y"]
+    known.is_confirmed = true
+  }
+}
+
+fn rename(edit bench: Workbench, from: Str, to: Str) { Rename { from, to }.apply(edit bench) }
+
+fn swap(edit bench: Workbench, one: Str, other: Str) {
+  for (from, to) in [(one, "Spare"), (other, one), ("Spare", other)] {
+    rename(edit bench, from, to)
+  }
+}
+
+fn names(bench: Workbench) -> List<Text> { bench.switches.map(switch => "{switch.name}") }
+
+// Each call's switch and seconds, and whether it's billed.
+fn calls(bench: Workbench) -> List<Text> {
+  bench.run().outcome.calls.map(call => {
+    fate = if call.is_billed() { "billed" } else { "held" }
+    "{call.id.switch} {fragments.total_seconds(call.records)} {fate}"
+  })
+}
+
+const whole = "A,1,Y,2027-01-04 10:00:00,90"
+const opening = "A,1,N,2027-01-04 17:59:00,100"
+const ending = "A,2,Y,2027-01-04 18:00:40,30"
+
+test tidy {
+  " MAN-01 "           => "MAN-01"
+  "\u{a0}Leeds East\t" => "Leeds East"
+  "MAN\u{feff}-01"     => "MAN-01"
+  "   "                => ""
+}
+
+fn refusal_of(to: Str) -> Refusal? {
+  var bench = sample.bench()
+  for switch in ["North", "Café"] { add(edit bench, switch, whole) }
+  Rename { from: "North", to }.refusal(bench)
+}
+
+test refusal_of {
+  ""            => :blank
+  " \u{a0}"     => :blank
+  "Café"        => :taken("Café")
+  "cAFE\u{301}" => :taken("Café")
+  "HARBOUR"     => :taken("Harbour")
+  "Cafe"        => none
+  "North"       => none
+  "NORTH"       => none
+}
+
+test "a sample's switch can be renamed only once the sample is cleared" {
+  var bench = sample.bench()
+  name = each("Harbour", "Summit", "Valley")
+  add(edit bench, name, whole)
+  expect rename(edit bench, name, each("East", "{name.upper_ascii()}")) fails Refusal.in_sample
+  expect rename(edit bench, name, name) succeeds
+  sample.clear(edit bench)
+  rename(edit bench, name, "East")
+  expect names(bench) == ["East"]
+}
+
+test "a name that only the register knows is taken" {
+  var bench = Workbench {}
+  for switch in ["North", "South"] { add(edit bench, switch, whole) }
+  bench.close_run()
+  bench.switches.truncate(1)
+  expect rename(edit bench, "North", "South") fails Refusal.taken("South")
+}
+
+test "what was billed under the old name is a duplicate under the new one, and not another's" {
+  var bench = Workbench {}
+  add(edit bench, "North", whole)
+  bench.close_run()
+  (closed, name) = (copy bench.closed_runs, each("MAN-01", "NORTH"))
+  rename(edit bench, "North", name)
+  expect bench.closed_runs == closed and bench.needs_switch(name)
+
+  add(edit bench, name, "{whole}\n{opening}")
+  expect bench.run().balance == Balance { input: 190, held: 100, duplicate: 90 }
+  expect bench.run().outcome.calls[0].fate == :held(:already_billed(1))
+
+  add(edit bench, "South", whole)
+  swap(edit bench, name, "South")
+  expect calls(bench) == ["South 100 held", "{name} 90 billed"]
+}
+
+test "carried rows follow their switch, with its clock, even if another takes its name" {
+  var bench = Workbench {}
+  add(edit bench, "North", opening)
+  add(edit bench, "South", "A,1,N,2027-01-04 09:00:00,7")
+  bench.switches[0].correction = 60
+  bench.close_run()
+  carried = copy bench.batches[0]
+  swap(edit bench, "North", "South")
+  bench = json.decode<Workbench>(json.encode(bench))
+  expect (bench.batches[0].name, bench.batches[0].text) == (carried.name, carried.text)
+  expect bench.overruled_in(bench.batches[0]).is_empty()
+  if each(false, true) { bench.close_run() }
+  add(edit bench, "South", ending)
+  expect calls(bench) == ["South 130 billed", "North 7 held"]
+  expect bench.run().outcome.calls[0].lines().map(line => line.band.name) == ["off_peak"]
+}
+
+test "a carried row that's spoiled or spelled otherwise still holds its switch's call" {
+  var bench = Workbench {}
+  add(edit bench, "North", opening)
+  bench.close_run()
+  spoiled = each(`North,"A`, "NORTH,A,extra", "north,A")
+  bench.batches[0].text = bench.batches[0].text.replace("North,A", spoiled)
+  rename(edit bench, "North", "MAN-01")
+  add(edit bench, "MAN-01", whole)
+  expect bench.run().balance.billed == 0 and names(bench) == ["MAN-01"]
+}
+
+test "a carried batch that's edited after a rename stays with its switch" {
+  var bench = Workbench {}
+  add(edit bench, "North", opening)
+  bench.close_run()
+  rename(edit bench, "North", "MAN-01")
+  expect bench.needs_switch("MAN-01")
+  add(edit bench, "North", whole)
+  opened = copy bench.batches[0]
+  text = opened.text.replace("17:59:00,100", "17:58:00,160")
+  bench.put_batch(Batch { name: opened.name, switch: none, text }, replacing: opened)
+  expect calls(bench) == ["MAN-01 160 held", "North 90 billed"]
+}
+
+const scraps: List<Text> = [
+  "A", "7", ",", ";", "|", "\t", "\"", "'", "=", "+", "-", "@", " ", "\u{a0}", "\u{feff}", "\u{0}",
+  "\u{b}", "\u{2028}", "é", "＝", "switch",
+]
+
+// A text field can't hold a line break.
+test "whatever name is typed, what's held under it is carried over" (picks: List<u8>) {
+  name = tidy(picks.first_items(12).map(pick => "{scraps[Int(pick) % scraps.size]}").join(""))
+  if name.is_empty() { return }
+  var bench = Workbench {}
+  add(edit bench, "North", opening)
+  rename(edit bench, "North", name)
+  bench.close_run()
+  expect calls(bench) == ["{name} 100 held"]
+  rename(edit bench, name, "North")
+  add(edit bench, "North", ending)
+  expect calls(bench) == ["North 130 billed"]
+}
