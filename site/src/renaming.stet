@@ -44,7 +44,9 @@ pub fn Rename.of_name(self, name: Str) -> Text {
 pub fn Rename.of_id(self, id: CallId) -> CallId { CallId { ..id, switch: @of_name(id.switch) } }
 
 pub fn Rename.of_switch(self, switch: Switch) -> Switch {
-  Switch { ..switch, name: @of_name(switch.name) }
+  if switch.name != @from or @to == @from { return switch }
+  former_names = switch.former_names.filter(name => name != @to) + [@from]
+  Switch { ..switch, name: @to, former_names }
 }
 
 // A held file's text is left alone, since a row that's spoiled couldn't be written back as it was.

@@ -68,6 +68,16 @@ test "a sample's switch can be renamed only once the sample is cleared" {
   expect names(bench) == ["East"]
 }
 
+test "a switch of your own can be renamed on the sample day, also to and from a name it has freed" {
+  var bench = sample.bench()
+  bench.batches.truncate(3)
+  bench.switches.truncate(2)
+  add(edit bench, "North", whole)
+  for (from, to) in [("North", "Valley"), ("Valley", "MAN-01")] { rename(edit bench, from, to) }
+  sample.clear(edit bench)
+  expect calls(bench) == ["MAN-01 90 billed"] and names(bench) == ["MAN-01"]
+}
+
 test "a name that only the register knows is taken" {
   var bench = Workbench {}
   for switch in ["North", "South"] { add(edit bench, switch, whole) }
@@ -132,6 +142,74 @@ test "a carried batch that's edited after a rename stays with its switch" {
   text = opened.text.replace("17:59:00,100", "17:58:00,160")
   bench.put_batch(Batch { name: opened.name, switch: none, text }, replacing: opened)
   expect calls(bench) == ["MAN-01 160 held", "North 90 billed"]
+}
+
+fn add_held_file(edit bench: Workbench, text: Str) {
+  bench.put_batch(Batch { name: "held", switch: none, text })
+}
+
+// Run 1 holds a whole call of North's for want of a marker, and the open run is about to bill it.
+fn with_whole_call_carried() -> Workbench {
+  var bench = Workbench {}
+  add(edit bench, "North", whole)
+  add(edit bench, "South", "B,1,Y,2027-01-04 09:00:00,7")
+  bench.switches[0].mapping.last_marks = ["E"]
+  bench.close_run()
+  bench.switches[0].mapping.last_marks = ["Y"]
+  bench
+}
+
+type Heir = nobody | new_switch | south | south_for_a_while
+
+test "a held file from before a rename bills nothing again, whoever has its old name" {
+  var bench = with_whole_call_carried()
+  is_billed = each(false, true)
+  if is_billed { bench.close_run() }
+  for (from, to) in [("North", "MAN"), ("MAN", "MAN-01")] { rename(edit bench, from, to) }
+  match each(Heir.all) {
+    :nobody => {}
+    :new_switch => add(edit bench, "North", "")
+    :south => rename(edit bench, "South", "North")
+    :south_for_a_while => {
+      bench.switches.reverse()
+      for (from, to) in [("South", "North"), ("North", "South")] { rename(edit bench, from, to) }
+    }
+  }
+
+  before = names(bench)
+  add_held_file(edit bench, bench.closed_runs[0].held_file.replace("North", each("North", "NORTH")))
+  billed = if is_billed { 0 } else { 90 }
+  expect bench.run().balance == Balance { input: 90 + billed, billed, duplicate: 90 }
+  expect names(bench) == before
+}
+
+test "a held file's unknown rows go to the switch that has their name, or else to one that had it" {
+  var elsewhere = Workbench {}, bench = with_whole_call_carried()
+  add(edit elsewhere, "North", opening.replace("A,", "C,"))
+  elsewhere.close_run()
+  bench.close_run()
+  rename(edit bench, "North", "MAN-01")
+  is_reused = each(false, true)
+  if is_reused { rename(edit bench, "South", "North") }
+  add_held_file(edit bench, elsewhere.closed_runs[0].held_file)
+
+  // Once the file is in, a new switch with its name doesn't take its rows.
+  add(edit bench, "North", "")
+  expect calls(bench) == [if is_reused { "North 100 held" } else { "MAN-01 100 held" }]
+}
+
+test "a held batch that was opened before another tab's rename is saved under the present name" {
+  var bench = with_whole_call_carried()
+  var name = "North"
+  if each(false, true) {
+    rename(edit bench, name, "MAN")
+    name = "MAN"
+  }
+
+  opened = copy bench.batches[0]
+  rename(edit bench, name, "MAN-01")
+  bench.put_batch(Batch { name: opened.name, switch: none, text: opened.text }, replacing: opened)
+  expect calls(bench) == ["MAN-01 90 billed"] and names(bench) == ["MAN-01", "South"]
 }
 
 const scraps: List<Text> = [

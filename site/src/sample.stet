@@ -43,9 +43,12 @@ fn calls_in(made: Workbench) -> List<CallId> {
 // Whether this is one of the made-up calls, which nobody pays for.
 pub fn has_call(id: CallId) -> Bool { calls.has(id) }
 
-// Whether this is one of the made-up switches, while the page says that it shows them.
+// Whether this is one of the made-up switches, while the page says that it shows them. A switch
+// that was given one's name by a rename is real.
 pub fn has_switch(from: Workbench, name: Str) -> Bool {
-  from.is_sample and calls.any(id => id.switch == name)
+  from.is_sample
+    and calls.any(id => id.switch == name)
+    and (from.switch_named(name)?.former_names.is_empty() else false)
 }
 
 // Whether a batch has nothing but made-up calls, even if it has been mended or carried over.

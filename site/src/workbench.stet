@@ -21,6 +21,7 @@ pub data Switch {
   correction: Correction = 0,
   is_confirmed: Bool? = none,
   reuse_after: Minutes? = none,
+  former_names: List<Text> = [],
 }
 
 Switch is Json
@@ -108,6 +109,20 @@ pub fn Workbench.spelling_of(self, typed: Str) -> Text? {
   @switches.first_where(switch => unicode.name_key(switch.name) == wanted)?.name
 }
 
+// The switches that have given up a name, in any spelling.
+pub fn Workbench.once_called(self, name: Str) -> List<Text> {
+  wanted = unicode.name_key(name)
+  @switches
+    .filter(switch => switch.former_names.any(former => unicode.name_key(former) == wanted))
+    .map(switch => "{switch.name}")
+}
+
+// Follows a name that was noted a while ago, since another tab may have renamed its switch.
+pub fn Workbench.name_now(self, name: Str) -> Text {
+  if @switch_named(name) is not none { return name }
+  @spelling_of(name) else (@once_called(name).first() else name)
+}
+
 // The present name of the switch that a held file's row means.
 pub fn Workbench.switch_in(self, batch: Batch, written: Str) -> Text {
   batch.renamed.get(written) else (@spelling_of(written) else written)
@@ -145,12 +160,61 @@ pub fn Workbench.put_batch(edit self, take batch: Batch, replacing: read Batch? 
     batch.name = "{wanted} ({count})"
   }
 
-  if replacing is some(opened) { batch.renamed = opened.renamed }
+  batch.renamed = @renamed_in(batch, replacing?.renamed else Map())
   @meet_switches(batch)
   match @batches.find_where(other => replacing == other) {
     some(place) => @batches[place] = batch
     none => @batches.push(batch)
   }
+}
+
+// A held file may be older than a rename, and would bill its calls again as another switch's. What
+// was `settled` before it was edited still stands.
+fn Workbench.renamed_in(self, batch: Batch, settled: Map<Text, Text>) -> Map<Text, Text> {
+  var renamed = Map<Text, Text>()
+  if batch.switch is not none or @switches.all(switch => switch.former_names.is_empty()) {
+    return renamed
+  }
+
+  sheet = Sheet.parse(batch.text)
+  for written in exports.names_in_held_file(sheet) {
+    meant = settled.get(written).map(name => @name_now(name)) else @meant_by(written, sheet)
+    if meant != (@spelling_of(written) else written) { renamed[written] = meant }
+  }
+
+  renamed
+}
+
+// Of the switches that have had a name, the one that knows most of a held file's fragments for it.
+// A tie goes to the switch that has the name now.
+fn Workbench.meant_by(self, written: Str, sheet: Sheet) -> Text {
+  holders = [@spelling_of(written)].filter_map(name => name) + @once_called(written)
+  if holders.size <= 1 { return holders.first() else written }
+
+  var starts = Set<(Text, Int)>()
+  for entry in exports.read_held_file(sheet, "", name => name) {
+    if entry is :record(Record { fragment, .. }) and fragment.call.switch == written {
+      starts.add((fragment.call.reference, fragment.start))
+    }
+  }
+
+  holders.min_by(switch => -@count_known(switch, starts)) else written
+}
+
+// How many of these references and starts a switch has a fragment with, billed or in the open run.
+fn Workbench.count_known(self, switch: Str, starts: Set<(Text, Int)>) -> Int {
+  var known = Set<(Text, Int)>()
+  for Record { fragment, .. } in @input().records {
+    if fragment.call.switch == switch { known.add((fragment.call.reference, fragment.start)) }
+  }
+
+  for reference in Set.of(starts.keys().map(pair => pair.0)) {
+    for call in billed_under(@register, CallId { switch, reference }) {
+      for fragment in call.fragments { known.add((reference, fragment.start)) }
+    }
+  }
+
+  starts.keys().count(pair => known.has(pair))
 }
 
 // Adds the switches that are new in a batch. One that's already set up is left as it is.
