@@ -94,7 +94,7 @@ body { font-variant-numeric: tabular-nums; }
 .fields { display: grid; grid-template-columns: repeat(4, minmax(0, 1fr)); gap: 0.75rem; align-items: end; }
 .fields :is(select, label > input:not([type="checkbox"])) { width: 100%; }
 .fields .double { grid-column: span 2; }
-.fields .reuse-note { grid-column: 2 / -1; }
+.fields .long-note { grid-column: 2 / -1; }
 .field-note { display: flex; align-items: center; min-height: 2rem; }
 .period input { width: auto; }
 .period [aria-pressed] { padding-inline: 0.5rem; }

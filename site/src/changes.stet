@@ -1,4 +1,5 @@
 // Every change that the page can make to the workbench, and what none of them may lose.
+import ./renaming { Rename }
 import ./rules/billing { Tariff }
 import ./rules/fragments { billed_under, has_no_overlap }
 import ./sample
@@ -8,7 +9,7 @@ pub type Change =
   | add_batch(batch: Batch, clears_sample: Bool)
   | edit_batch(opened: Batch, edited: Batch)
   | remove_batch(name: Text)
-  | put_switch(Switch)
+  | save_switch(switch: Switch, name: Text)
   | remove_switch(name: Text)
   | set_tariff(Tariff)
   | close_run
@@ -37,7 +38,7 @@ pub fn apply(edit bench: Workbench, change: Change) {
   claim change is :load_sample or every switch in bench.switches {
     not switch.has_saved_mapping()
       or (old bench.switches).has(switch)
-      or change == :put_switch(switch)
+      or change.saves(switch)
   }
 
   claim change is :set_tariff(_) | :erase_everything or bench.tariff == old bench.tariff
@@ -49,7 +50,10 @@ pub fn apply(edit bench: Workbench, change: Change) {
     }
     :edit_batch(opened, edited) => bench.put_batch(edited, replacing: opened)
     :remove_batch(name) => bench.batches.retain(other => other.name != name)
-    :put_switch(switch) => bench.put_switch(switch)
+    :save_switch(switch, name) => {
+      bench.put_switch(switch)
+      Rename { from: switch.name, to: name }.apply(edit bench)
+    }
     :remove_switch(name) => bench.switches.retain(other => other.name != name)
     :set_tariff(tariff) => bench.tariff = tariff
     :close_run => bench.close_run()
@@ -65,4 +69,9 @@ spec fn Change.is_about(self, batch: Batch) -> Bool {
     :remove_batch(name) => name == batch.name
     else => false
   }
+}
+
+spec fn Change.saves(self, switch: Switch) -> Bool {
+  :save_switch(saved, name) = self else return false
+  switch == saved or switch == Rename { from: saved.name, to: name }.of_switch(saved)
 }

@@ -12,14 +12,16 @@ pub fn open_empty() -> BrowserTab {
   tab
 }
 
-// Pastes rows from the switch North. If it isn't mapped yet, that leaves its dialog open.
-pub fn paste_north_batch(tab: BrowserTab, rows: Str) {
+// Pastes rows from a switch. If it isn't mapped yet, that leaves its dialog open.
+pub fn paste_batch(tab: BrowserTab, switch: Str, rows: Str) {
   tab.click("Add batch")
   tab.paste("Records", "ref,seq,last,start,secs\n{rows}")
-  tab.type("From switch", "North")
+  tab.type("From switch", switch)
   tab.focus("Name")
   tab.click("Save batch")
 }
+
+pub fn paste_north_batch(tab: BrowserTab, rows: Str) { paste_batch(tab, "North", rows) }
 
 // The same, but the guessed mapping is saved.
 pub fn add_north_batch(tab: BrowserTab, rows: Str) {
@@ -31,6 +33,17 @@ pub fn set_reuse(tab: BrowserTab, minutes: Str) {
   tab.click("Set up North")
   tab.type("Reuses a reference after", minutes)
   tab.click("Save switch")
+}
+
+pub fn rename(tab: BrowserTab, from: Str, to: Str) {
+  tab.click("Set up {from}")
+  tab.type("Switch name", to)
+  tab.click("Save switch")
+}
+
+// The lines of the open run's billable file, without its header.
+pub fn billable_lines(tab: BrowserTab) -> List<Text> {
+  download(tab, "Export billable lines").lines()[1..].map(line => "{line}")
 }
 
 // The columns of a held file from before it kept markers, or left jumbled rows blank.

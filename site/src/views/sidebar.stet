@@ -89,7 +89,8 @@ view Switches() {
   <section class="panel switches">
     <header><h2>"Switches"</h2></header>
     <ul>
-      for switch in state.bench.switches {
+      // A renamed switch keeps its place, and so gets the focus back from its dialog.
+      for i, switch in state.bench.switches key i {
         <li>
           <button
             class="plain item"

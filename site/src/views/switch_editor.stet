@@ -1,11 +1,13 @@
-// Maps a switch's fields, corrects its clock, and says how soon it reuses a reference.
+// Names a switch, maps its fields, corrects its clock, and says how soon it reuses a reference.
 import widgets/combobox { MultiSelect, Option }
 import ../editors
 import ../formats/guess
 import ../formats/mapping { Field, Mapping }
 import ../formats/sheet { Sheet }
 import ../formats/times { Correction, DateOrder }
+import ../renaming { Refusal, Rename }
 import ../rules/timeline { Minutes }
+import ../sample
 import ../state
 import ../workbench { Switch }
 import ./editor { EditorDialog }
@@ -38,6 +40,11 @@ fn held_markers(switch: Str, mapping: Mapping) -> List<Text> {
 }
 
 pub view SwitchEditor(switch: Switch) {
+  // Until a name is typed, the field follows a rename in another tab, and so doesn't take it back.
+  var typed_name: Text? = none
+  live name: Text = @typed_name else switch.name
+  live rename = Rename { from: switch.name, to: renaming.tidy(@name) }
+  live refusal = @rename.refusal(state.bench)
   var draft = switch.mapping
   var chosen_order: DateOrder? = if switch.has_saved_mapping() {
     some(switch.mapping.date_order)
@@ -81,7 +88,7 @@ pub view SwitchEditor(switch: Switch) {
       reuse_after: read_minutes(@reuse),
     }
 
-    state.change(:put_switch(saved))
+    state.change(:save_switch(saved, @rename.to))
     editors.close()
   }
 
@@ -93,11 +100,19 @@ pub view SwitchEditor(switch: Switch) {
   <EditorDialog
     title="Switch {switch.name}"
     accept="Save switch"
-    can_accept={@drafted is not none and @correction is not none and @is_reuse_valid}
+    can_accept={
+      @refusal is none and @drafted is not none and @correction is not none and @is_reuse_valid
+    }
     is_wide={true}
     pins_buttons={true}
     on.accept={save()}
   >
+    <NameField
+      name={@name}
+      refusal={@refusal}
+      is_sample={sample.has_switch(state.bench, switch.name)}
+      on.name={@typed_name = value}
+    />
     <h3>"Columns"</h3>
     <div class="fields">
       for field in Field.all {
@@ -146,6 +161,31 @@ pub view SwitchEditor(switch: Switch) {
   </EditorDialog>
 }
 
+view NameField(name: Text, refusal: Refusal?, is_sample: Bool, on.name: Text) {
+  <div class="fields">
+    <label>
+      "Switch name"
+      <input
+        value={name}
+        on.input={on.name(value)}
+        disabled={is_sample}
+        aria-invalid={refusal is not none}
+        aria-describedby="name-note"
+      />
+    </label>
+    <p id="name-note" class="field-note long-note" role="status">
+      match refusal {
+        some(:blank) => <span class="danger">"The name can't be blank."</span>
+        some(:taken(other)) => <span class="danger">
+          "Another switch is already named “{other}”."
+        </span>
+        _ if is_sample => "The sample's switches can't be renamed while this is a sample day."
+        else => "It's written in the column “switch” of this run's files, and of later ones."
+      }
+    </p>
+  </div>
+}
+
 view ReuseField(edit typed: Text, is_valid: Bool) {
   <div class="fields">
     <label>
@@ -157,7 +197,7 @@ view ReuseField(edit typed: Text, is_valid: Bool) {
         aria-invalid={not is_valid}
       />
     </label>
-    <p class="field-note reuse-note" role="status">
+    <p class="field-note long-note" role="status">
       if not is_valid {
         <span class="danger">
           "Enter whole minutes from 1 to 43,200, or leave it blank for never."

@@ -1,7 +1,7 @@
 import test_tabs { BrowserTab, becomes_true, css, open_tab, role, wait }
 import ../pages {
-  add_north_batch, download, figures, only_line, open_empty, paste_north_batch, sample_figures,
-  set_reuse,
+  add_north_batch, billable_lines, paste_batch, rename, download, figures, only_line, open_empty,
+  paste_north_batch, sample_figures, set_reuse,
 }
 
 with test_tabs
@@ -257,6 +257,7 @@ test "Cancel and Save switch stay in view, and the rest scrolls clear of them" {
   wait(1s)
   expect_buttons_in_view(tab)
   for field in [
+    "Switch name",
     "Call reference",
     "Called number",
     "Dates are written",
@@ -271,4 +272,130 @@ test "Cancel and Save switch stay in view, and the rest scrolls clear of them" {
   expect becomes_true(5s, () => is_clear_of_buttons(tab, css(".preview")))
   expect rows > 0 or is_clear_of_buttons(tab, "Remove this switch")
   expect_buttons_in_view(tab)
+}
+
+const monday = "A,1,Y,2027-01-04 10:00:00,90"
+
+const monday_line =
+  "A,,,1,peak,2027-01-04 10:00:00,2027-01-04 10:01:30,90,30,120,2027-01-04 10:00:00"
+
+test "a renamed switch has its new name everywhere, also after a reload, and can be renamed back" {
+  set_time_limit(5m)
+  tab = open_empty()
+  add_north_batch(tab, monday)
+  tab.click("Set up North")
+  expect tab.value("Switch name") == "North"
+  tab.type("Switch name", " MAN-01 ")
+  tab.click("Save switch")
+  expect tab.is_focused("Set up MAN-01")
+  for _ in 0..2 {
+    expect tab.texts(css(".switches strong")) == ["MAN-01"]
+    expect tab.texts(css(".batches .item small")) == ["MAN-01 · 90 s"]
+    expect tab.texts(css(".call .source")) == ["Mon 4 Jan 2027 · MAN-01"]
+    expect tab.texts(css(".results tbody tr")) == ["A MAN-01 2027-01-04 10:00:00 1 Billed 90 120"]
+    expect only_line(tab) == "A MAN-01 Peak 2027-01-04 10:00:00 2027-01-04 10:01:30 90 30 120"
+    expect billable_lines(tab) == ["MAN-01,{monday_line}"]
+    expect not tab.has_text(css("body"), "North")
+    tab.reload()
+  }
+
+  tab.click("Add batch")
+  tab.type("From switch", "n")
+  expect tab.texts(css("dialog [role=option]")) == ["MAN-01"]
+  tab.focus("Name")
+  tab.click("Cancel")
+  rename(tab, "MAN-01", "North")
+  expect billable_lines(tab) == ["North,{monday_line}"]
+}
+
+test "a name and a clock that are saved together are one step to undo" {
+  set_time_limit(5m)
+  tab = open_empty()
+  add_north_batch(tab, monday)
+  tab.click("Set up North")
+  tab.type("Switch name", "MAN-01")
+  tab.type("This switch's clock is", "Behind billing time")
+  tab.type("By", "0:01:00")
+  for (button, switch, start) in [
+    ("Save switch", "MAN-01", "10:01:00"),
+    ("Undo", "North", "10:00:00"),
+    ("Redo", "MAN-01", "10:01:00"),
+  ] {
+    tab.click(button)
+    expect tab.texts(css(".results tbody tr")) == ["A {switch} 2027-01-04 {start} 1 Billed 90 120"]
+  }
+}
+
+test "a blank name or another switch's can't be saved, but other capitals can" {
+  set_time_limit(5m)
+  tab = open_empty()
+  add_north_batch(tab, monday)
+  paste_batch(tab, "South", "A,1,Y,2027-01-04 11:00:00,30")
+  for button in ["Save switch", "Set up North"] { tab.click(button) }
+  (blank, taken) = ("The name can't be blank.", "Another switch is already named “South”.")
+  for (refused, why) in [("", blank), ("   ", blank), ("South", taken), ("sOUTH", taken)] {
+    tab.type("Switch name", refused)
+    expect tab.is_disabled("Save switch")
+    tab.press_in("Switch name", "enter")
+    expect tab.texts(css("dialog .danger")) == [why]
+  }
+
+  tab.type("Switch name", "East")
+  tab.click("Cancel")
+  expect tab.texts(css(".switches strong")) == ["North", "South"]
+  rename(tab, "North", "NORTH")
+  expect billable_lines(tab).map(line => "{line[..7]}") == ["NORTH,A", "South,A"]
+}
+
+test "a name with a comma and quotes is written as CSV, and takes the rest of a held call" {
+  set_time_limit(5m)
+  name = `Leeds, "East"`
+  tab = open_empty()
+  paste_north_batch(tab, "A,1,N,2027-01-04 17:59:00,100")
+  tab.type("End markers that mean the last fragment", "Y")
+  tab.press("enter")
+  tab.click("Save switch")
+  rename(tab, "North", name)
+  held = download(tab, "Export held file").lines()[1..].join("\n")
+  expect held.starts_with(`"Leeds, ""East""",A,1,no,2027-01-04 17:59:00,100`)
+  paste_batch(tab, name, "A,2,Y,2027-01-04 18:00:40,30")
+  expect not tab.is_visible("Save switch")
+  expect billable_lines(tab) == [
+    `"Leeds, ""East""",A,,,1,peak,2027-01-04 17:59:00,2027-01-04 18:00:00,60,0,60,2027-01-04 17:59:00`,
+    `"Leeds, ""East""",A,,,2,off_peak,2027-01-04 18:00:00,2027-01-04 18:01:10,70,50,120,2027-01-04 17:59:00`,
+  ]
+}
+
+test "a closed run keeps its files through a rename, and still knows what it billed" {
+  set_time_limit(5m)
+  tab = open_empty()
+  add_north_batch(tab, monday)
+  for button in ["Close run 1", "Close the run"] { tab.click(button) }
+  closed = download(tab, "Billable lines of run 1")
+  rename(tab, "North", "MAN-01")
+  paste_batch(tab, "MAN-01", "B,1,Y,2027-01-05 10:00:00,30\n{monday}")
+  expect billable_lines(tab).map(line => "{line[..8]}") == ["MAN-01,B"]
+  expect figures(tab) == ["120 s", "30 s", "0 s", "90 s"]
+  expect download(tab, "Billable lines of run 1") == closed
+  expect closed.lines()[1] == "North,{monday_line}"
+}
+
+test "a sample's switch can't be renamed, and says so, but its clock can be corrected" {
+  set_time_limit(5m)
+  tab = open_tab("/")
+  tab.click("Set up Harbour")
+  expect tab.is_disabled("Switch name") and tab.value("Switch name") == "Harbour"
+  expect tab.is_visible("The sample's switches can't be renamed while this is a sample day.")
+  tab.type("By", "30")
+  tab.click("Save switch")
+  expect tab.is_visible("Clock is 0:00:30 ahead")
+}
+
+test "a new switch can be renamed while it's first mapped" {
+  set_time_limit(5m)
+  tab = open_empty()
+  paste_batch(tab, "Nort", monday)
+  tab.type("Switch name", "North")
+  tab.click("Save switch")
+  expect billable_lines(tab) == ["North,{monday_line}"] and tab.count(css(".waiting")) == 0
 }
