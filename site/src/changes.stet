@@ -36,9 +36,7 @@ pub fn apply(edit bench: Workbench, change: Change) {
 
   // Apart from the sample's, a mapping counts as saved only because someone saved that very one.
   claim change is :load_sample or every switch in bench.switches {
-    not switch.has_saved_mapping()
-      or (old bench.switches).has(switch)
-      or change.saves(switch)
+    not switch.has_saved_mapping() or (old bench.switches).has(switch) or change.saves(switch)
   }
 
   claim change is :set_tariff(_) | :erase_everything or bench.tariff == old bench.tariff

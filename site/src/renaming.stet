@@ -72,3 +72,14 @@ fn Rename.of_register(self, register: Register) -> Register {
   for id, calls in register { moved[@of_id(id)] = calls.map(call => @of_call(call)) }
   moved
 }
+
+// What a switch is called after one step, which may be a rename or take one back. A renamed switch
+// keeps its place in the list.
+pub fn name_after(name: Str, before: Workbench, after: Workbench) -> Text {
+  now = before.name_now(name)
+  if after.switches.size != before.switches.size or after.switch_named(now) is not none {
+    return now
+  }
+
+  after.switches[before.switches.find_where(switch => switch.name == now) else return now].name
+}

@@ -4,6 +4,8 @@ import extra/undo
 import ./changes { Change }
 import ./diagram
 import ./finding { Bookmark }
+import ./renaming
+import ./rules/fragments { CallId }
 import ./rules/stitch { Call }
 import ./sample
 import ./workbench { Workbench }
@@ -52,22 +54,37 @@ pub fn change(wanted: Change) {
   changes.apply(edit next, wanted)
   if next == @bench { return }
   @history.record(@bench)
-  @saved.set(storage_key, next)
+  keep(next)
 }
 
 pub fn step_back() {
   var next = copy @bench
-  if @can_undo and @history.undo(edit next) { @saved.set(storage_key, next) }
+  if @can_undo and @history.undo(edit next) { keep(next) }
 }
 
 pub fn step_forward() {
   var next = copy @bench
-  if @can_redo and @history.redo(edit next) { @saved.set(storage_key, next) }
+  if @can_redo and @history.redo(edit next) { keep(next) }
+}
+
+// The call that's on show stays there, whatever its switch is called next.
+fn keep(take next: Workbench) {
+  if edit @chosen is some(bookmark) {
+    bookmark.id.switch = renaming.name_after(bookmark.id.switch, @bench, next)
+  }
+
+  @saved.set(storage_key, next)
 }
 
 var chosen: Bookmark? = none
 
-pub live shown_call: Call? = find_call(@run.outcome.calls, @chosen)
+// Another tab may have renamed the chosen call's switch.
+live sought: Bookmark? = @chosen.map(marked => Bookmark {
+  ..marked,
+  id: CallId { ..marked.id, switch: @bench.name_now(marked.id.switch) },
+})
+
+pub live shown_call: Call? = find_call(@run.outcome.calls, @sought)
 
 fn find_call(calls: [Call], bookmark: Bookmark?) -> Call? {
   if bookmark is some(wanted) and finding.marked(calls, wanted) is some(found) { return found }

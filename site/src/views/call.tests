@@ -1,5 +1,5 @@
 import test_tabs { css, open_tab }
-import ../pages { add_north_batch, open_empty, set_reuse }
+import ../pages { add_north_batch, figures, open_empty, paste_batch, rename, set_reuse }
 
 with test_tabs
 
@@ -73,4 +73,38 @@ test "each call of a reference has its own drawing, and they're stepped through 
   expect tab.has_text(css(".verdict"), "check “Reuses a reference after” for North")
   tab.click("Redo")
   expect tab.texts(css(".fragments span")) == ["30 s"]
+}
+
+test "the call on show stays there when its switch is renamed, and when that's undone" {
+  set_time_limit(5m)
+  tab = open_empty()
+  add_north_batch(tab, "A,1,Y,2027-01-04 10:00:00,90\nA,1,Y,2027-01-05 19:00:00,30")
+  tab.click("Set up North")
+  tab.type("By", "0:01:00")
+  tab.type("Reuses a reference after", "60")
+  for button in ["Save switch", "Next call"] { tab.click(button) }
+  rename(tab, "North", "MAN-01")
+  expect tab.texts(css(".call .source")) == ["Tue 5 Jan 2027 · MAN-01, clock corrected by −0:01:00"]
+  expect figures(tab) == ["120 s", "120 s", "0 s", "0 s"]
+  expect tab.texts(css(".results tbody tr")) == [
+    "A MAN-01 2027-01-04 09:59:00 1 Billed 90 120",
+    "A MAN-01 2027-01-05 18:59:00 1 Billed 30 60",
+  ]
+
+  for (button, switch) in [("Undo", "North"), ("Redo", "MAN-01")] {
+    tab.click(button)
+    expect tab.has_text(css(".call .source"), "Tue 5 Jan 2027 · {switch}")
+  }
+}
+
+test "the call on show follows another tab's rename, and not a switch that takes the old name" {
+  set_time_limit(5m)
+  (first, second) = (open_empty(), open_tab("/"))
+  add_north_batch(first, "A,1,Y,2027-01-04 10:00:00,90\nB,1,Y,2027-01-05 19:00:00,30")
+  first.click("B")
+  rename(second, "North", "MAN-01")
+  expect first.texts(css(".call .source")) == ["Tue 5 Jan 2027 · MAN-01"]
+  paste_batch(first, "North", "B,1,Y,2027-01-05 19:00:00,7")
+  first.click("Save switch")
+  expect first.texts(css(".call .source")) == ["Tue 5 Jan 2027 · MAN-01"]
 }

@@ -21,6 +21,12 @@ pub view Results() {
   live held = listings.held(state.run.outcome)
   live duplicates = listings.duplicates(state.run.outcome)
 
+  // A rename starts the table afresh, since a filter on the old name would hide the switch's rows.
+  live renamed = state.bench.switches
+    .filter(switch => not switch.former_names.is_empty())
+    .map(switch => "{switch.name}")
+    .join("\n")
+
   fn count(of: Listing) -> Int {
     match of {
       :calls => state.run.outcome.calls.size
@@ -42,7 +48,7 @@ pub view Results() {
         "{item.label} " <span class="badge">{count(item).with_commas()}</span>
       }
     </tabs.Tabs>
-    <tabs.Panel id="listings">
+    <tabs.Panel id="listings" key={@renamed}>
       match @listing {
         :calls => <Calls/>
         :lines => <Lines/>

@@ -1,5 +1,5 @@
 import test_tabs { BrowserTab, css, open_tab }
-import ../pages { add_north_batch, open_empty, set_reuse }
+import ../pages { rename, add_north_batch, open_empty, set_reuse }
 
 with test_tabs
 
@@ -96,4 +96,16 @@ test "a click in any table opens the right one of the calls that share a referen
   expect opened_from(tab, "Billable lines 3") == ["4 s", "5 s", "5 s"]
   expect opened_from(tab, "Held 4") == ["3 s", "6 s", "6 s", "no link"]
   expect opened_from(tab, "Duplicates 3") == ["no link", "3 s", "5 s"]
+}
+
+test "a filter on a switch's old name doesn't hide its rows" {
+  set_time_limit(5m)
+  tab = open_empty()
+  add_north_batch(tab, "A,1,Y,2027-01-04 10:00:00,90")
+  tab.click(css(".results button:not(th *)", text: "Switch"))
+  tab.click(css("label", text: "North 1"))
+  tab.press("escape")
+  expect tab.is_visible("Reset")
+  rename(tab, "North", "MAN-01")
+  expect tab.texts(css(".results tbody tr")) == ["A MAN-01 2027-01-04 10:00:00 1 Billed 90 120"]
 }
