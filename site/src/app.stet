@@ -64,8 +64,9 @@ view OpenEditor(editor: Editor) {
     :tariff => <TariffEditor/>
     // Another tab may have closed the run meanwhile.
     :closing(run) => if run == state.bench.run_number() { <CloseRun number={run}/> }
-    :switch(name) => if state.bench.switch_named(name) is some(switch) {
-      <SwitchEditor key={name} switch={switch}/>
+    // A draft lasts through another tab's rename, but isn't handed to a switch that takes the name.
+    :switch(name) => for place, switch in state.bench.switches key place {
+      if switch.name == state.bench.name_now(name) { <SwitchEditor key={name} switch={switch}/> }
     }
   }
 }

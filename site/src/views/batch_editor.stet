@@ -18,12 +18,21 @@ pub view BatchEditor(batch: Batch?, line: Int?) {
   var text = plain_text(batch?.text else "")
   var name: Text = batch?.name else ""
   var file_name = ""
-  var typed_switch: Text? = batch?.switch
+  var typed_switch: Text? = none
   var clears_sample = true
 
   live sheet = Sheet.parse(@text)
   live is_held_file = exports.is_held_file(@sheet)
-  live switch: Text = @typed_switch else (state.bench.likely_switch(@sheet) else "")
+
+  // Another tab may rename the batch's switch, and may then close its run.
+  live own_switch: Text? = if batch?.text == @opened?.text {
+    batch?.switch
+  } else {
+    @opened?.switch.map(source => state.bench.name_now(source))
+  }
+
+  live named: Text? = if @typed_switch is none { @own_switch } else { @typed_switch }
+  live switch: Text = @named else (state.bench.likely_switch(@sheet) else "")
   live known_switch = state.bench.spelling_of(@switch)
   live can_save = not @sheet.rows.is_empty() and (@is_held_file or not @switch.is_blank())
   live offers_to_clear =
@@ -75,7 +84,7 @@ pub view BatchEditor(batch: Batch?, line: Int?) {
           <Combobox
             id="batch-switch"
             text={@switch}
-            options={switches_like(@typed_switch else "")}
+            options={switches_like(@named else "")}
             on.input={@typed_switch = value}
             on.pick={@typed_switch = value}
           >
@@ -91,6 +100,20 @@ pub view BatchEditor(batch: Batch?, line: Int?) {
         </p>
       }
     </div>
+    if @is_held_file {
+      for written, present in batch?.renamed else Map() {
+        if written != present {
+          <p class="muted renamed">
+            "Rows that say “{written}” are from the switch that's now {present}."
+          </p>
+        }
+      }
+    } else if @known_switch is none and state.bench.once_called(@switch).first() is some(present) {
+      <p class="alert warning renamed">
+        "“{@switch.trim()}” has been renamed {present}. If these records are that switch's, choose "
+        "{present}, or their calls could be billed again."
+      </p>
+    }
     if @offers_to_clear {
       <label><input type="checkbox" checked={edit @clears_sample}/>"Clear the sample first"</label>
     }

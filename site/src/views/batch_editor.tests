@@ -1,5 +1,8 @@
 import test_tabs { css, open_tab }
-import ../pages { add_north_batch, ending, figures, open_empty, opening, sample_figures }
+import ../pages {
+  billable_lines, download, paste_batch, rename, add_north_batch, ending, figures, open_empty,
+  opening, sample_figures,
+}
 
 with test_tabs
 
@@ -147,4 +150,84 @@ test "after any two steps, a batch has the name that was typed, or else its file
       tab.click("Cancel")
     }
   }
+}
+
+test "a switch's old name makes a new switch, after a warning" {
+  set_time_limit(5m)
+  tab = open_empty()
+  add_north_batch(tab, opening)
+  rename(tab, "North", "MAN-01")
+  tab.click("Add batch")
+  tab.paste("Records", "ref,seq,last,start,secs\n{ending}")
+  expect tab.value("From switch") == "MAN-01" and tab.count(css(".renamed")) == 0
+  tab.type("From switch", "north")
+  expect tab.has_text(css(".renamed"), "“north” has been renamed MAN-01.")
+  tab.focus("Name")
+  for button in ["Save batch", "Save switch"] { tab.click(button) }
+  expect tab.texts(css(".switches strong")) == ["MAN-01", "north"]
+  expect figures(tab) == ["137 s", "7 s", "130 s", "0 s"]
+}
+
+test "rows that were held under an old name are the renamed switch's, and their dialog says so" {
+  set_time_limit(5m)
+  tab = open_empty()
+  add_north_batch(tab, opening)
+  for button in ["Close run 1", "Close the run"] { tab.click(button) }
+  rename(tab, "North", "MAN-01")
+  tab.reload()
+  expect download(tab, "Export held file").lines()[1].starts_with("MAN-01,A,1,no")
+  tab.click("Edit Held from run 1")
+  expect tab.texts(css(".renamed"))
+    == ["Rows that say “North” are from the switch that's now MAN-01."]
+  tab.click("Save batch")
+
+  held = download(tab, "Held file of run 1")
+  tab.click("Add batch")
+  tab.paste("Records", held)
+  tab.click("Save batch")
+  paste_batch(tab, "MAN-01", ending)
+  expect figures(tab) == ["230 s", "130 s", "0 s", "100 s"]
+  expect tab.texts(css(".switches strong")) == ["MAN-01"]
+}
+
+test "a dialog that's open while another tab renames its switch saves under the new name" {
+  set_time_limit(5m)
+  (opener, field, accept) = each(
+    ("Edit Pasted batch", "From switch", "Save batch"),
+    ("Set up North", "Switch name", "Save switch"),
+  )
+  (first, second) = (open_empty(), open_tab("/"))
+  add_north_batch(first, opening)
+  first.click(opener)
+  rename(second, "North", "MAN-01")
+  expect first.value(field) == "MAN-01"
+  first.click(accept)
+  expect first.texts(css(".switches strong")) == ["MAN-01"]
+  expect billable_lines(first).map(line => "{line[..8]}") == ["MAN-01,B"]
+}
+
+test "two tabs can't give two switches one name" {
+  set_time_limit(5m)
+  (first, second) = (open_empty(), open_tab("/"))
+  add_north_batch(first, opening)
+  paste_batch(first, "South", opening)
+  first.type("Switch name", "East")
+  rename(second, "North", "EAST")
+  expect first.is_disabled("Save switch")
+  expect first.texts(css("dialog .danger")) == ["Another switch is already named “EAST”."]
+}
+
+test "a dialog that's open while another tab swaps two names saves nothing to the wrong switch" {
+  set_time_limit(5m)
+  (first, second) = (open_empty(), open_tab("/"))
+  add_north_batch(first, opening)
+  paste_batch(first, "South", "C,1,Y,2027-01-04 09:00:00,5")
+  first.type("By", "30")
+  first.click("Save switch")
+  (opener, accept) = each(("Edit Pasted batch", "Save batch"), ("Set up North", "Save switch"))
+  first.click(opener)
+  for (from, to) in [("North", "East"), ("South", "North")] { rename(second, from, to) }
+  first.click(accept)
+  expect first.texts(css(".switches small")) == ["Clock is on time", "Clock is 0:00:30 ahead"]
+  expect billable_lines(first).map(line => "{line[..7]}") == ["East,B,", "North,C"]
 }
