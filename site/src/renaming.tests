@@ -183,6 +183,17 @@ test "a held file from before a rename bills nothing again, whoever has its old 
   expect names(bench) == before
 }
 
+test "an old held file tells apart two switches that have swapped names, however alike their rows" {
+  row = each("A,1,N,2027-01-04 10:00:00", "A,1,Y,noon")
+  var bench = Workbench {}
+  add(edit bench, "North", "{row},90")
+  add(edit bench, "South", "{row},7")
+  bench.close_run()
+  swap(edit bench, "North", "South")
+  add_held_file(edit bench, bench.closed_runs[0].held_file)
+  expect bench.entries_in(bench.batches[1]).map(entry => entry.call().switch) == ["South", "North"]
+}
+
 test "a held file's unknown rows go to the switch that has their name, or else to one that had it" {
   var elsewhere = Workbench {}, bench = with_whole_call_carried()
   add(edit elsewhere, "North", opening.replace("A,", "C,"))

@@ -9,7 +9,7 @@ import ./formats/times { Correction }
 import ./rules/balance { Balance, Run }
 import ./rules/bands { Period, Schedule }
 import ./rules/billing { Tariff }
-import ./rules/fragments { CallId, Marker, Origin, Record, Register, Settled, billed_under }
+import ./rules/fragments { CallId, Fragment, Length, Marker, Origin, Record, Register, Settled, billed_under }
 import ./rules/rounding { Rounding }
 import ./rules/stitch { Input, Outcome, register_billed }
 import ./rules/timeline { Minutes }
@@ -185,36 +185,40 @@ fn Workbench.renamed_in(self, batch: Batch, settled: Map<Text, Text>) -> Map<Tex
   renamed
 }
 
-// Of the switches that have had a name, the one that knows most of a held file's fragments for it.
-// A tie goes to the switch that has the name now.
+// Of the switches that have had a name, the one that knows most of a held file's rows for it. A tie
+// goes to the switch that has the name now.
 fn Workbench.meant_by(self, written: Str, sheet: Sheet) -> Text {
-  holders = [@spelling_of(written)].filter_map(name => name) + @once_called(written)
+  var holders = @once_called(written)
+  if @spelling_of(written) is some(present) { holders.insert(0, present) }
   if holders.size <= 1 { return holders.first() else written }
-
-  var starts = Set<(Text, Int)>()
-  for entry in exports.read_held_file(sheet, "", name => name) {
-    if entry is :record(Record { fragment, .. }) and fragment.call.switch == written {
-      starts.add((fragment.call.reference, fragment.start))
-    }
-  }
-
-  holders.min_by(switch => -@count_known(switch, starts)) else written
+  rows = traces_from(written, exports.read_held_file(sheet, "", name => name))
+  holders.min_by(switch => -@count_known(switch, rows)) else written
 }
 
-// How many of these references and starts a switch has a fragment with, billed or in the open run.
-fn Workbench.count_known(self, switch: Str, starts: Set<(Text, Int)>) -> Int {
-  var known = Set<(Text, Int)>()
-  for Record { fragment, .. } in @input().records {
-    if fragment.call.switch == switch { known.add((fragment.call.reference, fragment.start)) }
-  }
+// Enough of a row to know it again, whichever switch and markers it's read with.
+data Trace { reference: Text, start: Int?, seconds: Length? }
 
-  for reference in Set.of(starts.keys().map(pair => pair.0)) {
+fn trace_of(fragment: Fragment) -> Trace {
+  Trace { reference: fragment.call.reference, start: fragment.start, seconds: fragment.seconds }
+}
+
+fn traces_from(switch: Str, entries: [Entry]) -> List<Trace> {
+  entries.filter(entry => entry.call().switch == switch).map(entry => match entry {
+    :record(record) => trace_of(record.fragment)
+    :unreadable(row) => Trace { reference: row.call.reference, start: row.start, seconds: row.seconds }
+  })
+}
+
+// How many of these rows a switch has billed, or has in the open run.
+fn Workbench.count_known(self, switch: Str, rows: [Trace]) -> Int {
+  var known = Set.of(traces_from(switch, @batches.flat_map(batch => @entries_in(batch))))
+  for reference in Set.of(rows.map(row => "{row.reference}")) {
     for call in billed_under(@register, CallId { switch, reference }) {
-      for fragment in call.fragments { known.add((reference, fragment.start)) }
+      for fragment in call.fragments { known.add(trace_of(fragment)) }
     }
   }
 
-  starts.keys().count(pair => known.has(pair))
+  rows.count(row => known.has(row))
 }
 
 // Adds the switches that are new in a batch. One that's already set up is left as it is.
