@@ -1,6 +1,7 @@
 // Runs the workbench beside a plain model of README.md's rules, from pasted text to exported lines,
 // over several runs. The model calls none of the program's code.
 import ./formats/mapping { Field, Mapping }
+import ./renaming { Rename }
 import ./rules/balance { Balance }
 import ./rules/rounding { Rounding }
 import ./rules/timeline { Minutes }
@@ -110,10 +111,10 @@ fn set_up() -> Workbench {
   }
 }
 
-fn batch_of(source: Source, pieces: [Piece]) -> Batch {
+fn batch_of(source: Source, name: Str, pieces: [Piece]) -> Batch {
   header = fields.map(field => "{field.name}").join(if source is :north { "," } else { ";" })
   rows = pieces.map(piece => piece.row()).join("\n")
-  Batch { name: "pasted", switch: source.name, text: "{header}\n{rows}" }
+  Batch { name: "pasted", switch: name, text: "{header}\n{rows}" }
 }
 
 // Deletes each line that the run names as unreadable, as an analyst would.
@@ -138,6 +139,9 @@ data Model {
     Mark { source: :south, is_final: true },
   ],
   last_held: List<Piece> = [],
+  names: List<Text> = ["north", "south"],
+  owners: Map<Text, Source> = Map.of(Source.all, source => ("{source.name}", source)),
+  has_shared_name: Bool = false,  // This is whether both switches have had some name.
   corrections: List<Int> = [0, 0],
   settings: List<Int?> = [none, none],
   rounding: Rounding = Rounding {},
@@ -233,7 +237,7 @@ fn Model.lines_of(self, pieces: [Piece]) -> List<Text> {
     ((_, from, to)) => from < to
   )
   carrier = if @rounding.carrier is :first_line { 0 } else { parts.size - 1 }
-  call = "{first.source.name},C{first.call},{callers(pieces).join("")},+44 20"
+  call = "{@names[Int(first.source)]},C{first.call},{callers(pieces).join("")},+44 20"
   List.filled_by(parts.size, i => {
     (band, from, to) = parts[i]
     added = if i == carrier { rounded - (end - start) } else { 0 }
@@ -249,6 +253,14 @@ fn Model.lines_of(self, pieces: [Piece]) -> List<Text> {
 // The longest of these is more than the shortest setting.
 type Slack = Int where 2 <= it <= 3 or it == 60
 
+table Name | typed: Str {
+  north    | "north"
+  south    | "south"
+  capitals | "NORTH"
+  code     | "MAN-01"
+  blank    | ""
+}
+
 type Step =
   | send_call(Source, Third)
   | send_ending(Source, Third)
@@ -257,6 +269,7 @@ type Step =
   | send_again(Source, Third, Use)
   | set_reuse(Source, Third?)
   | correct(Source, i8)
+  | rename(Source, Name)
   | toggle_marker(Mark)
   | set_tariff(Rounding, Slack)
   | delete_unreadable
@@ -264,7 +277,7 @@ type Step =
   | close
 
 fn paste(edit bench: Workbench, edit model: Model, source: Source, pieces: [Piece]) {
-  bench.put_batch(batch_of(source, pieces))
+  bench.put_batch(batch_of(source, model.names[Int(source)], pieces))
   model.arrived.extend(pieces)
 }
 
@@ -294,6 +307,18 @@ fn take_step(edit bench: Workbench, edit model: Model, step: Step) {
       bench.switches[Int(source)].correction = Int(seconds)
       model.corrections[Int(source)] = seconds
     }
+    :rename(source, name) => {
+      rename = Rename { from: model.names[Int(source)], to: name.typed }
+      lower = name.typed.lower_ascii()
+      if name is :blank or lower == model.names[1 - Int(source)].lower_ascii() {
+        expect rename.apply(edit bench) fails _
+        return
+      }
+
+      rename.apply(edit bench)
+      model.names[Int(source)] = name.typed
+      if model.owners.get_or_insert(lower, source) != source { model.has_shared_name = true }
+    }
     :toggle_marker(mark) => {
       if model.last_marks.has(mark) {
         model.last_marks.retain(other => other != mark)
@@ -315,7 +340,8 @@ fn take_step(edit bench: Workbench, edit model: Model, step: Step) {
       delete_unreadable(edit bench)
       model.arrived.retain(piece => piece.version.is_readable)
     }
-    :add_last_held_file => if bench.closed_runs.last() is some(run) {
+    // The two switches' rows are alike, so nothing could tell whose a shared name's are.
+    :add_last_held_file => if not model.has_shared_name and bench.closed_runs.last() is some(run) {
       bench.put_batch(Batch { name: "held", switch: none, text: run.held_file })
       model.arrived.extend(model.last_held)
     }
@@ -386,6 +412,31 @@ test "a call agrees with the model, whichever markers change between its runs" {
     :add_last_held_file,
     :send_call(source, 2),
   ])
+}
+
+// Few generated runs rename a switch between carrying a call over, billing it and resending it.
+test "a call agrees with the model, however its switch is renamed between its runs" {
+  swap: List<Step> = [:rename(:north, :code), :rename(:south, :north), :rename(:north, :south)]
+  renames: List<Step> =
+    each([Step.rename(:north, :code)].list(), [Step.rename(:north, :capitals)].list(), swap)
+  steps: List<Step> = [
+    :correct(:north, -15),
+    :send_opening(:north, 2),
+    :send(Piece {
+      source: :south,
+      call: 2,
+      number: 2,
+      version: each(Version.plain, Version.slipped),
+    }),
+    :close,
+    :send_ending(:north, 2),
+    :close,
+    :add_last_held_file,
+    :send_call(:north, 2),
+    :send_call(:south, 2),
+  ]
+  at = each(0..steps.size)
+  _ = expect_agreement(steps[..at] + renames + steps[at..])
 }
 
 type Reusing =
