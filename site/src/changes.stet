@@ -18,11 +18,25 @@ pub type Change =
   | erase_everything
 
 pub fn apply(edit bench: Workbench, change: Change) {
-  // Once a real call has been billed, it's remembered, and so are the files of every run.
+  spec rename = if succeeds { change.rename() } else { none }
+
+  // Once a real call has been billed, it's remembered, and so are the files of every run. A rename
+  // moves it to its switch's new name.
   claim change is :erase_everything or every id, calls in old bench.register {
+    is_remembered = match rename {
+      some(made) => made.moves(old bench.register, bench.register)
+      none => calls.is_prefix_of(billed_under(bench.register, id))
+    }
+
     sample.has_call(id)
-      or (calls.is_prefix_of(billed_under(bench.register, id))
-        and (old bench.closed_runs).is_prefix_of(bench.closed_runs))
+      or (is_remembered and (old bench.closed_runs).is_prefix_of(bench.closed_runs))
+  }
+
+  // Saving one switch, under whatever name, alters no other and no closed run.
+  claim if change is :save_switch(saved, _) {
+    identical(bench.closed_runs, old bench.closed_runs) and every i, other in old bench.switches {
+      other.name == saved.name or bench.switches.get(i) == other
+    }
   }
 
   // However the settings change from run to run, no time is billed twice under one reference.
@@ -31,12 +45,18 @@ pub fn apply(edit bench: Workbench, change: Change) {
   // A batch of real records goes only if it's removed, its run is closed, or it's edited by someone
   // who saw it as it is.
   claim change is :close_run | :erase_everything or every batch in old bench.batches {
-    sample.has_batch(old bench, batch) or change.is_about(batch) or bench.batches.has(batch)
+    sample.has_batch(old bench, batch)
+      or change.is_about(batch)
+      or bench.batches.has(batch)
+      or (rename is some(made) and any kept in bench.batches { made.keeps(batch, kept) })
   }
 
   // Apart from the sample's, a mapping counts as saved only because someone saved that very one.
   claim change is :load_sample or every switch in bench.switches {
-    not switch.has_saved_mapping() or (old bench.switches).has(switch) or change.saves(switch)
+    not switch.has_saved_mapping()
+      or (old bench.switches).has(switch)
+      or change.saves(switch)
+      or (rename is some(made) and any was in old bench.switches { switch == made.of_switch(was) })
   }
 
   claim change is :set_tariff(_) | :erase_everything or bench.tariff == old bench.tariff
@@ -72,4 +92,9 @@ spec fn Change.is_about(self, batch: Batch) -> Bool {
 spec fn Change.saves(self, switch: Switch) -> Bool {
   :save_switch(saved, name) = self else return false
   switch == saved or switch == Rename { from: saved.name, to: name }.of_switch(saved)
+}
+
+spec fn Change.rename(self) -> Rename? {
+  :save_switch(switch, name) = self else return none
+  if name == switch.name { none } else { Rename { from: switch.name, to: name } }
 }

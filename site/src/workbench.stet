@@ -9,7 +9,9 @@ import ./formats/times { Correction }
 import ./rules/balance { Balance, Run }
 import ./rules/bands { Period, Schedule }
 import ./rules/billing { Tariff }
-import ./rules/fragments { CallId, Fragment, Length, Marker, Origin, Record, Register, Settled, billed_under }
+import ./rules/fragments {
+  CallId, Fragment, Length, Marker, Origin, Record, Register, Settled, billed_under,
+}
 import ./rules/rounding { Rounding }
 import ./rules/stitch { Input, Outcome, register_billed }
 import ./rules/timeline { Minutes }
@@ -205,7 +207,11 @@ fn trace_of(fragment: Fragment) -> Trace {
 fn traces_from(switch: Str, entries: [Entry]) -> List<Trace> {
   entries.filter(entry => entry.call().switch == switch).map(entry => match entry {
     :record(record) => trace_of(record.fragment)
-    :unreadable(row) => Trace { reference: row.call.reference, start: row.start, seconds: row.seconds }
+    :unreadable(row) => Trace {
+      reference: row.call.reference,
+      start: row.start,
+      seconds: row.seconds,
+    }
   })
 }
 
