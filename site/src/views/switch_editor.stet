@@ -45,6 +45,7 @@ pub view SwitchEditor(switch: Switch) {
   live name: Text = @typed_name else switch.name
   live rename = Rename { from: switch.name, to: renaming.tidy(@name) }
   live refusal = @rename.refusal(state.bench)
+  live is_sample = sample.has_switch(state.bench, switch.name)
   var draft = switch.mapping
   var chosen_order: DateOrder? = if switch.has_saved_mapping() {
     some(switch.mapping.date_order)
@@ -110,13 +111,19 @@ pub view SwitchEditor(switch: Switch) {
     <NameField
       name={@name}
       refusal={@refusal}
-      is_sample={sample.has_switch(state.bench, switch.name)}
+      is_sample={@is_sample}
       on.name={@typed_name = value}
     />
     <h3>"Columns"</h3>
     <div class="fields">
       for field in Field.all {
-        <ColumnChoice field={field} columns={@columns} draft={edit @draft}/>
+        // Some field has to ask for the focus, or the box that scrolls would get it.
+        <ColumnChoice
+          field={field}
+          columns={@columns}
+          has_focus={@is_sample and field is :reference}
+          draft={edit @draft}
+        />
       }
     </div>
     <p class="muted">"A duration is read as seconds, written as 95 or 0:01:35."</p>
@@ -168,6 +175,7 @@ view NameField(name: Text, refusal: Refusal?, is_sample: Bool, on.name: Text) {
       <input
         value={name}
         on.input={on.name(value)}
+        autofocus={not is_sample}
         disabled={is_sample}
         aria-invalid={refusal is not none}
         aria-describedby="name-note"
@@ -211,7 +219,7 @@ view ReuseField(edit typed: Text, is_valid: Bool) {
   </div>
 }
 
-view ColumnChoice(field: Field, columns: [Text], edit draft: Mapping) {
+view ColumnChoice(field: Field, columns: [Text], has_focus: Bool, edit draft: Mapping) {
   live chosen: Text = @draft.columns.get(field) else ""
 
   fn choose(name: Str) {
@@ -229,6 +237,7 @@ view ColumnChoice(field: Field, columns: [Text], edit draft: Mapping) {
     {field.label}
     <select
       value={@chosen}
+      autofocus={has_focus}
       on.change={choose(value)}
       aria-invalid={field.is_required and @chosen.is_empty()}
     >

@@ -256,6 +256,7 @@ test "Cancel and Save switch stay in view, and the rest scrolls clear of them" {
   tab.click("Set up North")
   wait(1s)
   expect_buttons_in_view(tab)
+  expect tab.is_focused("Switch name")
   for field in [
     "Switch name",
     "Call reference",
@@ -384,6 +385,7 @@ test "a sample's switch can't be renamed, and says so, but its clock can be corr
   set_time_limit(5m)
   tab = open_tab("/")
   tab.click("Set up Harbour")
+  expect tab.is_focused("Call reference")
   expect tab.is_disabled("Switch name") and tab.value("Switch name") == "Harbour"
   expect tab.is_visible("The sample's switches can't be renamed while this is a sample day.")
   tab.type("By", "30")
