@@ -241,3 +241,30 @@ test "whatever name is typed, what's held under it is carried over" (picks: List
   add(edit bench, "North", ending)
   expect calls(bench) == ["North 130 billed"]
 }
+
+test "30,000 billed calls and 30,000 carried rows all follow a rename" {
+  set_time_limit(5m)
+  rows = List.filled_by(
+    60_000,
+    i => "R{i},1,{if i % 2 == 0 { "Y" } else { "N" }},2027-01-04 10:00:00,90",
+  )
+  var bench = Workbench {}
+  add(edit bench, "North", rows.join("\n"))
+  add(edit bench, "South", "")
+  bench.close_run()
+  swap(edit bench, "North", "South")
+  add_held_file(edit bench, bench.closed_runs[0].held_file)
+  add(edit bench, "South", rows.join("\n"))
+  expect bench.run().balance == Balance { input: 10_800_000, held: 2_700_000, duplicate: 8_100_000 }
+}
+
+// The page saved this before a switch could be renamed.
+const one_call_billed: Str = embed "one_call_billed.json"
+
+test "a switch in older work can be renamed, and still knows what it billed" {
+  var bench = json.decode<Workbench>(one_call_billed)
+  rename(edit bench, "North", "MAN-01")
+  bench = json.decode<Workbench>(json.encode(bench))
+  add(edit bench, "MAN-01", whole)
+  expect bench.run().balance == Balance { input: 90, duplicate: 90 }
+}
