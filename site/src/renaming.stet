@@ -2,7 +2,7 @@
 import unicode
 import ./formats/exports
 import ./formats/sheet { Sheet }
-import ./rules/fragments { CallId, Fragment, Register, Settled, billed_under }
+import ./rules/fragments { CallId, Fragment, Register, Settled }
 import ./sample
 import ./workbench { Batch, Switch, Workbench }
 
