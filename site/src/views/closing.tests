@@ -142,3 +142,28 @@ test "calls that two runs billed under one reference are both known after a relo
   expect figures(tab) == ["150 s", "0 s", "30 s", "120 s"]
   expect tab.texts(css(".verdict strong")) == ["Run 1 billed this call with other fragments."]
 }
+
+test "a run whose close can't be saved stays open in every tab, until there's room" {
+  set_time_limit(5m)
+  row = "A,1,Y,2027-01-04 10:00:00,90"
+  tab = open_empty()
+  add_north_batch(tab, row)
+  tab.set_storage_full(true)
+  for button in ["Close run 1", "Close the run"] { tab.click(button) }
+  expect not tab.has_text(css("body"), "Run 1 is closed")
+  expect tab.texts(css("dialog .alert")) == [
+    "Run 1 wasn't closed, since it couldn't be saved. The browser's storage is full, or can't be used.",
+  ]
+  for shown in [tab, open_tab("/")] {
+    expect shown.count(css(".closed-run")) == 0 and figures(shown) == ["90 s", "90 s", "0 s", "0 s"]
+    expect shown.texts(css(".batches strong")) == ["Pasted batch"]
+  }
+
+  tab.set_storage_full(false)
+  tab.click("Close the run")
+  expect tab.has_text(css("body"), "Run 1 is closed")
+  later = open_tab("/")
+  expect later.texts(css(".closed-run small")) == ["90 s billed, 0 s held"]
+  add_north_batch(later, row)
+  expect figures(later) == ["90 s", "0 s", "0 s", "90 s"]
+}
