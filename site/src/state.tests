@@ -1,3 +1,4 @@
+import json
 import test_tabs { BrowserTab, css, open_tab }
 import ./pages { add_north_batch, figures, open_empty, opening }
 
@@ -68,4 +69,37 @@ test "whatever was open when the saved work was damaged, all that can be done is
   expect tab.count(css("dialog[open]")) == 0
   for button in ["30/6", "Undo"] { tab.click(button) }
   expect tab.is_disabled("Undo") and tab.is_visible("Load the sample")
+}
+
+// Each way in which a run can come to be listed as closed.
+table Closing | before: List<Text>                       | buttons: List<Text> {
+  close       | []                                       | ["Close run 1", "Close the run"]
+  redo        | ["Close run 1", "Close the run", "Undo"] | ["Redo"]
+  undo_erase  | ["Close run 1", "Close the run", "Erase everything", "Erase"] | ["Undo"]
+}
+
+// How many closed runs the page lists, and how many are saved.
+fn closed_runs(tab: BrowserTab) -> (Int, Int) {
+  (tab.count(css(".closed-run")), json.decode<Workbench>(stored(tab)).closed_runs.size)
+}
+
+test "however a run comes to be closed, the page lists it only once that has been saved" {
+  set_time_limit(5m)
+  closing = each(Closing.all)
+  tab = open_empty()
+  add_north_batch(tab, opening)
+  for button in closing.before { tab.click(button) }
+  tab.set_storage_full(true)
+  if closing is :close and each(false, true) { tab.click("30/6") }
+  always(
+    () => tab.count(css(".closed-run")) == 0,
+    () => {
+      for button in closing.buttons { tab.click(button) }
+    },
+  )
+
+  expect closed_runs(tab) == (0, 0) and tab.has_text(css("body"), "couldn't be saved. The browser")
+  tab.set_storage_full(false)
+  tab.click(closing.buttons[closing.buttons.size - 1])
+  expect closed_runs(tab) == (1, 1)
 }

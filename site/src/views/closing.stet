@@ -63,6 +63,8 @@ pub view CloseRun(number: Int) {
   live unmapped = state.bench.unmapped_batch()
 
   fn close_run() {
+    claim before toasts.show(_, kind, _) { kind is not :success or Storage.set_file returned true }
+
     state.change(:close_run) catch _ {
       toasts.show(
         "The run stays open, since its held file wouldn't keep all that's held.",
