@@ -15,6 +15,9 @@ import ./views/top_bar { TopBar }
 import ./views/warnings { WaitingSwitches }
 import ./views/welcome { SampleNotice, Welcome }
 
+// Success, as in closing a run, is announced only once the browser has said that it's on disk.
+claim before toasts.show(_, kind, _) { kind is not :success or Storage.set_file returned true }
+
 view Page() {
   if state.is_loading { return }
 

@@ -1,6 +1,10 @@
 // The saved workbench, and the run that follows from it.
+import browser
+import json
 import storage
+import tasks
 import extra/undo
+import widgets/toasts
 import ./changes { Change }
 import ./diagram
 import ./finding { Bookmark }
@@ -10,11 +14,13 @@ import ./rules/stitch { Call }
 import ./sample
 import ./workbench { Workbench }
 
+const storage_name = "workbench"
 const storage_key = "current"
 
 // Batches can outgrow the 5 MB that a slot has, so the workbench is kept as a record.
-live saved = storage.records<Workbench>("workbench", on.outside_change: forget_own_changes())
+live saved = storage.records<Workbench>(storage_name, on.outside_change: forget_own_changes())
 var history = undo.History<Workbench>.new(max_steps: 30)
+var steps_taken = 0
 
 // A browser that refuses to be read may have work in it, until that has been erased unseen.
 var has_erased_unseen = false
@@ -42,6 +48,8 @@ fn forget_own_changes() {
 // Makes a change as one step that can be undone, and saves it. Work that can't be read can only be
 // erased, and that can't be undone.
 pub fn change(wanted: Change) {
+  proved require wanted is not :close_run
+
   if @is_unreadable {
     if wanted is not :erase_everything { return }
     @history.clear()
@@ -57,14 +65,58 @@ pub fn change(wanted: Change) {
   keep(next)
 }
 
-pub fn step_back() {
+pub fn close_run() {
   var next = copy @bench
-  if @can_undo and @history.undo(edit next) { keep(next) }
+  changes.apply(edit next, :close_run)
+  await save_ahead(next)
+  @history.record(@bench)
+  keep(next)
+}
+
+pub fn step_back() {
+  var next = copy @bench, rest = copy @history
+  if @can_undo and rest.undo(edit next) { await step_to(next, rest) }
 }
 
 pub fn step_forward() {
-  var next = copy @bench
-  if @can_redo and @history.redo(edit next) { keep(next) }
+  var next = copy @bench, rest = copy @history
+  if @can_redo and rest.redo(edit next) { await step_to(next, rest) }
+}
+
+// Redo can close a run again, and Undo can bring back runs that were erased.
+fn step_to(take next: Workbench, take rest: undo.History<Workbench>) {
+  if next.closed_runs.size > @bench.closed_runs.size {
+    await save_ahead(next) catch failure {
+      toasts.show("That step wasn't taken, since it couldn't be saved. {failure.why}", kind: :error)
+      return
+    }
+  }
+
+  @history = rest
+  keep(next)
+}
+
+pub table NotSaved | why: Str {
+  refused          | "The browser's storage is full, or can't be used."
+  too_large        | "The saved work has grown too large for the browser."
+  overtaken        | "Another change was made meanwhile."
+}
+
+// `saved` shows a change before it's on disk, and can't take back one that fails. So a workbench
+// with a newly closed run is first written to the file that `saved` keeps it in.
+fn save_ahead(next: Workbench) fails NotSaved {
+  steps_before = @steps_taken
+
+  // A browser limits the length of a text, and to go past that is a panic.
+  text = await tasks.isolated(() => json.encode(next)) catch _ { fail NotSaved.too_large }
+  is_written = await Storage.set_file("{storage_name}/{storage_key}", File([text], ""))
+  if not is_written { fail NotSaved.refused }
+
+  // `next` lacks any step that was taken during the wait, so it has to give way.
+  if @steps_taken != steps_before {
+    @saved.set(storage_key, @bench)
+    fail NotSaved.overtaken
+  }
 }
 
 // The call that's on show stays there, whatever its switch is called next.
@@ -73,6 +125,7 @@ fn keep(take next: Workbench) {
     bookmark.id.switch = renaming.name_after(bookmark.id.switch, @bench, next)
   }
 
+  @steps_taken += 1
   @saved.set(storage_key, next)
 }
 

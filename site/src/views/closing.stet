@@ -31,6 +31,42 @@ fn download_from_open_run(kind: Export) {
   }
 }
 
+// Why the last try at closing a run wasn't saved.
+var refusal: Text? = none
+
+fn ask_to_close() {
+  @refusal = none
+  editors.open(:closing(state.bench.run_number()))
+}
+
+action close_run(number: Int) {
+  skip if running
+
+  @refusal = none
+  await state.close_run() catch failure {
+    match failure {
+      state.NotSaved(cause) =>
+        refuse("Run {number} wasn't closed, since it couldn't be saved. {cause.why}")
+      else => toasts.show(
+        "The run stays open, since its held file wouldn't keep all that's held.",
+        kind: :error,
+      )
+    }
+
+    return
+  }
+
+  toasts.show("Run {number} is closed. Its files are under Closed runs.", kind: :success)
+  if is_asking() { editors.close() }
+}
+
+// The dialog may have been left while the run was being saved.
+fn is_asking() -> Bool { editors.current is some(:closing(_)) }
+
+fn refuse(message: Str) {
+  if is_asking() { @refusal = message } else { toasts.show(message, kind: :error) }
+}
+
 pub view RunButtons() {
   live is_empty = state.bench.batches.is_empty()
 
@@ -45,11 +81,7 @@ pub view RunButtons() {
         {kind.label}
       </button>
     }
-    <button
-      class="primary"
-      disabled={@is_empty}
-      on.click={editors.open(:closing(state.bench.run_number()))}
-    >
+    <button class="primary" disabled={@is_empty} on.click={ask_to_close()}>
       "Close run {state.bench.run_number()}"
     </button>
   </div>
@@ -62,26 +94,11 @@ pub view CloseRun(number: Int) {
   live is_waiting = not state.bench.waiting_switches().is_empty()
   live unmapped = state.bench.unmapped_batch()
 
-  fn close_run() {
-    claim before toasts.show(_, kind, _) { kind is not :success or Storage.set_file returned true }
-
-    state.change(:close_run) catch _ {
-      toasts.show(
-        "The run stays open, since its held file wouldn't keep all that's held.",
-        kind: :error,
-      )
-      return
-    }
-
-    toasts.show("Run {number} is closed. Its files are under Closed runs.", kind: :success)
-    editors.close()
-  }
-
   <EditorDialog
     title="Close run {number}?"
     accept="Close the run"
     can_accept={@unmapped is none and not @is_waiting}
-    on.accept={close_run()}
+    on.accept={close_run(number)}
   >
     <ul class="consequences">
       <li>
@@ -111,5 +128,6 @@ pub view CloseRun(number: Int) {
         "“{name}” isn't fully mapped. Finish its switch's mapping, or remove the batch."
       </p>
     }
+    if @refusal is some(message) { <p class="alert danger" role="alert">{message}</p> }
   </EditorDialog>
 }

@@ -11,7 +11,7 @@ pub view TopBar() {
         aria-label="Undo"
         data-tip="Undo"
         disabled={not state.can_undo}
-        on.click={state.step_back()}
+        on.click={await state.step_back()}
       >
         <Icon name={icons.undo_2}/>
       </button>
@@ -20,7 +20,7 @@ pub view TopBar() {
         aria-label="Redo"
         data-tip="Redo"
         disabled={not state.can_redo}
-        on.click={state.step_forward()}
+        on.click={await state.step_forward()}
       >
         <Icon name={icons.redo_2}/>
       </button>
