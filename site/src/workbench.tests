@@ -1,4 +1,5 @@
 import csv
+import ./formats/mapping { Field }
 import ./formats/reasons
 import ./rules/balance { Balance }
 
@@ -681,4 +682,53 @@ test "30,000 rows that share 30 references are each billed once, and then known"
   expect bench.closed_runs[0].balance == Balance { input: 2_700_000, billed: 2_700_000 }
   add_rows(edit bench, rows)
   expect bench.run().balance == Balance { input: 2_700_000, duplicate: 2_700_000 }
+}
+
+// North's columns 1 to 5 are mapped, and it has sent these lines with no header.
+fn without_header(lines: [Text]) -> Workbench {
+  fields: List<Field> = [:reference, :number, :ending, :start, :seconds]
+  var bench = with_north(["Y"])
+  for i, field in fields { bench.switches[0].mapping.columns[field] = "Column {i + 1}" }
+  bench.put_batch(Batch { name: "bare", switch: "North", text: lines.join("\n") })
+  bench
+}
+
+// The line of each unreadable row, and what's wrong with it.
+fn problems(bench: Workbench) -> List<Text> {
+  bench.run().outcome.unreadable.map(row => "{row.origin.line}: {row.problem}")
+}
+
+const long_a = "A,1,Y,2027-01-04 10:00:00,4021,900"
+const good_b = "B,1,Y,2027-01-04 11:00:00,60"
+const good_c = "C,1,Y,2027-01-04 12:00:00,30"
+
+test "with no header, the row with a cell too many is held, wherever it comes" {
+  var lines: List<Text> = if each(true, false) { [good_b, good_c] } else { [good_c, good_b] }
+  at = each(0..3)
+  lines.insert(at, long_a)
+  bench = without_header(lines)
+  expect bench.run().balance == Balance { input: 4111, billed: 90, held: 4021 }
+  expect problems(bench) == ["{at + 1}: The row has 6 cells, not 5"]
+  expect bench.run().outcome.unreadable[0].is_jumbled()
+}
+
+test "with no header and no commonest number of cells, nothing is billed, even after a close" {
+  var bench = without_header(if each(true, false) { [long_a, good_b] } else { [good_b, long_a] })
+  why = "The batch has no header, and rows of 5 and 6 cells are equally common"
+  expect problems(bench) == ["1: {why}", "2: {why}"] and bench.unmapped_batch() is none
+  for _ in 0..2 {
+    expect bench.run().balance == Balance { input: 4081, held: 4081 }
+    bench.close_run()
+  }
+}
+
+test "a first row with a date and no readable number isn't taken for a header" {
+  spoiled = "A,?,Y,2027-01-04 10:00:00,90.5"
+  var bench = without_header([spoiled, good_b, good_c])
+  expect bench.run().balance == Balance { input: 90, billed: 90 }
+  expect problems(bench) == ["1: The fragment number can't be read"]
+  expect bench.unmapped_batch() is none
+  bench.close_run()
+  expect cells_of(bench.closed_runs[0].held_file, ["reference", "seconds", "unreadable_row"])
+    == ["A", "", spoiled]
 }
