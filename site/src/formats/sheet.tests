@@ -1,3 +1,5 @@
+import zone
+
 test "any usual separator and line ending will do" {
   (separator, ending) = (each(",", ";", "\t", "|"), each("\n", "\r\n", "\r"))
   sheet = Sheet.parse("\u{feff}id, secs\n\nA, 5\n".replace(",", separator).replace("\n", ending))
@@ -56,4 +58,43 @@ test "however files are joined, a row fits just if it lies under the batch's fir
       expect names.map(name => sheet.cell(row, name)) == ["0", "1", "2", "3"]
     }
   }
+}
+
+type Width = Int where 3 <= it <= 6
+
+test "with no header, a row fits just if more rows have its number of cells than have any other" (
+  widths: List<Width>,
+) {
+  separator = each(",", ";", "\t", "|")
+  sheet = Sheet.parse(widths.map(width => "A{"{separator}7".repeat(width - 1)}\n").join(""))
+  expect sheet.rows.size == widths.size
+  for i, own in widths {
+    alike = widths.count(width => width == own)
+    expect sheet.fits(sheet.rows[i])
+      == widths.all(other => other == own or widths.count(width => width == other) < alike)
+  }
+}
+
+// The forms that a start is read from, and some that it isn't.
+const date_patterns: List<Text> = [
+  "%F", "%Y/%m/%d", "%Y%m%d", "%d/%m/%Y", "%-d.%-m.%y", "%m-%d-%Y", "%-m/%-d/%y", "%s", "%d-%b-%Y",
+  "%a %B %-d %Y",
+]
+
+type Instant = Int where 31_536_000 <= it < 32_503_680_000
+
+test "a line with a date is a record, however it's written and whatever is beside it" (
+  instant: Instant,
+) {
+  pattern = "{each(date_patterns)}{each(" %T", "T%T%z", " %H%M%S", ".5", "?")}"
+  line = "A,?,{zone.format(pattern, Moment.from_seconds(instant))},90.5"
+  expect Sheet.parse("{line}\nB,1,x,5\n{line}").rows.size == 3
+
+  // Nor is it another header, though it has the first one's names.
+  expect Sheet.parse("A,?,start,secs\n{line}\nB,1,x,5").under_other_header.is_empty()
+}
+
+test "a header may have digits in its names" {
+  header = each("leg1,leg2", "q.850,e.164", "dur 00:00:00,ref", "v1.2.3,may", "start YYYY-MM-DD,id")
+  expect Sheet.parse("{header}\nA,5").columns.join(",") == header
 }
