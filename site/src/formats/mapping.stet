@@ -119,6 +119,7 @@ pub spec fn Mapping.reads(
     and not row.has_stray_quote
     and row.cells.size == sheet.columns.size
     and not sheet.under_other_header.has(row.line)
+    and sheet.tied_widths.is_empty()
     and (every _, column in @columns { sheet.columns.has(column) })
     and @read_number(@cell(sheet, row, :number)) == fragment.number
     and fragment.is_last == @last_marks.has(@cell(sheet, row, :ending))
@@ -166,6 +167,11 @@ fn Mapping.shape_problem(self, sheet: Sheet, row: Row) -> Text? {
   if row.has_stray_quote { return "A quote is out of place" }
   if sheet.under_other_header.has(row.line) {
     return "The header has changed, so this needs a batch of its own"
+  }
+
+  if not sheet.tied_widths.is_empty() {
+    widths = sheet.tied_widths.map(width => "{width}").join(" and ")
+    return "The batch has no header, and rows of {widths} cells are equally common"
   }
 
   if @lacking(sheet) is some(field) { return "No column is mapped to “{field.label}”" }

@@ -1,12 +1,20 @@
 // Splits pasted text into named columns and rows. Each line is parsed alone, so that one stray
 // quote can't swallow the records after it.
 import csv
+import ./times
 
 // If the line isn't valid CSV, it `has_stray_quote`, and its cells are only a best guess.
 pub data Row { line: Int, text: Text, cells: List<Text>, has_stray_quote: Bool = false }
 
 // The lines `under_other_header` come from a file with other columns, and include its header.
-pub data Sheet { columns: List<Text>, rows: List<Row>, under_other_header: Set<Int> = Set() }
+// With no header, the commonest number of cells in a row says how many columns there are. If
+// several are as common, they're the `tied_widths`, and no row can be trusted.
+pub data Sheet {
+  columns: List<Text>,
+  rows: List<Row>,
+  under_other_header: Set<Int> = Set(),
+  tied_widths: List<Int> = [],
+}
 
 // Drops byte-order marks, and ends every line in the same way.
 pub fn plain_text(text: Str) -> Text {
@@ -47,17 +55,31 @@ pub fn Sheet.parse(text: Str) -> Sheet {
       and is_header(all[0].cells)
       and result.rows == all.filter(row => row.cells != all[0].cells))
 
+  // A line with a date is never taken for a header.
+  claim every row in all {
+    result.rows.has(row) or not row.cells.any(cell => times.has_date(cell))
+  }
+
   var rows = rows_in(plain_text(text))
   first = copy (rows.first() else return Sheet { columns: [], rows }).cells
-  if rows[0].has_stray_quote or not is_header(first) {
-    return Sheet { columns: List.filled_by(first.size, i => "Column {i + 1}"), rows }
-  }
+  if rows[0].has_stray_quote or not is_header(first) { return without_header(rows) }
 
   under_other_header = lines_under_other_header(rows, first)
 
   // A batch that's pasted twice has its header twice.
   rows.retain(row => row.cells != first)
   Sheet { columns: told_apart(first), rows, under_other_header }
+}
+
+fn without_header(take rows: List<Row>) -> Sheet {
+  var counts = Map<Int, Int>()
+  for row in rows { counts.get_or_insert(row.cells.size, 0) += 1 }
+  most = counts.values().max()
+  widths = counts.keys().filter(width => counts.get(width) == most).sorted()
+
+  // In a tie, the widest has any column that a mapping could name.
+  columns = List.filled_by(widths.last() else 0, i => "Column {i + 1}")
+  Sheet { columns, rows, tied_widths: if widths.size > 1 { widths } else { [] } }
 }
 
 // Another header has to share half of this one's names, or any remark in a batch would count.
@@ -99,11 +121,14 @@ pub fn Sheet.fits(self, row: Row) -> Bool {
   not row.has_stray_quote
     and row.cells.size == @columns.size
     and not @under_other_header.has(row.line)
+    and @tied_widths.is_empty()
 }
 
-// Every record has a number or a time in some cell, and a header has neither.
+// Every record has a number, a time or a date in some cell, and a header has none.
 fn is_header(cells: [Text]) -> Bool {
-  not cells.is_empty() and not cells.any(cell => is_figure(cell))
+  not cells.is_empty()
+    and not cells.any(cell => is_figure(cell))
+    and not cells.any(cell => times.has_date(cell))
 }
 
 fn is_figure(cell: Str) -> Bool {

@@ -43,6 +43,48 @@ pub fn read_instant(text: Str, order: DateOrder) -> Int? {
   none
 }
 
+// Whether a text has something like a date in it, even one that no start could be read from. Eight
+// digits in a row count, for the sake of 20270131 and of Unix seconds.
+pub fn has_date(text: Str) -> Bool {
+  words = words_in(text.lower_ascii())
+  for i, word in words {
+    if is_number(word, 8, word.size) { return true }
+    if i >= 2 and is_date(words[i - 2], words[i - 1], word) { return true }
+  }
+
+  false
+}
+
+// Each run of digits, of letters or of other marks, without those that go between a date's parts.
+fn words_in(text: Str) -> List<Text> {
+  var spaced = "", last = (false, false)
+  for char in text.chars {
+    kind = (char.is_digit(), char is 'a'..='z')
+    if kind != last { spaced.push(' ') }
+    if char is '-' | '/' | '.' | ',' { spaced.push(' ') } else { spaced.push_char(char) }
+    last = kind
+  }
+
+  spaced.words().list().map(word => "{word}")
+}
+
+fn is_date(first: Str, second: Str, third: Str) -> Bool {
+  if is_number(first, 4, 4) { return is_month(second) and is_number(third, 1, 2) }
+  has_day_and_month =
+    (is_number(first, 1, 2) and is_month(second)) or (is_month(first) and is_number(second, 1, 2))
+  has_day_and_month and is_number(third, 2, 4)
+}
+
+const months = "january february march april may june july august september october november december"
+
+fn is_month(word: Str) -> Bool {
+  is_number(word, 1, 2) or (word.size >= 3 and months.words().any(name => name.starts_with(word)))
+}
+
+fn is_number(word: Str, fewest_digits: Int, most_digits: Int) -> Bool {
+  fewest_digits <= word.size <= most_digits and word.bytes.all(byte => byte.is_digit())
+}
+
 // Reads "95", "1:35" or "0:01:35". A fraction is refused, since to drop it would round a fragment.
 pub fn read_length(text: Str) -> Int? {
   parts = text.split(':').list()
