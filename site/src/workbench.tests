@@ -732,3 +732,32 @@ test "a first row with a date and no readable number isn't taken for a header" {
   expect cells_of(bench.closed_runs[0].held_file, ["reference", "seconds", "unreadable_row"])
     == ["A", "", spoiled]
 }
+
+// A's row and B's, with a line between them. B lasted for 900 s, if that line swaps two columns.
+fn around(line: Str, more: Str = "") -> Workbench {
+  var bench = with_north(["Y"])
+  first = "ref,seq,last,start,secs,ring\nA,1,Y,2027-01-04 10:00:00,90,4"
+  text = "{first}\n{line}\nB,1,Y,2027-01-04 11:00:00,5,900\n{more}"
+  bench.put_batch(Batch { name: "two files", switch: "North", text })
+  bench
+}
+
+test "rows under a second header are held, whatever its names, until the first comes again" {
+  header = each(
+    "REF,SEQ,LAST,START,RING,SECS",
+    "CallRef,SeqNo,Last,Start,Ring,Secs",
+    "id,part,final,began,alerting,talk",
+  )
+  why = "The header has changed, so this needs a batch of its own"
+  expect around(header).run().balance == Balance { input: 95, billed: 90, held: 5 }
+  bench = around(header, more: "ref,seq,last,start,secs,ring\nC,1,Y,2027-01-04 12:00:00,30,2")
+  expect fates(bench) == ["90: Billed", "30: Billed"]
+  expect problems(bench) == ["3: {why}", "4: {why}"]
+}
+
+test "a header that's repeated in capitals is passed over, and a remark holds only itself" {
+  (line, held) = each(("REF,SEQ,LAST,START,SECS,RING", 0), ("end of first file", 1), (",,,,,", 1))
+  bench = around(line)
+  expect bench.run().balance == Balance { input: 95, billed: 95 }
+  expect bench.run().outcome.unreadable.map(row => row.origin.line) == List.filled(held, 3)
+}
