@@ -1,3 +1,4 @@
+import unicode
 import zone
 
 test "any usual separator and line ending will do" {
@@ -35,29 +36,48 @@ expect Sheet.parse("time,,time\n1,2,3").columns == ["time", "Column 2", "Column 
 expect Sheet.parse(" \n").rows.is_empty()
 
 const names: List<Text> = ["ref", "secs", "caller", "called"]
+const french_names: List<Text> = ["réf", "durée", "de", "à"]
 
-// Each file has a header, in which two names may have changed places, and one row.
+// Two names may have changed places. An `extra` column makes a header wider than the others.
+data Heading { swap: (u8, u8), is_french: Bool, is_capitals: Bool, has_extra: Bool }
+
+fn Heading.order(self) -> List<Int> {
+  var order: List<Int> = [0, 1, 2, 3]
+  order.swap(Int(@swap.0) % 4, Int(@swap.1) % 4)
+  if @has_extra { order.push(0) }
+  order
+}
+
+fn Heading.line(self) -> Text {
+  line = @order().map(i => "{if @is_french { french_names[i] } else { names[i] }}").join(",")
+  if @is_capitals { unicode.upper(line) } else { line }
+}
+
+// Each file has a header and one row.
 test "however files are joined, a row fits just if it lies under the batch's first header" (
-  swaps: List<(u8, u8)>,
+  first: Heading,
+  later: List<Heading>,
 ) {
-  orders = swaps.first_items(6).map(((a, b)) => {
-    var order: List<Int> = [0, 1, 2, 3]
-    order.swap(Int(a) % 4, Int(b) % 4)
-    order
-  })
-
-  files = orders.map(order => {
-    "{order.map(i => "{names[i]}").join(",")}\n{order.map(i => "{i}").join(",")}\n"
-  })
-
+  headings = [first] + later.first_items(5)
+  files = headings.map(heading => "{heading.line()}\n{heading.order().map(i => "{i}").join(",")}\n")
   sheet = Sheet.parse(files.join(""))
-  for file, order in orders {
+  for file, heading in headings {
+    is_same = heading.order() == first.order() and heading.is_french == first.is_french
     row = sheet.rows.first_where(found => found.line == file * 2 + 2) else panic("a row was lost")
-    expect sheet.fits(row) == (order == orders[0])
+    expect sheet.fits(row) == is_same
+    expect sheet.rows.any(found => found.line == file * 2 + 1) != is_same
     if sheet.fits(row) {
-      expect names.map(name => sheet.cell(row, name)) == ["0", "1", "2", "3"]
+      own = sheet.columns.map(column => unicode.lower(column))
+      places =
+        (if first.is_french { french_names } else { names }).filter_map(name => own.find(name))
+      expect places.map(place => sheet.cell(row, sheet.columns[place])) == ["0", "1", "2", "3"]
     }
   }
+}
+
+test "in a batch that begins with no header, a later one holds the rows under it" {
+  sheet = Sheet.parse("{each("A,5,900", "Calls of 2027-01-04")}\nref,ring,secs\nB,900,5")
+  expect not sheet.fits(sheet.rows[2])
 }
 
 type Width = Int where 3 <= it <= 6
