@@ -1,6 +1,7 @@
 // Splits pasted text into named columns and rows. Each line is parsed alone, so that one stray
 // quote can't swallow the records after it.
 import csv
+import unicode
 import ./times
 
 // If the line isn't valid CSV, it `has_stray_quote`, and its cells are only a best guess.
@@ -53,7 +54,7 @@ pub fn Sheet.parse(text: Str) -> Sheet {
   claim result.rows == all
     or (all.size > 0
       and is_header(all[0].cells)
-      and result.rows == all.filter(row => row.cells != all[0].cells))
+      and result.rows == all.filter(row => not repeats(row.cells, all[0].cells)))
 
   // A line with a date is never taken for a header.
   claim every row in all {
@@ -67,7 +68,7 @@ pub fn Sheet.parse(text: Str) -> Sheet {
   under_other_header = lines_under_other_header(rows, first)
 
   // A batch that's pasted twice has its header twice.
-  rows.retain(row => row.cells != first)
+  rows.retain(row => not repeats(row.cells, first))
   Sheet { columns: told_apart(first), rows, under_other_header }
 }
 
@@ -79,22 +80,45 @@ fn without_header(take rows: List<Row>) -> Sheet {
 
   // In a tie, the widest has any column that a mapping could name.
   columns = List.filled_by(widths.last() else 0, i => "Column {i + 1}")
-  Sheet { columns, rows, tied_widths: if widths.size > 1 { widths } else { [] } }
+  later = rows[1..]
+  headed = later[(later.find_where(row => is_all_names(row.cells, columns.size)) else later.size)..]
+  under_other_header = Set.of(headed.map(row => row.line))
+  Sheet {
+    columns,
+    rows,
+    under_other_header,
+    tied_widths: if widths.size > 1 { widths } else { [] },
+  }
 }
 
-// Another header has to share half of this one's names, or any remark in a batch would count.
+// Another header has to share half of this one's names, or have a name for each of its columns.
+// Otherwise any remark in a batch would count.
 fn lines_under_other_header(rows: [Row], header: [Text]) -> Set<Int> {
   names = header.filter(name => not name.is_empty())
   var lines = Set<Int>(), is_under_other = false
   for row in rows {
-    if is_header(row.cells) and names.count(name => row.cells.has(name)) * 2 >= names.size {
-      is_under_other = row.cells != header
+    if is_header(row.cells) {
+      shared = names.count(name => row.cells.any(cell => unicode.equals_no_case(cell, name)))
+      if shared * 2 >= names.size or is_all_names(row.cells, header.size) {
+        is_under_other = not repeats(row.cells, header)
+      }
     }
 
     if is_under_other { lines.add(row.line) }
   }
 
   lines
+}
+
+fn is_all_names(cells: [Text], width: Int) -> Bool {
+  cells.size == width and is_header(cells) and cells.all(cell => cell.chars.any(unicode.is_letter))
+}
+
+// Whether a line is the header again, capitals aside.
+fn repeats(cells: [Text], header: [Text]) -> Bool {
+  is_header(cells)
+    and cells.size == header.size
+    and every i, name in header { unicode.equals_no_case(cells[i], name) }
 }
 
 // Returns "" if there's no such column, or the row is too short to have it.

@@ -75,7 +75,8 @@ fn is_date(first: Str, second: Str, third: Str) -> Bool {
   has_day_and_month and is_number(third, 2, 4)
 }
 
-const months = "january february march april may june july august september october november december"
+const months =
+  "january february march april may june july august september october november december"
 
 fn is_month(word: Str) -> Bool {
   is_number(word, 1, 2) or (word.size >= 3 and months.words().any(name => name.starts_with(word)))
