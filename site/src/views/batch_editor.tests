@@ -1,4 +1,4 @@
-import test_tabs { css, open_tab }
+import test_tabs { BrowserTab, css, open_tab }
 import ../pages {
   billable_lines, download, paste_batch, rename, add_north_batch, ending, figures, open_empty,
   opening, sample_figures,
@@ -230,4 +230,32 @@ test "a dialog that's open while another tab swaps two names saves nothing to th
   first.click(accept)
   expect first.texts(css(".switches small")) == ["Clock is on time", "Clock is 0:00:30 ahead"]
   expect billable_lines(first).map(line => "{line[..7]}") == ["East,B,", "North,C"]
+}
+
+fn change_reference(tab: BrowserTab, to: Str) {
+  tab.type("Records", tab.value("Records").replace("A,", "{to},"))
+  tab.click("Save batch")
+}
+
+test "a correction replaces its batch after another tab's rename, but not after its edit" {
+  set_time_limit(5m)
+  (first, second) = (open_empty(), open_tab("/"))
+  add_north_batch(first, "A,1,Y,2027-01-04 10:00:00,90")
+  first.click("Edit Pasted batch")
+  rename(second, "North", "MAN-01")
+  is_edited = each(false, true)
+  if is_edited {
+    second.click("Edit Pasted batch")
+    change_reference(second, "C")
+  }
+
+  change_reference(first, "B")
+  rest = ",,,1,peak,2027-01-04 10:00:00,2027-01-04 10:01:30,90,30,120,2027-01-04 10:00:00"
+  if is_edited {
+    expect first.texts(css(".batches strong")) == ["Pasted batch", "Pasted batch (2)"]
+    expect billable_lines(first) == ["MAN-01,C{rest}", "MAN-01,B{rest}"]
+  } else {
+    expect first.texts(css(".batches strong")) == ["Pasted batch"]
+    expect billable_lines(first) == ["MAN-01,B{rest}"]
+  }
 }
