@@ -43,12 +43,18 @@ pub fn apply(edit bench: Workbench, change: Change) {
   claim if has_no_overlap(old bench.register) { has_no_overlap(bench.register) }
 
   // A batch of real records goes only if it's removed, its run is closed, or it's edited by someone
-  // who saw it as it is.
+  // who saw it as it is, but for a switch's name.
   claim change is :close_run | :erase_everything or every batch in old bench.batches {
     sample.has_batch(old bench, batch)
-      or change.is_about(batch)
+      or change.is_about(batch, old bench)
       or bench.batches.has(batch)
       or (rename is some(made) and any kept in bench.batches { made.keeps(batch, kept) })
+  }
+
+  // A correction goes beside its batch only if someone else has edited that.
+  claim if change is :edit_batch(_, _)
+      and any batch in old bench.batches { change.is_about(batch, old bench) } {
+    bench.batches.size == old bench.batches.size
   }
 
   // Apart from the sample's, a mapping counts as saved only because someone saved that very one.
@@ -66,7 +72,10 @@ pub fn apply(edit bench: Workbench, change: Change) {
       if clears_sample { sample.clear(edit bench) }
       bench.put_batch(batch)
     }
-    :edit_batch(opened, edited) => bench.put_batch(edited, replacing: opened)
+    :edit_batch(opened, edited) => {
+      present = copy bench.batches.first_where(batch => bench.is_unedited(batch, opened))
+      bench.put_batch(edited, replacing: present)
+    }
     :remove_batch(name) => bench.batches.retain(other => other.name != name)
     :save_switch(switch, name) => {
       bench.put_switch(switch)
@@ -81,9 +90,9 @@ pub fn apply(edit bench: Workbench, change: Change) {
   }
 }
 
-spec fn Change.is_about(self, batch: Batch) -> Bool {
+spec fn Change.is_about(self, batch: Batch, bench: Workbench) -> Bool {
   match self {
-    :edit_batch(opened, _) => opened == batch
+    :edit_batch(opened, _) => bench.is_unedited(batch, opened)
     :remove_batch(name) => name == batch.name
     else => false
   }

@@ -82,6 +82,9 @@ pub fn Rename.apply(self, edit bench: Workbench) fails Refusal {
     }
   }
 
+  // A correction that was begun before the rename still finds its batch.
+  claim every i, was in old bench.batches { bench.is_unedited(bench.batches[i], was) }
+
   // Each billed call stays with its switch, so that a resend under the new name isn't billed again.
   claim fails or @to == @from or @moves(old bench.register, bench.register)
   claim fails or every fragment: Fragment {

@@ -141,6 +141,17 @@ pub fn Workbench.batch_named(self, name: Str) -> read Batch? {
   @batches.first_where(batch => batch.name == name)
 }
 
+// Whether a batch is one that was `opened` a while ago, with no change but to a switch's name. A
+// rename that's undone leaves no trace, except that no switch has its name.
+pub fn Workbench.is_unedited(self, batch: Batch, opened: Batch) -> Bool {
+  claim if result { batch.name == opened.name and batch.text == opened.text }
+
+  if batch.name != opened.name or batch.text != opened.text { return false }
+  if batch.switch == opened.switch { return true }
+  (some(now), some(then)) = (batch.switch, opened.switch) else return false
+  @switch_named(then) is none or (@switch_named(now)?.former_names.has(then) else false)
+}
+
 // Adds a batch, or puts it in the place of the one that it's `replacing`, unless another tab has
 // changed that one. A name that's taken gets a number, since a record's origin has to lead to just
 // one batch.
