@@ -761,3 +761,21 @@ test "a header that's repeated in capitals is passed over, and a remark holds on
   expect bench.run().balance == Balance { input: 95, billed: 95 }
   expect bench.run().outcome.unreadable.map(row => row.origin.line) == List.filled(held, 3)
 }
+
+test "a jumbled row holds a call with a semicolon or a bar in its reference, until it's deleted" {
+  reference = each("a1-b7", "a1;b7", "a1|b7")
+  text = """
+    name,ref,seq,last,start,secs
+    Lee,{reference},1,Y,2027-01-04 10:00:00,90
+    Lee, J,{reference},1,Y,2027-01-04 10:00:00,30
+    """
+  var bench = with_north(["Y"])
+  bench.put_batch(Batch { name: "monday", switch: "North", text })
+  for _ in 0..2 {
+    expect bench.run().balance == Balance { input: 90, held: 90 }
+    bench.close_run()
+  }
+
+  bench.batches[0].text = bench.batches[0].text.lines()[..2].join("\n")
+  expect bench.run().balance == Balance { input: 90, billed: 90 }
+}
