@@ -779,3 +779,53 @@ test "a jumbled row holds a call with a semicolon or a bar in its reference, unt
   bench.batches[0].text = bench.batches[0].text.lines()[..2].join("\n")
   expect bench.run().balance == Balance { input: 90, billed: 90 }
 }
+
+fn csv_line(cells: [Text], separator: csv.Separator) -> Text {
+  var line = csv.Writer.for_programs(separator, line_ending: :lf)
+  line.write_row(cells)
+  line.take_text().trim_end()
+}
+
+type Slip = extra_cell | lost_cell | stray_quote | lost_quotes | in_held_file
+
+// The reference has odd characters before, between and after its letters. The other two calls' have
+// a letter more, and so aren't named.
+test "a jumbled row holds the call that it names and no other, whatever is in its reference" (
+  picks: (List<u8>, List<u8>, List<u8>),
+  slip: Slip,
+) {
+  odd = "{scrawl(picks.0)}R{scrawl(picks.1)}S{scrawl(picks.2)}"
+  reference: Text = sheet.plain_text(odd).replace("\n", "").trim()
+  separator: csv.Separator = each(',', ';', '\t', '|')
+  rest: List<Text> = ["1", "Y", "2027-01-04 10:00:00", "90"]
+  header = csv_line(["name", "ref", "seq", "last", "start", "secs"], separator)
+  calls = [reference, "x{reference}", "{reference}x"].map(own => {
+    csv_line(["Lee", own].list() + rest, separator)
+  })
+
+  var bench = with_north(["Y"])
+  bench.put_batch(Batch { name: "calls", switch: "North", text: "{header}\n{calls.join("\n")}" })
+  shifted = csv_line(["Lee", "J", reference].list() + rest, separator)
+  row: Text = match slip {
+    :extra_cell | :in_held_file => shifted
+    :lost_cell => csv_line([reference].list() + rest, separator)
+    :stray_quote => "\"{shifted}"
+    :lost_quotes => (["Lee", "J", reference].list() + rest).join("{Char(separator)}")
+  }
+
+  bench.put_batch(Batch { name: "jumbled", switch: "North", text: "{header}\n{row}" })
+  for run in 0..3 {
+    outcome = bench.run().outcome
+    expect outcome.calls.filter(call => not call.is_billed()).map(call => call.id.reference)
+      == [reference]
+    expect outcome.calls.size == if run == 0 { 3 } else { 1 }
+    bench.close_run()
+    if run == 0 and slip is :in_held_file { spoil_held_row(edit bench) }
+  }
+}
+
+// Puts a copy of the carried fragment, with a cell too many, in the jumbled row's place.
+fn spoil_held_row(edit bench: Workbench) {
+  lines = bench.batches[0].text.lines()
+  bench.batches[0].text = "{lines[0]}\n{lines[1]}\nNorth,{lines[1]}"
+}
