@@ -73,16 +73,18 @@ pub fn Sheet.parse(text: Str) -> Sheet {
 }
 
 fn without_header(take rows: List<Row>) -> Sheet {
-  var counts = Map<Int, Int>()
-  for row in rows { counts.get_or_insert(row.cells.size, 0) += 1 }
-  most = counts.values().max()
-  widths = counts.keys().filter(width => counts.get(width) == most).sorted()
+  by_width = rows.map(row => row.cells.size).group_by(width => width)
+  most = by_width.map((_, alike) => alike.size).max()
+  widths = by_width.keys().filter(width => by_width.get(width)?.size == most).sorted()
 
   // In a tie, the widest has any column that a mapping could name.
   columns = List.filled_by(widths.last() else 0, i => "Column {i + 1}")
-  later = rows[1..]
-  headed = later[(later.find_where(row => is_all_names(row.cells, columns.size)) else later.size)..]
-  under_other_header = Set.of(headed.map(row => row.line))
+  var under_other_header = Set<Int>(), is_under_header = false
+  for i, row in rows {
+    if i > 0 and is_all_names(row.cells, columns.size) { is_under_header = true }
+    if is_under_header { under_other_header.add(row.line) }
+  }
+
   Sheet {
     columns,
     rows,
