@@ -29,17 +29,43 @@ pub data Unreadable {
 // A row that gives neither a number nor a start may have its cells in the wrong columns.
 pub fn Unreadable.is_jumbled(self) -> Bool { @number is none and @start is none }
 
-const cell_edges = ascii_set(",;\t|\"")
+const separators = ascii_set(",;\t|")
 
-// Any cell of a jumbled row could be its reference.
-fn Unreadable.stray_references(self) -> List<Text> {
+// A spoiled row's quotes can't be relied on, and a held file marks some cells with an apostrophe.
+fn unquoted(text: Str) -> Text { text.replace("\"", "").replace("'", "").trim() }
+
+// How many cells a text would make, if it were split at every separator.
+fn width_of(text: Str) -> Int { text.bytes.count(byte => separators.has(byte)) + 1 }
+
+// Each stretch of a text that has this width, and has a separator or an end on both sides.
+fn stretches_of(text: Str, width: Int) -> List<Text> {
+  var edges: List<Int> = [-1]
+  for i, byte in text.bytes {
+    if separators.has(byte) { edges.push(i) }
+  }
+
+  edges.push(text.size)
+  List.filled_by(max(edges.size - width, 0), i => "{text[edges[i] + 1..edges[i + width]].trim()}")
+}
+
+// Any cell of a jumbled row could be its reference, and that may have separators of its own. A
+// stray quote may have taken a separator's place.
+fn Unreadable.stray_references(self, width: Int) -> List<Text> {
   if not @is_jumbled() { return [] }
-  @text.split_in(cell_edges).map(cell => "{cell.trim()}")
+  found = stretches_of(unquoted(@text), width)
+  if not @text.has('"') { return found }
+  found + stretches_of(unquoted(@text.replace("\"", ",")), width)
+}
+
+spec fn Unreadable.has_stray(self, id: CallId) -> Bool {
+  opaque
+  sought = unquoted(id.reference)
+  @call.switch == id.switch and @stray_references(width_of(sought)).has(sought)
 }
 
 // Whether the row might be one of this call's fragments.
 pub spec fn Unreadable.names(self, id: CallId) -> Bool {
-  @call == id or (@call.switch == id.switch and @stray_references().has(id.reference))
+  @call == id or (@is_jumbled() and @has_stray(id))
 }
 
 // The time that a row takes up, if it has a start. A duration that can't be read counts as zero.
@@ -50,33 +76,70 @@ pub spec fn Unreadable.holds(self, id: CallId, call: Span, reuse: Reuse) -> Bool
   @names(id) and not (@span() is some(span) and reuse.is_well_clear(span, call))
 }
 
-// The ids that are named by a row which has no start, and so could be in any of their calls.
-fn calls_named_by(rows: [Unreadable]) -> Set<CallId> {
-  claim every id: CallId {
+// Which ids are named by a row that has no start, and so could be in any of their calls.
+fn calls_named_by(rows: [Unreadable], ids: [CallId]) -> Set<CallId> {
+  claim every id in ids {
     result.has(id) == any row in rows { row.start is none and row.names(id) }
   }
 
-  var named = Set<CallId>()
+  var named = strays_among(rows, ids)
+  spec strays = named
   for at, row in rows {
     invariant every id: CallId {
-      named.has(id) == any done in rows[..at] { done.start is none and done.names(id) }
+      named.has(id)
+        == (strays.has(id) or any done in rows[..at] { done.start is none and done.call == id })
     }
 
-    if row.start is not none { continue }
-    named.add(row.call)
-    spec before = named
-    strays = row.stray_references()
-    for i, reference in strays {
-      invariant every id: CallId {
-        named.has(id)
-          == (before.has(id) or (id.switch == row.call.switch and strays[..i].has(id.reference)))
-      }
-
-      named.add(CallId { ..row.call, reference })
-    }
+    if row.start is none { named.add(row.call) }
   }
 
   named
+}
+
+fn strays_among(rows: [Unreadable], ids: [CallId]) -> Set<CallId> {
+  claim every id in ids {
+    result.has(id) == any row in rows { row.is_jumbled() and row.has_stray(id) }
+  }
+
+  if not rows.any(row => row.is_jumbled()) { return Set() }
+
+  // Stretches of every width would be too many, so the rows are cut just for those that occur.
+  widths = Set.of(ids.map(id => width_of(unquoted(id.reference)))).keys()
+  strays = Map.of(widths, width => (width, strays_in(rows, width)))
+  prove every id in ids { strays.has(width_of(unquoted(id.reference))) }
+  prove every width, found in strays {
+    every id: CallId {
+      found.has(id) == any row in rows {
+        row.call.switch == id.switch and row.stray_references(width).has(id.reference)
+      }
+    }
+  }
+
+  prove every id in ids {
+    is_among(id, strays) == any row in rows { row.is_jumbled() and row.has_stray(id) }
+  }
+
+  Set.of(ids.filter(id => is_among(id, strays)))
+}
+
+fn is_among(id: CallId, strays: Map<Int, Set<CallId>>) -> Bool {
+  sought = CallId { ..id, reference: unquoted(id.reference) }
+  strays[width_of(sought.reference)].has(sought)
+}
+
+fn strays_in(rows: [Unreadable], width: Int) -> Set<CallId> {
+  claim every id: CallId {
+    result.has(id) == any row in rows {
+      row.call.switch == id.switch and row.stray_references(width).has(id.reference)
+    }
+  }
+
+  var strays = Set<CallId>()
+  for row in rows {
+    for reference in row.stray_references(width) { strays.add(CallId { ..row.call, reference }) }
+  }
+
+  strays
 }
 
 // The time that's taken up by each of the other rows, by the id that it names.
@@ -315,7 +378,7 @@ pub fn stitch(input: Input, tariff: Tariff) -> Outcome {
     groups,
     record => Int(record.fragment.seconds),
   )
-  doubted = calls_named_by(input.unreadable)
+  doubted = calls_named_by(input.unreadable, input.records.map(record => record.fragment.call))
   spoiled = spans_named_by(input.unreadable)
 
   var calls = List<Call>()
@@ -329,6 +392,9 @@ pub fn stitch(input: Input, tariff: Tariff) -> Outcome {
       _rest.has(record.fragment.call) or any call in calls { call.has(record.fragment) }
     }
 
+    prove group.all_distinct(record => record.fragment)
+    prove every record in group { record.fragment.call == id and sifted.kept.has(record) }
+    prove every record in sifted.kept { record.fragment.call != id or group.has(record) }
     calls.append(calls_under(id, group, doubted.has(id), spoiled.get(id) else [], input, tariff))
   }
 
