@@ -467,9 +467,7 @@ fn calls_under(
   found = parts.split(group, billed_under(input.register, id), reuse)
 
   var calls = List<Call>()
-  for at, part in found {
-    invariant calls.size == at
-
+  for part in found {
     is_held_up = is_doubted or not doubts.is_clear_of(part.span)
     prove is_held_up == any row in input.unreadable { row.holds(id, part.span, reuse) }
     calls.push(settle(id, part, is_held_up, group, input, tariff))

@@ -84,9 +84,7 @@ pub fn Timeline.of(spans: [Span], reuse: Reuse) -> Timeline {
   for span in sorted {
     invariant every stretch in line.stretches { reuse.is_filled(stretch, spans) }
 
-    spec before = line.stretches
     line.add(span)
-    proof stays_filled(reuse, before, line.stretches, span, spans)
   }
 
   line
@@ -122,12 +120,6 @@ spec fn has_taken_in(reuse: Reuse, before: [Span], after: [Span], span: Span) ->
         and stretch.start == last.start
         and stretch.end() == span.end())
   }
-}
-
-proof fn stays_filled(reuse: Reuse, before: [Span], after: [Span], span: Span, spans: [Span]) {
-  require has_taken_in(reuse, before, after, span) and spans.has(span)
-  require every stretch in before { reuse.is_filled(stretch, spans) }
-  claim every stretch in after { reuse.is_filled(stretch, spans) }
 }
 
 // The position of the stretch that has an instant in it, if any has.
