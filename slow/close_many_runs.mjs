@@ -1,7 +1,7 @@
 #!/usr/bin/env node
 // Closes run after run of 30,000 new calls in Chromium, until the page refuses one. Each step has a
-// new tab, and a run has to be closed in the next tab just if the page said so. It takes about half
-// an hour and 8 GB of memory. From the project's top:
+// new tab, and a run has to be closed in the next tab just if the page said so. It takes about 45
+// minutes. From the project's top:
 //
 //     stet build && SITE=site/tmp/site slow/close_many_runs.mjs
 import assert from "node:assert/strict";
