@@ -1,5 +1,5 @@
 import test_tabs { css, open_tab }
-import ./pages { add_north_batch, figures, open_empty, opening, sample_figures }
+import ./pages { add_north_batch, billable_lines, figures, open_empty, opening, sample_figures }
 
 with test_tabs
 
@@ -25,6 +25,29 @@ test "the late batch releases the held calls, and can be undone and redone" {
   tab.click("Redo")
   tab.reload()
   expect figures(tab) == with_late_batch
+}
+
+// This is the example in README.md.
+test "pasted rows become billable lines, and a held call is billed in the next run" {
+  set_time_limit(5m)
+  tab = open_empty()
+  add_north_batch(tab, """
+    A,1,N,2027-01-04 17:59:00,100
+    A,2,Y,2027-01-04 18:00:40,30
+    A,2,Y,2027-01-04 18:00:40,30
+    B,2,Y,2027-01-04 10:15:00,45
+    """)
+  expect figures(tab) == ["205 s", "130 s", "45 s", "30 s"]
+  expect billable_lines(tab) == [
+    "North,A,,,1,peak,2027-01-04 17:59:00,2027-01-04 18:00:00,60,0,60,2027-01-04 17:59:00",
+    "North,A,,,2,off_peak,2027-01-04 18:00:00,2027-01-04 18:01:10,70,50,120,2027-01-04 17:59:00",
+  ]
+
+  for button in ["Close run 1", "Close the run"] { tab.click(button) }
+  add_north_batch(tab, "B,1,N,2027-01-04 10:00:00,900")
+  expect figures(tab) == ["945 s", "945 s", "0 s", "0 s"]
+  expect billable_lines(tab)
+    == ["North,B,,,1,peak,2027-01-04 10:00:00,2027-01-04 10:15:45,945,15,960,2027-01-04 10:00:00"]
 }
 
 test "a cleared workbench stays empty until the sample is asked for" {

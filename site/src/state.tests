@@ -4,6 +4,22 @@ import ./pages { add_north_batch, figures, open_empty, opening }
 
 with test_tabs
 
+test "Undo takes back the last 30 changes, and no more" {
+  set_time_limit(5m)
+  tab = open_empty()
+  tab.reload()
+  for press in 0..31 {
+    tab.click(if press % 2 == 0 { "30/6" } else { "60/1" })
+  }
+
+  for _ in 0..30 {
+    expect not tab.is_disabled("Undo")
+    tab.click("Undo")
+  }
+
+  expect tab.is_disabled("Undo") and tab.texts(css(".tariff [aria-pressed=true]")) == ["30/6"]
+}
+
 fn stored(tab: BrowserTab) -> List<u8> {
   (tab.stored_file("workbench/current") else panic("nothing is saved")).body
 }

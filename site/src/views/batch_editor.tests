@@ -40,6 +40,22 @@ test "a switch is known by its columns, and by its name in any case" {
   expect figures(tab) == ["214 s", "7 s", "100 s", "107 s"]
 }
 
+test "no switch is filled in for columns that two of them have" {
+  set_time_limit(5m)
+  row = "A,1,Y,2027-01-04 10:00:00,90"
+  tab = open_empty()
+  for switch in ["North", "South"] {
+    paste_batch(tab, switch, row)
+    tab.click("Save switch")
+  }
+
+  expect figures(tab) == ["180 s", "180 s", "0 s", "0 s"]
+  tab.click("Add batch")
+  tab.paste("Records", "ref,seq,last,start,secs\n{row}")
+  expect tab.value("From switch") == "" and tab.is_visible("Choose one, or name a new one.")
+  expect tab.is_disabled("Save batch")
+}
+
 test "a batch needs records and a switch" {
   set_time_limit(5m)
   tab = open_tab("/")

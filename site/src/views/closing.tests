@@ -23,6 +23,20 @@ test "the billable file has the lines that are shown" {
   ]
 }
 
+test "exporting an open run's lines gives a warning, and doesn't count them as billed" {
+  set_time_limit(5m)
+  row = "A,1,Y,2027-01-04 10:00:00,90"
+  tab = open_empty()
+  add_north_batch(tab, row)
+  tab.click("Export billable lines")
+  expect tab.is_visible(
+    "If you bill these lines, close the run, so that they can't be billed again."
+  )
+  tab.click("Remove Pasted batch")
+  add_north_batch(tab, row)
+  expect figures(tab) == ["90 s", "90 s", "0 s", "0 s"]
+}
+
 test "the next run bills just the calls that were held, and the closed one doesn't change" {
   tab = open_tab("/")
   tab.click("Export billable lines")
@@ -166,4 +180,15 @@ test "a run whose close can't be saved stays open in every tab, until there's ro
   expect later.texts(css(".closed-run small")) == ["90 s billed, 0 s held"]
   add_north_batch(later, row)
   expect figures(later) == ["90 s", "0 s", "0 s", "90 s"]
+}
+
+test "the dialog forgets that a close couldn't be saved, once it's opened again" {
+  set_time_limit(5m)
+  tab = open_empty()
+  add_north_batch(tab, "A,1,Y,2027-01-04 10:00:00,90")
+  tab.set_storage_full(true)
+  for button in ["Close run 1", "Close the run"] { tab.click(button) }
+  expect tab.has_text(css("dialog .alert"), "Run 1 wasn't closed")
+  for button in ["Cancel", "Close run 1"] { tab.click(button) }
+  expect tab.is_visible("Close the run") and tab.count(css("dialog .alert")) == 0
 }

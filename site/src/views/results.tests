@@ -33,6 +33,21 @@ test "the lines add up by band" {
   ]
 }
 
+test "a fragment of just seven days is billed on a line for each band, with no rounding" {
+  set_time_limit(5m)
+  tab = open_empty()
+  add_north_batch(tab, "A,1,Y,2027-01-04 00:00:00,604800")
+  tab.click("Billable lines 11")
+  expect tab.texts(css(".band-totals dd")) == [
+    "180,000 s",
+    "with 0 s of rounding",
+    "424,800 s",
+    "with 0 s of rounding",
+    "604,800 s",
+    "with 0 s of rounding",
+  ]
+}
+
 test "each held row says why, and where it came from" {
   tab = open_tab("/")
   tab.click("Held 6")

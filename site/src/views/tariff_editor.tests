@@ -1,5 +1,5 @@
 import test_tabs { css, open_tab }
-import ../pages { figures, sample_figures }
+import ../pages { figures, open_empty, sample_figures }
 
 with test_tabs
 
@@ -61,6 +61,13 @@ test "a tariff with a mistake can't be saved" {
   tab.click("Edit tariff")
   tab.type(field, typed)
   expect tab.is_disabled("Save tariff") and tab.has_text(css(".alert"), words)
+}
+
+test "a peak period with no day can't be saved" {
+  tab = open_empty()
+  for button in ["Edit tariff", "Mon", "Tue", "Wed", "Thu", "Fri"] { tab.click(button) }
+  expect tab.texts(css("dialog .alert")) == ["A peak period needs at least one day."]
+  expect tab.is_disabled("Save tariff")
 }
 
 test "saving the tariff untouched changes nothing" {
