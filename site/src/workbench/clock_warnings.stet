@@ -1,0 +1,19 @@
+// Finds where a held file and a switch disagree about its clock.
+part of workbench
+
+// A clock correction that a held file states, and the switch's own, which is used instead.
+pub data Overruled { switch: Text, stated: Int, used: Int }
+
+pub fn Workbench.overruled_in(self, batch: Batch) -> List<Overruled> {
+  if batch.switch is not none { return [] }
+  corrections = @corrections()
+  var found = Set<Overruled>()
+  for (written, correction) in Set.of(exports.stated_corrections(Sheet.parse(batch.text))) {
+    stated = correction else continue
+    switch = @switch_in(batch, written)
+    used = corrections.get(switch) else 0
+    if stated != used { found.add(Overruled { switch, stated, used }) }
+  }
+
+  found.keys()
+}
