@@ -69,7 +69,9 @@ view OpenEditor(editor: Editor) {
     :closing(run) => if run == state.bench.run_number() { <CloseRun number={run}/> }
     // A draft lasts through another tab's rename, but isn't handed to a switch that takes the name.
     :switch(name) => for place, switch in state.bench.switches key place {
-      if switch.name == state.bench.name_now(name) { <SwitchEditor key={name} switch={switch}/> }
+      if switch.name == state.bench.name_for_noted(name) {
+        <SwitchEditor key={name} switch={switch}/>
+      }
     }
   }
 }

@@ -75,10 +75,10 @@ pub fn Rename.apply(self, edit bench: Workbench) fails Refusal {
   claim fails or every i, was in old bench.batches { @keeps(was, bench.batches[i]) }
   claim fails or every i, was in old bench.batches {
     was.switch is not none or every written in exports.names_in_held_file(Sheet.parse(was.text)) {
-      is_nobodys = not was.renamed.has(written) and (old bench).spelling_of(written) is none
+      is_nobodys = not was.renamed.has(written) and (old bench).name_for_typed(written) is none
       is_nobodys
-        or bench.switch_in(bench.batches[i], written)
-          == @of_name((old bench).switch_in(was, written))
+        or bench.name_for_written(bench.batches[i], written)
+          == @of_name((old bench).name_for_written(was, written))
     }
   }
 
@@ -106,8 +106,8 @@ pub fn Rename.apply(self, edit bench: Workbench) fails Refusal {
 
   // The new name catches no spelling of another switch's.
   prove every written: Text {
-    if before.spelling_of(written) is some(name) and name != @from {
-      bench.spelling_of(written) == name
+    if before.name_for_typed(written) is some(name) and name != @from {
+      bench.name_for_typed(written) == name
     }
   }
 }
@@ -149,7 +149,7 @@ fn Rename.of_batch(self, batch: Batch, bench: Workbench) -> Batch {
   claim batch.switch is not none
     or every written in exports.names_in_held_file(Sheet.parse(batch.text)) {
       result.renamed.get(written)
-        == if bench.switch_in(batch, written) == @from {
+        == if bench.name_for_written(batch, written) == @from {
           some(@to)
         } else {
           batch.renamed.get(written)
@@ -162,14 +162,14 @@ fn Rename.of_batch(self, batch: Batch, bench: Workbench) -> Batch {
   for at, written in names {
     invariant every name: Text {
       renamed.get(name)
-        == if names[..at].has(name) and bench.switch_in(batch, name) == @from {
+        == if names[..at].has(name) and bench.name_for_written(batch, name) == @from {
           some(@to)
         } else {
           batch.renamed.get(name)
         }
     }
 
-    if bench.switch_in(batch, written) == @from { renamed[written] = @to }
+    if bench.name_for_written(batch, written) == @from { renamed[written] = @to }
   }
 
   Batch { ..batch, renamed }
@@ -190,15 +190,4 @@ fn Rename.of_register(self, register: Register) -> Register {
   var moved: Register = Map()
   for id, calls in register { moved[@of_id(id)] = calls.map(call => @of_call(call)) }
   moved
-}
-
-// What a switch is called after one step, which may be a rename or take one back. A renamed switch
-// keeps its place in the list.
-pub fn name_after(name: Str, before: Workbench, after: Workbench) -> Text {
-  now = before.name_now(name)
-  if after.switches.size != before.switches.size or after.switch_named(now) is not none {
-    return now
-  }
-
-  after.switches[before.switches.find_where(switch => switch.name == now) else return now].name
 }

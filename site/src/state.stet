@@ -8,7 +8,6 @@ import widgets/toasts
 import ./changes { Change }
 import ./diagram
 import ./finding { Bookmark }
-import ./renaming
 import ./rules/fragments { CallId }
 import ./rules/stitch { Call }
 import ./sample
@@ -122,7 +121,7 @@ fn save_ahead(next: Workbench) fails NotSaved {
 // The call that's on show stays there, whatever its switch is called next.
 fn keep(take next: Workbench) {
   if edit @chosen is some(bookmark) {
-    bookmark.id.switch = renaming.name_after(bookmark.id.switch, @bench, next)
+    bookmark.id.switch = @bench.name_after_step(bookmark.id.switch, next)
   }
 
   @steps_taken += 1
@@ -134,7 +133,7 @@ var chosen: Bookmark? = none
 // Another tab may have renamed the chosen call's switch.
 live sought: Bookmark? = @chosen.map(marked => Bookmark {
   ..marked,
-  id: CallId { ..marked.id, switch: @bench.name_now(marked.id.switch) },
+  id: CallId { ..marked.id, switch: @bench.name_for_noted(marked.id.switch) },
 })
 
 pub live shown_call: Call? = find_call(@run.outcome.calls, @sought)

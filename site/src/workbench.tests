@@ -210,7 +210,7 @@ test "a switch that's known only from a held file with no correction isn't bille
   expect bench.closed_runs[0].balance.billed == 130
 
   // This is how the page names the switch of a new batch.
-  switch: Text = bench.spelling_of("north") else "north"
+  switch: Text = bench.name_for_typed("north") else "north"
   put_mapped(edit bench, Batch { ..batch("resent", "{opening}\n{ending}"), switch })
   expect bench.run().balance == Balance { input: 137, billed: 7, duplicate: 130 }
 }

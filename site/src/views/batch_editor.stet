@@ -28,12 +28,12 @@ pub view BatchEditor(batch: Batch?, line: Int?) {
   live own_switch: Text? = if batch?.text == @opened?.text {
     batch?.switch
   } else {
-    @opened?.switch.map(source => state.bench.name_now(source))
+    @opened?.switch.map(source => state.bench.name_for_noted(source))
   }
 
   live named: Text? = if @typed_switch is none { @own_switch } else { @typed_switch }
   live switch: Text = @named else (state.bench.likely_switch(@sheet) else "")
-  live known_switch = state.bench.spelling_of(@switch)
+  live known_switch = state.bench.name_for_typed(@switch)
   live can_save = not @sheet.rows.is_empty() and (@is_held_file or not @switch.is_blank())
   live offers_to_clear =
     state.bench.is_sample and batch is none and @can_save and @known_switch is none
@@ -108,7 +108,8 @@ pub view BatchEditor(batch: Batch?, line: Int?) {
           </p>
         }
       }
-    } else if @known_switch is none and state.bench.once_called(@switch).first() is some(present) {
+    } else if @known_switch is none
+        and state.bench.former_holders_of(@switch).first() is some(present) {
       <p class="alert warning renamed">
         "“{@switch.trim()}” has been renamed {present}. If these records are that switch's, choose "
         "{present}, or their calls could be billed again."

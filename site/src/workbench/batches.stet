@@ -22,7 +22,7 @@ pub fn Workbench.put_batch(edit self, take batch: Batch, replacing: read Batch? 
     batch.name = "{wanted} ({count})"
   }
 
-  batch.renamed = @renamed_in(batch, replacing?.renamed else Map())
+  batch.renamed = @renamed_owners(batch, replacing?.renamed else Map())
   @meet_switches(batch)
   match @batches.find_where(other => replacing == other) {
     some(place) => @batches[place] = batch
@@ -55,8 +55,8 @@ fn Workbench.meet_switches(edit self, batch: Batch) {
   }
 
   for name, correction in exports.switches_in_held_file(sheet) {
-    if @switch_named(@switch_in(batch, name)) is none {
-      @put_switch(Switch { name: @switch_in(batch, name), correction })
+    if @switch_named(@name_for_written(batch, name)) is none {
+      @put_switch(Switch { name: @name_for_written(batch, name), correction })
     }
   }
 }
@@ -74,6 +74,6 @@ pub fn Workbench.needs_switch(self, name: Str) -> Bool {
   @batches.any(batch => match batch.switch {
     some(switch) => switch == name
     none => exports.switches_in_held_file(Sheet.parse(batch.text))
-      .any((written, _) => @switch_in(batch, written) == name)
+      .any((written, _) => @name_for_written(batch, written) == name)
   })
 }

@@ -10,7 +10,7 @@ pub fn Workbench.overruled_in(self, batch: Batch) -> List<Overruled> {
   var found = Set<Overruled>()
   for (written, correction) in Set.of(exports.stated_corrections(Sheet.parse(batch.text))) {
     stated = correction else continue
-    switch = @switch_in(batch, written)
+    switch = @name_for_written(batch, written)
     used = corrections.get(switch) else 0
     if stated != used { found.add(Overruled { switch, stated, used }) }
   }
