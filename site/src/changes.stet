@@ -72,10 +72,7 @@ pub fn apply(edit bench: Workbench, change: Change) {
       if clears_sample { sample.clear(edit bench) }
       bench.put_batch(batch)
     }
-    :edit_batch(opened, edited) => {
-      present = copy bench.batches.first_where(batch => bench.is_unedited(batch, opened))
-      bench.put_batch(edited, replacing: present)
-    }
+    :edit_batch(opened, edited) => bench.put_batch(edited, replacing: opened)
     :remove_batch(name) => bench.batches.retain(other => other.name != name)
     :save_switch(switch, name) => {
       bench.put_switch(switch)

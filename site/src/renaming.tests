@@ -219,7 +219,10 @@ test "a held batch that was opened before another tab's rename is saved under th
 
   opened = copy bench.batches[0]
   rename(edit bench, name, "MAN-01")
+  is_edited = each(false, true)
+  if is_edited { bench.batches[0].text.add("\n") }
   bench.put_batch(Batch { name: opened.name, switch: none, text: opened.text }, replacing: opened)
+  expect bench.batches.size == if is_edited { 2 } else { 1 }
   expect calls(bench) == ["MAN-01 90 billed"] and names(bench) == ["MAN-01", "South"]
 }
 

@@ -1,31 +1,35 @@
 // Adds and corrects batches, and keeps the switches that they need.
 part of workbench
 
-// Adds a batch, or puts it in the place of the one that it's `replacing`, unless another tab has
-// changed that one. A name that's taken gets a number, since a record's origin has to lead to just
-// one batch.
+// Adds a batch. A correction takes the place of the one that it's `replacing`, given as it was when
+// it was opened, or goes beside it if another tab has edited it since. A name that's taken gets a
+// number, since a record's origin has to lead to just one batch.
 pub fn Workbench.put_batch(edit self, take batch: Batch, replacing: read Batch? = none) {
+  spec replaced = (old @batches).find_where(
+    other => replacing is some(opened) and (old self).is_unedited(other, opened)
+  )
+
   // The text is kept as it was pasted, and no other batch is lost or overwritten.
   claim any put in @batches {
     put.text == (old batch).text and put.switch == (old batch).switch
   }
 
-  claim every other in old @batches { replacing == other or @batches.has(other) }
-  claim @batches.size
-    == old @batches.size + if (old @batches).any(other => replacing == other) { 0 } else { 1 }
+  claim every i, other in old @batches { replaced == i or @batches.has(other) }
+  claim @batches.size == old @batches.size + if replaced is none { 1 } else { 0 }
   claim identical(self, Workbench { ..old self, switches: @switches, batches: @batches })
 
+  place = @batches.find_where(other => replacing is some(opened) and @is_unedited(other, opened))
   wanted = copy batch.name
   var count = 1
-  while @batches.any(other => other.name == batch.name and replacing != other) {
+  while any i, other in @batches { other.name == batch.name and place != i } {
     count += 1
     batch.name = "{wanted} ({count})"
   }
 
-  batch.renamed = @renamed_owners(batch, replacing?.renamed else Map())
+  batch.renamed = @renamed_owners(batch, place.map(i => @batches[i].renamed) else Map())
   @meet_switches(batch)
-  match @batches.find_where(other => replacing == other) {
-    some(place) => @batches[place] = batch
+  match place {
+    some(i) => @batches[i] = batch
     none => @batches.push(batch)
   }
 }
