@@ -2,7 +2,8 @@
 import csv
 import ../rules/billing { Line }
 import ../rules/fragments { CallId, Fragment, Marker, Origin }
-import ../rules/stitch { Call, Outcome, Unreadable }
+import ../rules/stitch { Call, Outcome }
+import ../rules/unreadable { Unreadable }
 import ./mapping { Entry, Field, Mapping, read_seconds }
 import ./reasons
 import ./sheet { Row, Sheet }

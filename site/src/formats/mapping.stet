@@ -1,7 +1,7 @@
 // How one switch's columns become fragments.
 import json { Json }
 import ../rules/fragments { CallId, Fragment, Length, Marker, Ordinal, Origin, Record }
-import ../rules/stitch { Unreadable }
+import ../rules/unreadable { Unreadable }
 import ./sheet { Row, Sheet }
 import ./times { DateOrder }
 

@@ -1,6 +1,7 @@
 // Why a call is held, in words.
 import ../rules/chain { Flaw }
-import ../rules/stitch { Call, Unreadable }
+import ../rules/stitch { Call }
+import ../rules/unreadable { Unreadable }
 import ./times { in_seconds }
 
 pub fn reason(flaw: Flaw) -> Text {

@@ -3,7 +3,8 @@ import json { Json }
 import ./billing { Tariff }
 import ./fragments { total_seconds }
 import ./parts
-import ./stitch { Call, Input, Outcome, Unreadable, stitch }
+import ./stitch { Call, Input, Outcome, stitch }
+import ./unreadable { Unreadable }
 
 pub data Balance { input: Int = 0, billed: Int = 0, held: Int = 0, duplicate: Int = 0 }
 Balance is Json

@@ -1,163 +1,10 @@
 // A whole run, from the records that were read to the calls that are billed or held.
 import ./billing { Line, Tariff }
 import ./chain { Flaw }
-import ./fragments {
-  CallId, Fragment, Length, Marker, Ordinal, Origin, Record, Register, Repeat, Settled,
-  billed_under,
-}
+import ./fragments { CallId, Fragment, Record, Register, Repeat, Settled, billed_under }
 import ./parts { Part }
 import ./timeline { Minutes, Reuse, Span, Timeline }
-
-// A row that isn't a fragment, with as much of it as could be read. `text` is the row as it came.
-// If it's jumbled, `typed` has the cells that have been filled in so far, by the held file's
-// columns.
-pub data Unreadable {
-  call: CallId,
-  origin: Origin,
-  problem: Text,
-  text: Text,
-  number: Ordinal? = none,
-  is_last: Bool = false,
-  marker: Marker? = none,
-  start: Int? = none,
-  seconds: Length? = none,
-  caller: Text = "",
-  called: Text = "",
-  typed: Map<Text, Text> = Map(),
-}
-
-// A row that gives neither a number nor a start may have its cells in the wrong columns.
-pub fn Unreadable.is_jumbled(self) -> Bool { @number is none and @start is none }
-
-const separators = ascii_set(",;\t|")
-
-// A spoiled row's quotes can't be relied on, and a held file marks some cells with an apostrophe.
-fn unquoted(text: Str) -> Text { text.replace("\"", "").replace("'", "").trim() }
-
-// How many cells a text would make, if it were split at every separator.
-fn width_of(text: Str) -> Int { text.bytes.count(byte => separators.has(byte)) + 1 }
-
-// Each stretch of a text that has this width, and has a separator or an end on both sides.
-fn stretches_of(text: Str, width: Int) -> List<Text> {
-  var edges: List<Int> = [-1]
-  for i, byte in text.bytes {
-    if separators.has(byte) { edges.push(i) }
-  }
-
-  edges.push(text.size)
-  List.filled_by(max(edges.size - width, 0), i => "{text[edges[i] + 1..edges[i + width]].trim()}")
-}
-
-// Any cell of a jumbled row could be its reference, and that may have separators of its own. A
-// stray quote may have taken a separator's place.
-fn Unreadable.stray_references(self, width: Int) -> List<Text> {
-  if not @is_jumbled() { return [] }
-  found = stretches_of(unquoted(@text), width)
-  if not @text.has('"') { return found }
-  found + stretches_of(unquoted(@text.replace("\"", ",")), width)
-}
-
-spec fn Unreadable.has_stray(self, id: CallId) -> Bool {
-  opaque
-  sought = unquoted(id.reference)
-  @call.switch == id.switch and @stray_references(width_of(sought)).has(sought)
-}
-
-// Whether the row might be one of this call's fragments.
-pub spec fn Unreadable.names(self, id: CallId) -> Bool {
-  @call == id or (@is_jumbled() and @has_stray(id))
-}
-
-// The time that a row takes up, if it has a start. A duration that can't be read counts as zero.
-pub fn Unreadable.span(self) -> Span? { Span { start: try @start, seconds: @seconds else 0 } }
-
-// Whether the row might be one more fragment of a call, which then has to be held.
-pub spec fn Unreadable.holds(self, id: CallId, call: Span, reuse: Reuse) -> Bool {
-  @names(id) and not (@span() is some(span) and reuse.is_well_clear(span, call))
-}
-
-// Which ids are named by a row that has no start, and so could be in any of their calls.
-fn calls_named_by(rows: [Unreadable], ids: [CallId]) -> Set<CallId> {
-  claim every id in ids {
-    result.has(id) == any row in rows { row.start is none and row.names(id) }
-  }
-
-  var named = strays_among(rows, ids)
-  spec strays = named
-  for at, row in rows {
-    invariant every id: CallId {
-      named.has(id)
-        == (strays.has(id) or any done in rows[..at] { done.start is none and done.call == id })
-    }
-
-    if row.start is none { named.add(row.call) }
-  }
-
-  named
-}
-
-fn strays_among(rows: [Unreadable], ids: [CallId]) -> Set<CallId> {
-  claim every id in ids {
-    result.has(id) == any row in rows { row.is_jumbled() and row.has_stray(id) }
-  }
-
-  if not rows.any(row => row.is_jumbled()) { return Set() }
-
-  // Stretches of every width would be too many, so the rows are cut just for those that occur.
-  widths = Set.of(ids.map(id => width_of(unquoted(id.reference)))).keys()
-  strays = Map.of(widths, width => (width, strays_in(rows, width)))
-  prove every id in ids { strays.has(width_of(unquoted(id.reference))) }
-  prove every width, found in strays {
-    every id: CallId {
-      found.has(id) == any row in rows {
-        row.call.switch == id.switch and row.stray_references(width).has(id.reference)
-      }
-    }
-  }
-
-  prove every id in ids {
-    is_among(id, strays) == any row in rows { row.is_jumbled() and row.has_stray(id) }
-  }
-
-  Set.of(ids.filter(id => is_among(id, strays)))
-}
-
-fn is_among(id: CallId, strays: Map<Int, Set<CallId>>) -> Bool {
-  sought = CallId { ..id, reference: unquoted(id.reference) }
-  strays[width_of(sought.reference)].has(sought)
-}
-
-fn strays_in(rows: [Unreadable], width: Int) -> Set<CallId> {
-  claim every id: CallId {
-    result.has(id) == any row in rows {
-      row.call.switch == id.switch and row.stray_references(width).has(id.reference)
-    }
-  }
-
-  var strays = Set<CallId>()
-  for row in rows {
-    for reference in row.stray_references(width) { strays.add(CallId { ..row.call, reference }) }
-  }
-
-  strays
-}
-
-// The time that's taken up by each of the other rows, by the id that it names.
-fn spans_named_by(rows: [Unreadable]) -> Map<CallId, List<Span>> {
-  claim every id: CallId {
-    every span: Span {
-      (result.get(id) else []).has(span)
-        == any row in rows { row.call == id and row.span() == span }
-    }
-  }
-
-  var spans = Map<CallId, List<Span>>()
-  for row in rows {
-    if row.span() is some(span) { spans.get_or_insert(row.call, []).push(span) }
-  }
-
-  spans
-}
+import ./unreadable { Unreadable, ids_named_without_start, spans_by_id }
 
 // `corrections` has the seconds to add to each switch's clock, and `reuse_after` has the setting of
 // each switch that reuses its references.
@@ -378,8 +225,9 @@ pub fn stitch(input: Input, tariff: Tariff) -> Outcome {
     groups,
     record => Int(record.fragment.seconds),
   )
-  doubted = calls_named_by(input.unreadable, input.records.map(record => record.fragment.call))
-  spoiled = spans_named_by(input.unreadable)
+  doubted =
+    ids_named_without_start(input.unreadable, input.records.map(record => record.fragment.call))
+  spoiled = spans_by_id(input.unreadable)
 
   var calls = List<Call>()
   for id, group in groups {

@@ -1,6 +1,6 @@
 import random
 import ./examples { call_a, piece, short_peak }
-import ./fragments { Settled }
+import ./fragments { Origin, Settled }
 
 const call_b = CallId { switch: "South", reference: "A" }
 
