@@ -2,7 +2,7 @@
 import unicode
 import ./formats/exports
 import ./formats/sheet { Sheet }
-import ./rules/fragments { CallId, Fragment, Register, Settled }
+import ./rules/fragments { CallId, Fragment, Register, BilledCall }
 import ./sample
 import ./workbench { Batch, Switch, Workbench }
 
@@ -175,8 +175,8 @@ fn Rename.of_batch(self, batch: Batch, bench: Workbench) -> Batch {
   Batch { ..batch, renamed }
 }
 
-pub fn Rename.of_call(self, call: Settled) -> Settled {
-  Settled {
+pub fn Rename.of_call(self, call: BilledCall) -> BilledCall {
+  BilledCall {
     ..call,
     fragments: call.fragments.map(fragment => Fragment { ..fragment, call: @of_id(fragment.call) }),
   }

@@ -11,7 +11,7 @@ import ./rules/balance { Balance, Run }
 import ./rules/bands { Period, Schedule }
 import ./rules/billing { Tariff }
 import ./rules/fragments {
-  CallId, Fragment, Length, Marker, Origin, Record, Register, Settled, billed_under,
+  CallId, Fragment, Length, Marker, Origin, Record, Register, BilledCall, billed_under,
 }
 import ./rules/rounding { Rounding }
 import ./rules/stitch { Input, Outcome, register_billed }

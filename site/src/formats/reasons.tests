@@ -1,5 +1,5 @@
 import ../rules/examples { call_a, piece, short_peak }
-import ../rules/fragments { Origin, Record, Settled }
+import ../rules/fragments { Origin, Record, BilledCall }
 import ../rules/stitch { Input, stitch }
 
 const day = 86_400
@@ -30,7 +30,7 @@ test "fragments that can't all be one call point to the setting" {
 
 test "a call that was billed before points to the setting" {
   var input = Input { records: [whole(day)] }
-  input.register[call_a] = [Settled { run: 1, fragments: [whole(0).fragment] }]
+  input.register[call_a] = [BilledCall { run: 1, fragments: [whole(0).fragment] }]
   expect points(input)
 }
 

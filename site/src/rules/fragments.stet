@@ -45,11 +45,11 @@ pub fn total_seconds(records: [Record]) -> Int {
 }
 
 // The calls that closed runs have billed, each with its run's number.
-pub data Settled { run: Int, fragments: List<Fragment> }
-Settled is Json
-pub type Register = Map<CallId, List<Settled>>
+pub data BilledCall { run: Int, fragments: List<Fragment> }
+BilledCall is Json
+pub type Register = Map<CallId, List<BilledCall>>
 
-pub fn billed_under(register: Register, id: CallId) -> [Settled] { register.get(id) else [] }
+pub fn billed_under(register: Register, id: CallId) -> [BilledCall] { register.get(id) else [] }
 
 // No fragment of a billed call has an instant in common with one of another call with its id, so
 // none is in two calls either.
@@ -61,7 +61,7 @@ pub spec fn has_no_overlap(register: Register) -> Bool {
   }
 }
 
-pub spec fn are_disjoint(one: Settled, other: Settled) -> Bool {
+pub spec fn are_disjoint(one: BilledCall, other: BilledCall) -> Bool {
   every a in one.fragments {
     every b in other.fragments {
       a.start + a.seconds < b.start or b.start + b.seconds < a.start
@@ -76,7 +76,7 @@ pub data Repeat { record: Record, original: Original }
 pub data Sifted { kept: List<Record>, repeats: List<Repeat> }
 
 pub spec fn was_billed(fragment: Fragment, register: Register) -> Bool {
-  any settled in billed_under(register, fragment.call) { settled.fragments.has(fragment) }
+  any call in billed_under(register, fragment.call) { call.fragments.has(fragment) }
 }
 
 // The run that billed each fragment, for the ids that these records have. Thousands of calls may
@@ -106,7 +106,7 @@ fn runs_that_billed(records: [Record], register: Register) -> Map<Fragment, Int>
   runs
 }
 
-fn note_runs(edit runs: Map<Fragment, Int>, id: CallId, calls: [Settled]) {
+fn note_runs(edit runs: Map<Fragment, Int>, id: CallId, calls: [BilledCall]) {
   claim every sought: Fragment {
     runs.has(sought)
       == ((old runs).has(sought)

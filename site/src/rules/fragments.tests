@@ -16,7 +16,7 @@ test "a fragment that differs in its length or its switch is no repeat" {
 test "a fragment that an earlier run billed is a repeat" {
   record = piece(1, 0, 60, is_last: true)
   var register: Register = Map()
-  register[call_a] = [Settled { run: 3, fragments: [record.fragment] }]
+  register[call_a] = [BilledCall { run: 3, fragments: [record.fragment] }]
   expect sift([record], register).repeats == [Repeat { record, original: :billed_in_run(3) }]
 }
 
@@ -24,8 +24,8 @@ test "each call that was billed under one reference is known, with its own run" 
   (first, second, fresh) = (piece(1, 0, 60), piece(1, 9000, 60), piece(1, 5000, 60))
   var register: Register = Map()
   register[call_a] = [
-    Settled { run: 1, fragments: [first.fragment] },
-    Settled { run: 2, fragments: [second.fragment] },
+    BilledCall { run: 1, fragments: [first.fragment] },
+    BilledCall { run: 2, fragments: [second.fragment] },
   ]
   sifted = sift([second, fresh, first], register)
   expect sifted.kept == [fresh]

@@ -1,5 +1,5 @@
 // Splits the fragments that have one id into a part for each call.
-import ./fragments { Record, Settled }
+import ./fragments { Record, BilledCall }
 import ./timeline { Reuse, Span, Timeline }
 
 // If the records fall into one call with billed fragments, `span` covers those too, and `billed_in`
@@ -9,19 +9,19 @@ pub data Part { span: Span, records: List<Record>, billed_in: Int? }
 // A fragment that a closed run billed.
 data Billed { span: Span, run: Int }
 
-pub spec fn spans_of(records: [Record], earlier: [Settled]) -> [Span] {
+pub spec fn spans_of(records: [Record], earlier: [BilledCall]) -> [Span] {
   records.map(record => record.fragment.span())
     + earlier.flat_map(call => call.fragments.map(fragment => fragment.span()))
 }
 
-pub spec fn is_clear_of_billed(span: Span, earlier: [Settled], reuse: Reuse) -> Bool {
+pub spec fn is_clear_of_billed(span: Span, earlier: [BilledCall], reuse: Reuse) -> Bool {
   every call in earlier {
     every fragment in call.fragments { reuse.is_well_clear(span, fragment.span()) }
   }
 }
 
 // Whether a part is one call, with just those of the group's records that are in it.
-pub spec fn Part.is_cut_from(self, group: [Record], earlier: [Settled], reuse: Reuse) -> Bool {
+pub spec fn Part.is_cut_from(self, group: [Record], earlier: [BilledCall], reuse: Reuse) -> Bool {
   opaque
   @records.size > 0
     and @records.all_distinct(record => record.fragment)
@@ -34,7 +34,7 @@ pub spec fn Part.is_cut_from(self, group: [Record], earlier: [Settled], reuse: R
 }
 
 // `earlier` has the calls that closed runs billed under the group's id.
-pub fn split(group: [Record], earlier: [Settled], reuse: Reuse) -> List<Part> {
+pub fn split(group: [Record], earlier: [BilledCall], reuse: Reuse) -> List<Part> {
   proved require group.all_distinct(record => record.fragment)
   claim result.sum(part => part.records.sum(record => Int(record.fragment.seconds)))
     == group.sum(record => Int(record.fragment.seconds))
@@ -87,7 +87,7 @@ proof fn groups_add_up(all: [Record], key: fn(Record) -> Int, groups: Map<Int, L
 }
 
 // Whether each stretch is one call, and each record is found in the stretch that covers it.
-spec fn lays_out(line: Timeline, group: [Record], earlier: [Settled]) -> Bool {
+spec fn lays_out(line: Timeline, group: [Record], earlier: [BilledCall]) -> Bool {
   (every record in group {
     place = line.place_of(record.fragment.start)
     0 <= place < line.stretches.size and line.stretches[place].covers(record.fragment.span())
@@ -97,7 +97,7 @@ spec fn lays_out(line: Timeline, group: [Record], earlier: [Settled]) -> Bool {
     }
 }
 
-fn timeline_of(group: [Record], earlier: [Settled], reuse: Reuse) -> Timeline {
+fn timeline_of(group: [Record], earlier: [BilledCall], reuse: Reuse) -> Timeline {
   claim result.reuse == reuse and lays_out(result, group, earlier)
 
   spans = group.map(record => record.fragment.span())
@@ -105,7 +105,7 @@ fn timeline_of(group: [Record], earlier: [Settled], reuse: Reuse) -> Timeline {
   Timeline.of(spans, reuse)
 }
 
-proof fn is_cut(part: Part, place: Int, line: Timeline, group: [Record], earlier: [Settled]) {
+proof fn is_cut(part: Part, place: Int, line: Timeline, group: [Record], earlier: [BilledCall]) {
   require group.all_distinct(record => record.fragment) and lays_out(line, group, earlier)
   require identical(
     part.records,
@@ -125,7 +125,7 @@ proof fn is_cut(part: Part, place: Int, line: Timeline, group: [Record], earlier
   }
 }
 
-fn billed_in_order(calls: [Settled]) -> List<Billed> {
+fn billed_in_order(calls: [BilledCall]) -> List<Billed> {
   claim is_by_start(result)
   claim every call in calls {
     every fragment in call.fragments { result.has(Billed { span: fragment.span(), run: call.run }) }

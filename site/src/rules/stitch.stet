@@ -1,7 +1,7 @@
 // A whole run, from the records that were read to the calls that are billed or held.
 import ./billing { Line, Tariff }
 import ./chain { Flaw }
-import ./fragments { CallId, Fragment, Record, Register, Repeat, Settled, billed_under }
+import ./fragments { CallId, Fragment, Record, Register, Repeat, BilledCall, billed_under }
 import ./parts { Part }
 import ./timeline { Minutes, Reuse, Span, Timeline }
 import ./unreadable { Unreadable, ids_named_without_start, spans_by_id }
@@ -225,9 +225,9 @@ pub fn stitch(input: Input, tariff: Tariff) -> Outcome {
     groups,
     record => Int(record.fragment.seconds),
   )
-  doubted =
+  untimed =
     ids_named_without_start(input.unreadable, input.records.map(record => record.fragment.call))
-  spoiled = spans_by_id(input.unreadable)
+  timed_rows = spans_by_id(input.unreadable)
 
   var calls = List<Call>()
   for id, group in groups {
@@ -235,7 +235,10 @@ pub fn stitch(input: Input, tariff: Tariff) -> Outcome {
     invariant calls.sum(call => call.accounted())
       == groups.entry_list()[..groups.size - _rest.size()]
         .sum(entry => entry.value.sum(record => Int(record.fragment.seconds)))
-    invariant every call in calls { call.is_settled(input, tariff) and not _rest.has(call.id) }
+    invariant every call in calls {
+      call.is_rightly_judged(input, tariff) and not _rest.has(call.id)
+    }
+
     invariant every record in sifted.kept {
       _rest.has(record.fragment.call) or any call in calls { call.has(record.fragment) }
     }
@@ -243,14 +246,14 @@ pub fn stitch(input: Input, tariff: Tariff) -> Outcome {
     prove group.all_distinct(record => record.fragment)
     prove every record in group { record.fragment.call == id and sifted.kept.has(record) }
     prove every record in sifted.kept { record.fragment.call != id or group.has(record) }
-    calls.append(calls_under(id, group, doubted.has(id), spoiled.get(id) else [], input, tariff))
+    calls.append(calls_under(id, group, untimed.has(id), timed_rows.get(id) else [], input, tariff))
   }
 
   Outcome { calls, repeats: sifted.repeats, unreadable: input.unreadable }
 }
 
 // All that `stitch` claims of each call by itself.
-spec fn Call.is_settled(self, input: Input, tariff: Tariff) -> Bool {
+spec fn Call.is_rightly_judged(self, input: Input, tariff: Tariff) -> Bool {
   opaque
   @records.size > 0
     and is_in_order(@records)
@@ -286,49 +289,50 @@ spec fn is_all_that_came(group: [Record], id: CallId, input: Input) -> Bool {
     }
 }
 
-// Tells apart the calls that have one id, and bills or holds each of them. The id `is_doubted` if
-// it has an unreadable row with no start, and `spoiled` has the spans of its other unreadable rows.
+// Tells apart the calls that have one id, and bills or holds each of them. The id `has_untimed_row`
+// if an unreadable row with no start names it, and `timed_rows` has the spans of those with one.
 fn calls_under(
   id: CallId,
   group: [Record],
-  is_doubted: Bool,
-  spoiled: [Span],
+  has_untimed_row: Bool,
+  timed_rows: [Span],
   input: Input,
   tariff: Tariff,
 ) -> List<Call> {
   proved require is_all_that_came(group, id, input)
-  proved require is_doubted == any row in input.unreadable { row.start is none and row.names(id) }
+  proved require has_untimed_row
+    == any row in input.unreadable { row.start is none and row.names(id) }
   proved require every span: Span {
-    spoiled.has(span) == any row in input.unreadable { row.call == id and row.span() == span }
+    timed_rows.has(span) == any row in input.unreadable { row.call == id and row.span() == span }
   }
 
   claim result.sum(call => call.accounted()) == group.sum(record => Int(record.fragment.seconds))
   claim are_apart(result)
-  claim every call in result { call.id == id and call.is_settled(input, tariff) }
+  claim every call in result { call.id == id and call.is_rightly_judged(input, tariff) }
   claim every record in group {
     any call in result { call.has(record.fragment) }
   }
 
   // Unreadable rows have a timeline of their own, so that they join no calls together.
   reuse = input.reuse_for(id, tariff)
-  doubts = Timeline.of(spoiled, reuse)
+  row_times = Timeline.of(timed_rows, reuse)
   found = parts.split(group, billed_under(input.register, id), reuse)
 
   var calls = List<Call>()
   for part in found {
-    is_held_up = is_doubted or not doubts.is_clear_of(part.span)
-    prove is_held_up == any row in input.unreadable { row.holds(id, part.span, reuse) }
-    calls.push(settle(id, part, is_held_up, group, input, tariff))
+    is_held_by_row = has_untimed_row or not row_times.is_clear_of(part.span)
+    prove is_held_by_row == any row in input.unreadable { row.holds(id, part.span, reuse) }
+    calls.push(bill_or_hold(id, part, is_held_by_row, group, input, tariff))
   }
 
   calls
 }
 
-// An unreadable row might be one more fragment, so a call that has one `is_doubted`, and is held.
-fn settle(
+// Decides one call's fate. It `is_held_by_row` if an unreadable row might be one more fragment.
+fn bill_or_hold(
   id: CallId,
   part: Part,
-  is_doubted: Bool,
+  is_held_by_row: Bool,
   group: [Record],
   input: Input,
   tariff: Tariff,
@@ -339,19 +343,19 @@ fn settle(
     billed_under(input.register, id),
     input.reuse_for(id, tariff),
   )
-  proved require is_doubted
+  proved require is_held_by_row
     == any row in input.unreadable { row.holds(id, part.span, input.reuse_for(id, tariff)) }
   claim result.id == id and result.span == part.span and result.reuse == input.reuse_for(id, tariff)
   claim every record in part.records { result.has(record.fragment) }
   claim result.accounted() == part.records.sum(record => Int(record.fragment.seconds))
-  claim result.is_settled(input, tariff)
+  claim result.is_rightly_judged(input, tariff)
 
   proof ignores_repeats(part.span, input.reuse_for(id, tariff), group, id, input)
   records = part.records.sorted_by(record => record.fragment.number)
   correction = input.corrections.get(id.switch) else 0
   fate: Fate = if part.billed_in is some(run) {
     :held(:already_billed(run))
-  } else if is_doubted {
+  } else if is_held_by_row {
     :held(:unreadable_row)
   } else {
     match chain.judge(records, tariff.tolerance) {
@@ -376,8 +380,8 @@ proof fn ignores_repeats(call: Span, reuse: Reuse, group: [Record], id: CallId, 
 }
 
 // A billed call as the register keeps it.
-pub fn Call.settled_in(self, run: Int) -> Settled {
-  Settled { run, fragments: @records.map(record => record.fragment) }
+pub fn Call.as_billed_in(self, run: Int) -> BilledCall {
+  BilledCall { run, fragments: @records.map(record => record.fragment) }
 }
 
 // Enters a run's billed calls in the register, so that no later run can bill them again.
@@ -406,7 +410,7 @@ pub fn register_billed(edit register: Register, calls: [Call], run: Int) {
     invariant has_gained(old register, register, calls[..at], run)
 
     if call.is_billed() {
-      register.get_or_insert(call.id, []).push(call.settled_in(run))
+      register.get_or_insert(call.id, []).push(call.as_billed_in(run))
     }
   }
 }
@@ -415,7 +419,8 @@ pub fn register_billed(edit register: Register, calls: [Call], run: Int) {
 pub spec fn has_gained(before: Register, after: Register, calls: [Call], run: Int) -> Bool {
   every id: CallId {
     billed_under(after, id)
-      == billed_under(before, id)
-        + calls.filter(call => call.id == id and call.is_billed()).map(call => call.settled_in(run))
+      == billed_under(before, id) + calls
+        .filter(call => call.id == id and call.is_billed())
+        .map(call => call.as_billed_in(run))
   }
 }

@@ -1,6 +1,6 @@
 import random
 import ./examples { call_a, piece, short_peak }
-import ./fragments { Origin, Settled }
+import ./fragments { Origin, BilledCall }
 
 const call_b = CallId { switch: "South", reference: "A" }
 
@@ -50,7 +50,9 @@ test "an unreadable row holds its own call, and no other" {
 
 test "a new version of a call that was billed is held" {
   var input = Input { records: [piece(1, 0, 6, is_last: true)] }
-  input.register[call_a] = [Settled { run: 2, fragments: [piece(1, 0, 5, is_last: true).fragment] }]
+  input.register[call_a] = [
+    BilledCall { run: 2, fragments: [piece(1, 0, 5, is_last: true).fragment] },
+  ]
   expect fates(input) == [Fate.held(:already_billed(2))]
 }
 

@@ -11,20 +11,18 @@ data WorkbenchV1 {
     tolerance: 2,
   },
   closed_runs: List<ClosedRun> = [],
-  register: Map<CallId, Settled> = Map(),
+  register: Map<CallId, BilledCall> = Map(),
   is_sample: Bool = false,
 }
 
 pub WorkbenchV1 is Json
 
-fn in_lists(older: Map<CallId, Settled>) -> Register {
-  claim every id: CallId {
-    result.get(id) == older.get(id).map(settled => [settled].list())
-  }
+fn in_lists(older: Map<CallId, BilledCall>) -> Register {
+  claim every id: CallId { result.get(id) == older.get(id).map(call => [call].list()) }
 
   claim fragments.has_no_overlap(result)
 
   var register: Register = Map()
-  for id, settled in older { register[id] = [settled] }
+  for id, call in older { register[id] = [call] }
   register
 }
