@@ -2,7 +2,7 @@
 import unicode
 import ./formats/exports
 import ./formats/sheet { Sheet }
-import ./rules/fragments { CallId, Fragment, Register, BilledCall }
+import ./rules/fragments { BilledCall, CallId, Fragment, Register }
 import ./sample
 import ./workbench { Batch, Switch, Workbench }
 

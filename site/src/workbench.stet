@@ -11,10 +11,11 @@ import ./rules/balance { Balance, Run }
 import ./rules/bands { Period, Schedule }
 import ./rules/billing { Tariff }
 import ./rules/fragments {
-  CallId, Fragment, Length, Marker, Origin, Record, Register, BilledCall, billed_under,
+  BilledCall, CallId, Fragment, Length, Marker, Origin, Record, Register, billed_under,
 }
+import ./rules/registering { has_gained, register_billed }
 import ./rules/rounding { Rounding }
-import ./rules/stitch { Input, Outcome, register_billed }
+import ./rules/stitch { Input, Outcome }
 import ./rules/timeline { Minutes }
 
 part workbench/batches

@@ -1,5 +1,5 @@
 import ../rules/examples { call_a, piece, short_peak }
-import ../rules/fragments { Origin, Record, BilledCall }
+import ../rules/fragments { BilledCall, Origin, Record }
 import ../rules/stitch { Input, stitch }
 
 const day = 86_400

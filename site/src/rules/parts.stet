@@ -1,5 +1,5 @@
 // Splits the fragments that have one id into a part for each call.
-import ./fragments { Record, BilledCall }
+import ./fragments { BilledCall, Record }
 import ./timeline { Reuse, Span, Timeline }
 
 // If the records fall into one call with billed fragments, `span` covers those too, and `billed_in`

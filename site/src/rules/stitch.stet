@@ -1,7 +1,9 @@
-// A whole run, from the records that were read to the calls that are billed or held.
+// A whole run, from the records that were read to the calls that are billed or held. `stitch` drops
+// the repeats and groups the rest by id, `calls_under` splits each group into calls, and
+// `bill_or_hold` decides each call's fate. The terms that their claims use are defined after them.
 import ./billing { Line, Tariff }
 import ./chain { Flaw }
-import ./fragments { CallId, Fragment, Record, Register, Repeat, BilledCall, billed_under }
+import ./fragments { BilledCall, CallId, Fragment, Record, Register, Repeat, billed_under }
 import ./parts { Part }
 import ./timeline { Minutes, Reuse, Span, Timeline }
 import ./unreadable { Unreadable, ids_named_without_start, spans_by_id }
@@ -16,24 +18,6 @@ pub data Input {
   register: Register = Map(),
 }
 
-pub fn Input.reuse_for(self, id: CallId, tariff: Tariff) -> Reuse {
-  claim result.after == @reuse_after.get(id.switch) and result.slack == tariff.tolerance
-
-  Reuse { after: @reuse_after.get(id.switch), slack: tariff.tolerance }
-}
-
-// The time of each fragment with an id, whether it came in this run or was billed before.
-pub spec fn Input.spans_under(self, id: CallId) -> [Span] {
-  parts.spans_of(@records.filter(record => record.fragment.call == id), billed_under(@register, id))
-}
-
-pub spec fn Input.seconds(self) -> Int {
-  @records.sum(record => Int(record.fragment.seconds))
-    + @unreadable.sum(row => Int(row.seconds else 0))
-}
-
-pub type Fate = billed(List<Line>) | held(Flaw)
-
 // `records` are in the order of their numbers, without repeats. `span` runs from the earliest start
 // to the latest end, of those and of any billed fragments that they fall into one call with.
 pub data Call {
@@ -45,31 +29,7 @@ pub data Call {
   fate: Fate,
 }
 
-pub fn Call.is_billed(self) -> Bool { @fate is :billed(_) }
-
-pub fn Call.lines(self) -> List<Line> {
-  if @fate is :billed(lines) { lines } else { [] }
-}
-
-// The seconds that the customer pays for.
-pub spec fn Call.charged(self) -> Int {
-  :billed(lines) = @fate else return 0
-  lines.sum(line => line.to - line.from + line.added)
-}
-
-pub fn Call.billable(self) -> Int {
-  claim result == @charged()
-
-  @lines().sum(line => line.billable())
-}
-
-// When the first fragment that has come began, on the switch's clock and on the billing clock.
-pub fn Call.switch_start(self) -> Int { @records[0].fragment.start }
-pub fn Call.start(self) -> Int { @switch_start() + @correction }
-
-pub fn Call.caller(self) -> Text { chain.caller_of(@records) }
-
-pub fn Call.called(self) -> Text { chain.called_of(@records) }
+pub type Fate = billed(List<Line>) | held(Flaw)
 
 // Only this file can make one, so no other can change a call's fate.
 pub type Outcome {
@@ -80,91 +40,6 @@ pub type Outcome {
   // Nobody is billed twice for one call, or for another call's fragment.
   claim are_apart(@calls)
   claim every call in @calls { call.has_only_its_own() }
-
-// Any two calls with one id are well clear of each other.
-pub spec fn are_apart(calls: [Call]) -> Bool {
-  every later in 0..calls.size {
-    every earlier in 0..later {
-      calls[earlier].id != calls[later].id
-        or calls[later].reuse.is_well_clear(calls[earlier].span, calls[later].span)
-    }
-  }
-}
-
-pub spec fn Call.has_only_its_own(self) -> Bool {
-  every record in @records {
-    record.fragment.call == @id and @span.covers(record.fragment.span())
-  }
-}
-
-pub spec fn Call.has(self, fragment: Fragment) -> Bool {
-  any kept in @records { kept.fragment == fragment }
-}
-
-// Whether the call is well clear of each fragment that was billed under its id.
-pub spec fn Call.is_clear_of(self, register: Register) -> Bool {
-  parts.is_clear_of_billed(@span, billed_under(register, @id), @reuse)
-}
-
-// A billed call accounts for the seconds on its lines, and a held one for those in its fragments.
-pub spec fn Call.accounted(self) -> Int {
-  match @fate {
-    :billed(lines) => lines.sum(line => line.to - line.from)
-    :held(_) => @records.sum(record => Int(record.fragment.seconds))
-  }
-}
-
-pub spec fn Outcome.held_seconds(self) -> Int {
-  @calls.sum(call => if call.is_billed() { 0 } else { call.accounted() })
-    + @unreadable.sum(row => Int(row.seconds else 0))
-}
-
-pub fn Outcome.held_fragments(self) -> List<Fragment> {
-  claim every call in @calls {
-    call.is_billed() or every record in call.records { result.has(record.fragment) }
-  }
-
-  claim result.sum(fragment => Int(fragment.seconds))
-    == @calls.sum(call => if call.is_billed() { 0 } else { call.accounted() })
-
-  var held = List<Fragment>()
-  for call in @calls {
-    if not call.is_billed() { held.append(call.records.map(record => record.fragment)) }
-  }
-
-  held
-}
-
-// Whether a fragment is in one of the run's calls.
-pub spec fn Outcome.has(self, fragment: Fragment) -> Bool {
-  any call in @calls { call.has(fragment) }
-}
-
-// What has to be true of a call before it's billed.
-spec fn Call.is_sound(self, input: Input, tariff: Tariff) -> Bool {
-  :billed(lines) = @fate else return true
-  chain.is_unbroken(@records)
-    and @is_clear_of(input.register)
-    and (every row in input.unreadable { not row.holds(@id, @span, @reuse) })
-    and billing.bills_exactly(lines, @records, input.corrections.get(@id.switch) else 0, tariff)
-}
-
-// What's enough for a call to be billed.
-spec fn Call.is_due(self, input: Input, tariff: Tariff) -> Bool {
-  chain.is_whole(@records, tariff.tolerance)
-    and @is_clear_of(input.register)
-    and every row in input.unreadable { not row.holds(@id, @span, @reuse) }
-}
-
-// Neither the order in which its fragments came nor a resend can keep a call from being whole.
-spec fn is_in_order(records: [Record]) -> Bool {
-  every later in 0..records.size {
-    every earlier in 0..later {
-      records[earlier].fragment.number <= records[later].fragment.number
-        and records[earlier].fragment != records[later].fragment
-    }
-  }
-}
 
 pub fn stitch(input: Input, tariff: Tariff) -> Outcome {
   // Every second is billed, held or a duplicate.
@@ -252,43 +127,6 @@ pub fn stitch(input: Input, tariff: Tariff) -> Outcome {
   Outcome { calls, repeats: sifted.repeats, unreadable: input.unreadable }
 }
 
-// All that `stitch` claims of each call by itself.
-spec fn Call.is_rightly_judged(self, input: Input, tariff: Tariff) -> Bool {
-  opaque
-  @records.size > 0
-    and is_in_order(@records)
-    and @has_only_its_own()
-    and @correction == (input.corrections.get(@id.switch) else 0)
-    and @reuse == input.reuse_for(@id, tariff)
-    and @is_sound(input, tariff)
-    and @is_billed() == @is_due(input, tariff)
-    and @reuse.is_one_call(@span, input.spans_under(@id))
-    and (every record in @records {
-      input.records.has(record) and not fragments.was_billed(record.fragment, input.register)
-    })
-    and every record in input.records {
-      record.fragment.call != @id
-        or fragments.was_billed(record.fragment, input.register)
-        or @has(record.fragment)
-        or @reuse.is_well_clear(@span, record.fragment.span())
-    }
-}
-
-// Whether a group has each fragment with this id that came and hasn't been billed, just once.
-spec fn is_all_that_came(group: [Record], id: CallId, input: Input) -> Bool {
-  group.all_distinct(record => record.fragment)
-    and (every record in group {
-      record.fragment.call == id
-        and input.records.has(record)
-        and not fragments.was_billed(record.fragment, input.register)
-    })
-    and every record in input.records {
-      record.fragment.call != id
-        or fragments.was_billed(record.fragment, input.register)
-        or any kept in group { kept.fragment == record.fragment }
-    }
-}
-
 // Tells apart the calls that have one id, and bills or holds each of them. The id `has_untimed_row`
 // if an unreadable row with no start names it, and `timed_rows` has the spans of those with one.
 fn calls_under(
@@ -367,6 +205,175 @@ fn bill_or_hold(
   Call { id, span: part.span, records, correction, reuse: input.reuse_for(id, tariff), fate }
 }
 
+pub fn Input.reuse_for(self, id: CallId, tariff: Tariff) -> Reuse {
+  claim result.after == @reuse_after.get(id.switch) and result.slack == tariff.tolerance
+
+  Reuse { after: @reuse_after.get(id.switch), slack: tariff.tolerance }
+}
+
+// The time of each fragment with an id, whether it came in this run or was billed before.
+pub spec fn Input.spans_under(self, id: CallId) -> [Span] {
+  parts.spans_of(@records.filter(record => record.fragment.call == id), billed_under(@register, id))
+}
+
+pub spec fn Input.seconds(self) -> Int {
+  @records.sum(record => Int(record.fragment.seconds))
+    + @unreadable.sum(row => Int(row.seconds else 0))
+}
+
+pub fn Call.is_billed(self) -> Bool { @fate is :billed(_) }
+
+pub fn Call.lines(self) -> List<Line> {
+  if @fate is :billed(lines) { lines } else { [] }
+}
+
+// The seconds that the customer pays for.
+pub spec fn Call.charged(self) -> Int {
+  :billed(lines) = @fate else return 0
+  lines.sum(line => line.to - line.from + line.added)
+}
+
+pub fn Call.billable(self) -> Int {
+  claim result == @charged()
+
+  @lines().sum(line => line.billable())
+}
+
+// When the first fragment that has come began, on the switch's clock and on the billing clock.
+pub fn Call.switch_start(self) -> Int { @records[0].fragment.start }
+pub fn Call.start(self) -> Int { @switch_start() + @correction }
+
+pub fn Call.caller(self) -> Text { chain.caller_of(@records) }
+
+pub fn Call.called(self) -> Text { chain.called_of(@records) }
+
+// A billed call as the register keeps it.
+pub fn Call.as_billed_in(self, run: Int) -> BilledCall {
+  BilledCall { run, fragments: @records.map(record => record.fragment) }
+}
+
+pub spec fn Call.has(self, fragment: Fragment) -> Bool {
+  any kept in @records { kept.fragment == fragment }
+}
+
+// Whether the call is well clear of each fragment that was billed under its id.
+pub spec fn Call.is_clear_of(self, register: Register) -> Bool {
+  parts.is_clear_of_billed(@span, billed_under(register, @id), @reuse)
+}
+
+// A billed call accounts for the seconds on its lines, and a held one for those in its fragments.
+pub spec fn Call.accounted(self) -> Int {
+  match @fate {
+    :billed(lines) => lines.sum(line => line.to - line.from)
+    :held(_) => @records.sum(record => Int(record.fragment.seconds))
+  }
+}
+
+pub spec fn Outcome.held_seconds(self) -> Int {
+  @calls.sum(call => if call.is_billed() { 0 } else { call.accounted() })
+    + @unreadable.sum(row => Int(row.seconds else 0))
+}
+
+pub fn Outcome.held_fragments(self) -> List<Fragment> {
+  claim every call in @calls {
+    call.is_billed() or every record in call.records { result.has(record.fragment) }
+  }
+
+  claim result.sum(fragment => Int(fragment.seconds))
+    == @calls.sum(call => if call.is_billed() { 0 } else { call.accounted() })
+
+  var held = List<Fragment>()
+  for call in @calls {
+    if not call.is_billed() { held.append(call.records.map(record => record.fragment)) }
+  }
+
+  held
+}
+
+// Whether a fragment is in one of the run's calls.
+pub spec fn Outcome.has(self, fragment: Fragment) -> Bool {
+  any call in @calls { call.has(fragment) }
+}
+
+// All that `stitch` claims of each call by itself.
+spec fn Call.is_rightly_judged(self, input: Input, tariff: Tariff) -> Bool {
+  opaque
+  @records.size > 0
+    and is_in_order(@records)
+    and @has_only_its_own()
+    and @correction == (input.corrections.get(@id.switch) else 0)
+    and @reuse == input.reuse_for(@id, tariff)
+    and @is_sound(input, tariff)
+    and @is_billed() == @is_due(input, tariff)
+    and @reuse.is_one_call(@span, input.spans_under(@id))
+    and (every record in @records {
+      input.records.has(record) and not fragments.was_billed(record.fragment, input.register)
+    })
+    and every record in input.records {
+      record.fragment.call != @id
+        or fragments.was_billed(record.fragment, input.register)
+        or @has(record.fragment)
+        or @reuse.is_well_clear(@span, record.fragment.span())
+    }
+}
+
+// What has to be true of a call before it's billed.
+spec fn Call.is_sound(self, input: Input, tariff: Tariff) -> Bool {
+  :billed(lines) = @fate else return true
+  chain.is_unbroken(@records)
+    and @is_clear_of(input.register)
+    and (every row in input.unreadable { not row.holds(@id, @span, @reuse) })
+    and billing.bills_exactly(lines, @records, input.corrections.get(@id.switch) else 0, tariff)
+}
+
+// What's enough for a call to be billed.
+spec fn Call.is_due(self, input: Input, tariff: Tariff) -> Bool {
+  chain.is_whole(@records, tariff.tolerance)
+    and @is_clear_of(input.register)
+    and every row in input.unreadable { not row.holds(@id, @span, @reuse) }
+}
+
+// Neither the order in which its fragments came nor a resend can keep a call from being whole.
+spec fn is_in_order(records: [Record]) -> Bool {
+  every later in 0..records.size {
+    every earlier in 0..later {
+      records[earlier].fragment.number <= records[later].fragment.number
+        and records[earlier].fragment != records[later].fragment
+    }
+  }
+}
+
+// Any two calls with one id are well clear of each other.
+pub spec fn are_apart(calls: [Call]) -> Bool {
+  every later in 0..calls.size {
+    every earlier in 0..later {
+      calls[earlier].id != calls[later].id
+        or calls[later].reuse.is_well_clear(calls[earlier].span, calls[later].span)
+    }
+  }
+}
+
+pub spec fn Call.has_only_its_own(self) -> Bool {
+  every record in @records {
+    record.fragment.call == @id and @span.covers(record.fragment.span())
+  }
+}
+
+// Whether a group has each fragment with this id that came and hasn't been billed, just once.
+spec fn is_all_that_came(group: [Record], id: CallId, input: Input) -> Bool {
+  group.all_distinct(record => record.fragment)
+    and (every record in group {
+      record.fragment.call == id
+        and input.records.has(record)
+        and not fragments.was_billed(record.fragment, input.register)
+    })
+    and every record in input.records {
+      record.fragment.call != id
+        or fragments.was_billed(record.fragment, input.register)
+        or any kept in group { kept.fragment == record.fragment }
+    }
+}
+
 // Leaving out the repeats makes no difference to where a call begins and ends.
 proof fn ignores_repeats(call: Span, reuse: Reuse, group: [Record], id: CallId, input: Input) {
   spec sifted = parts.spans_of(group, billed_under(input.register, id))
@@ -377,50 +384,4 @@ proof fn ignores_repeats(call: Span, reuse: Reuse, group: [Record], id: CallId, 
 
   prove every span in sifted { input.spans_under(id).has(span) }
   prove every span in input.spans_under(id) { sifted.has(span) }
-}
-
-// A billed call as the register keeps it.
-pub fn Call.as_billed_in(self, run: Int) -> BilledCall {
-  BilledCall { run, fragments: @records.map(record => record.fragment) }
-}
-
-// Enters a run's billed calls in the register, so that no later run can bill them again.
-pub fn register_billed(edit register: Register, calls: [Call], run: Int) {
-  proved require are_apart(calls)
-  proved require every call in calls {
-    call.has_only_its_own() and (not call.is_billed() or call.is_clear_of(register))
-  }
-
-  claim has_gained(old register, register, calls, run)
-  claim every id: CallId {
-    register.has(id)
-      == ((old register).has(id) or any call in calls { call.id == id and call.is_billed() })
-  }
-
-  // Each billed fragment will be known if it's resent, and no other will be taken for a resend.
-  claim every fragment: Fragment {
-    fragments.was_billed(fragment, register)
-      == (fragments.was_billed(fragment, old register)
-        or any call in calls { call.is_billed() and call.has(fragment) })
-  }
-
-  claim if fragments.has_no_overlap(old register) { fragments.has_no_overlap(register) }
-
-  for at, call in calls {
-    invariant has_gained(old register, register, calls[..at], run)
-
-    if call.is_billed() {
-      register.get_or_insert(call.id, []).push(call.as_billed_in(run))
-    }
-  }
-}
-
-// What earlier runs billed is left alone, and just the calls that this one billed are added.
-pub spec fn has_gained(before: Register, after: Register, calls: [Call], run: Int) -> Bool {
-  every id: CallId {
-    billed_under(after, id)
-      == billed_under(before, id) + calls
-        .filter(call => call.id == id and call.is_billed())
-        .map(call => call.as_billed_in(run))
-  }
 }

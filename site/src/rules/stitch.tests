@@ -1,6 +1,6 @@
 import random
 import ./examples { call_a, piece, short_peak }
-import ./fragments { Origin, BilledCall }
+import ./fragments { BilledCall, Origin }
 
 const call_b = CallId { switch: "South", reference: "A" }
 

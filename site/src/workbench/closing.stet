@@ -34,8 +34,7 @@ pub fn Workbench.close_run(edit self) fails StillWaiting | NotCarriedOver {
 
   // The register gains just the calls that were billed, with their fragments, and forgets none.
   claim every id, calls in old @register { calls.is_prefix_of(billed_under(@register, id)) }
-  claim fails
-    or stitch.has_gained(old @register, @register, closed.outcome.calls, old @run_number())
+  claim fails or has_gained(old @register, @register, closed.outcome.calls, old @run_number())
   claim if fragments.has_no_overlap(old @register) { fragments.has_no_overlap(@register) }
   claim fails or every id: CallId {
     @register.has(id)
