@@ -1,6 +1,6 @@
 // Gives a switch another name, in everything that's kept under its name.
 import unicode
-import ./formats/exports
+import ./formats/held_file
 import ./formats/sheet { Sheet }
 import ./rules/fragments { BilledCall, CallId, Fragment, Register }
 import ./sample
@@ -74,7 +74,7 @@ pub fn Rename.apply(self, edit bench: Workbench) fails Refusal {
   claim bench.batches.size == old bench.batches.size
   claim fails or every i, was in old bench.batches { @keeps(was, bench.batches[i]) }
   claim fails or every i, was in old bench.batches {
-    was.switch is not none or every written in exports.names_in_held_file(Sheet.parse(was.text)) {
+    was.switch is not none or every written in held_file.names_in(Sheet.parse(was.text)) {
       is_nobodys = not was.renamed.has(written) and (old bench).name_for_typed(written) is none
       is_nobodys
         or bench.name_for_written(bench.batches[i], written)
@@ -146,19 +146,18 @@ pub fn Rename.of_switch(self, switch: Switch) -> Switch {
 // A held file's text is left alone, since a row that's spoiled couldn't be written back as it was.
 fn Rename.of_batch(self, batch: Batch, bench: Workbench) -> Batch {
   claim @keeps(batch, result)
-  claim batch.switch is not none
-    or every written in exports.names_in_held_file(Sheet.parse(batch.text)) {
-      result.renamed.get(written)
-        == if bench.name_for_written(batch, written) == @from {
-          some(@to)
-        } else {
-          batch.renamed.get(written)
-        }
-    }
+  claim batch.switch is not none or every written in held_file.names_in(Sheet.parse(batch.text)) {
+    result.renamed.get(written)
+      == if bench.name_for_written(batch, written) == @from {
+        some(@to)
+      } else {
+        batch.renamed.get(written)
+      }
+  }
 
   if batch.switch is some(name) { return Batch { ..batch, switch: @of_name(name) } }
   var renamed = batch.renamed
-  names = exports.names_in_held_file(Sheet.parse(batch.text))
+  names = held_file.names_in(Sheet.parse(batch.text))
   for at, written in names {
     invariant every name: Text {
       renamed.get(name)

@@ -2,8 +2,9 @@
 // done with a workbench is in this module's parts, one for each subject.
 import json { Json }
 import unicode
-import ./formats/exports
+import ./formats/billable_file
 import ./formats/guess
+import ./formats/held_file
 import ./formats/mapping { Entry, Mapping }
 import ./formats/sheet { Sheet }
 import ./formats/times { Correction }

@@ -59,7 +59,7 @@ test "a held file brings its switch's correction to another workbench" {
   var first = Workbench {}, second = Workbench {}
   put_mapped(edit first, batch("monday", opening))
   first.switches[0].correction = -20
-  text = exports.held_file(first.run().outcome, first.corrections())
+  text = held_file.write(first.run().outcome, first.corrections())
 
   second.put_batch(Batch { name: "held", switch: none, text })
   expect second.run().balance == Balance { input: 100, held: 100 }
@@ -70,7 +70,7 @@ test "a held file brings its switch's correction to another workbench" {
 test "a held file doesn't undo a correction that was made since" {
   var bench = Workbench {}
   put_mapped(edit bench, batch("monday", opening))
-  text = exports.held_file(bench.run().outcome, bench.corrections())
+  text = held_file.write(bench.run().outcome, bench.corrections())
   bench.switches[0].correction = 30
   bench.put_batch(Batch { name: "held", switch: none, text })
   expect bench.switches[0].correction == 30
@@ -204,7 +204,7 @@ test "a row whose cells are in place doesn't hold a call that's named like one o
 test "a switch that's known only from a held file with no correction isn't billed twice" {
   var first = Workbench {}, bench = Workbench {}
   put_mapped(edit first, batch("monday", "{opening}\n{ending}\nA,?,Y,noon,1"))
-  rows = exports.held_file(first.run().outcome, first.corrections()).lines()[..3].join("\n")
+  rows = held_file.write(first.run().outcome, first.corrections()).lines()[..3].join("\n")
   bench.put_batch(Batch { name: "held", switch: none, text: rows.replace(",0,A row", ",,A row") })
   bench.close_run()
   expect bench.closed_runs[0].balance.billed == 130
@@ -289,7 +289,7 @@ test "a call isn't billed to the party that it called because a second header sw
 test "a switch's own rows wait for its mapping, though a held file's don't" {
   var first = Workbench {}, bench = Workbench {}
   put_mapped(edit first, batch("monday", "{opening}\n{ending}\nA,?,Y,noon,1"))
-  rows = exports.held_file(first.run().outcome, first.corrections()).lines()[..3].join("\n")
+  rows = held_file.write(first.run().outcome, first.corrections()).lines()[..3].join("\n")
   bench.put_batch(Batch { name: "held", switch: none, text: rows })
   expect bench.waiting_switches().is_empty()
 
@@ -307,7 +307,7 @@ test "a switch's own rows wait for its mapping, though a held file's don't" {
 test "a guess isn't billed by way of an open run's held file" {
   var first = Workbench {}, second = Workbench {}
   first.put_batch(batch("monday", opening))
-  text = exports.held_file(first.run().outcome, first.corrections())
+  text = held_file.write(first.run().outcome, first.corrections())
   second.put_batch(Batch { name: "held", switch: none, text })
   expect second.run().balance == Balance { input: 107, held: 107 }
   expect cells_of(text, five_cells) == ["", "", "", "", ""]
@@ -532,7 +532,7 @@ fn fates(bench: Workbench) -> List<Text> {
 }
 
 fn file_lines(bench: Workbench) -> List<Text> {
-  exports.billable_file(bench.run().outcome).lines()[1..].map(line => "{line}")
+  billable_file.write(bench.run().outcome).lines()[1..].map(line => "{line}")
 }
 
 const monday = "A,1,Y,2027-01-04 10:00:00,90"

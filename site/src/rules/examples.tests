@@ -6,6 +6,8 @@ import ./fragments { CallId, Fragment, Length, Ordinal, Origin, Record }
 
 pub const call_a = CallId { switch: "North", reference: "A" }
 
+pub const thursday = 20_825 * 86_400  // This is 7 January 2027.
+
 // Instant 0 is on a Thursday, so peak time is from instant 100 to instant 200.
 pub const short_peak = Tariff {
   schedule: Schedule { periods: [Period { weekdays: [3], from: 100, to: 200 }] },

@@ -6,7 +6,7 @@ import uploads
 import extra/code_view { CodeField, Mark }
 import widgets/combobox { Combobox }
 import ../editors
-import ../formats/exports
+import ../formats/held_file
 import ../formats/sheet { Sheet, plain_text }
 import ../state
 import ../workbench { Batch }
@@ -22,7 +22,7 @@ pub view BatchEditor(batch: Batch?, line: Int?) {
   var clears_sample = true
 
   live sheet = Sheet.parse(@text)
-  live is_held_file = exports.is_held_file(@sheet)
+  live is_held_file = held_file.is_held_file(@sheet)
 
   // Another tab may rename the batch's switch, and may then close its run.
   live own_switch: Text? = if batch?.text == @opened?.text {
@@ -129,7 +129,7 @@ fn switches_like(typed: Str) -> List<Text> {
 fn findings(sheet: Sheet) -> Text {
   rows = sheet.rows.size.with_noun("row", "rows")
   if sheet.rows.is_empty() { return "There are no records yet." }
-  if exports.is_held_file(sheet) {
+  if held_file.is_held_file(sheet) {
     return "This is a held file with {rows}, and needs no mapping."
   }
 

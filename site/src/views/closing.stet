@@ -3,7 +3,8 @@ import browser
 import icons { Icon }
 import widgets/toasts
 import ../editors
-import ../formats/exports
+import ../formats/billable_file
+import ../formats/held_file
 import ../formats/times { in_seconds }
 import ../state
 import ./editor { EditorDialog }
@@ -21,8 +22,8 @@ pub fn download(kind: Export, run: Int, text: Str) {
 
 fn download_from_open_run(kind: Export) {
   text = match kind {
-    :billable => exports.billable_file(state.run.outcome)
-    :held => exports.held_file(state.run.outcome, state.bench.corrections())
+    :billable => billable_file.write(state.run.outcome)
+    :held => held_file.write(state.run.outcome, state.bench.corrections())
   }
 
   download(kind, state.bench.run_number(), text)

@@ -58,7 +58,7 @@ fn Workbench.meet_switches(edit self, batch: Batch) {
     return
   }
 
-  for name, correction in exports.switches_in_held_file(sheet) {
+  for name, correction in held_file.switches_in(sheet) {
     if @switch_named(@name_for_written(batch, name)) is none {
       @put_switch(Switch { name: @name_for_written(batch, name), correction })
     }
@@ -77,7 +77,7 @@ pub fn Workbench.needs_switch(self, name: Str) -> Bool {
   if @register.any((id, _) => id.switch == name) { return true }
   @batches.any(batch => match batch.switch {
     some(switch) => switch == name
-    none => exports.switches_in_held_file(Sheet.parse(batch.text))
+    none => held_file.switches_in(Sheet.parse(batch.text))
       .any((written, _) => @name_for_written(batch, written) == name)
   })
 }

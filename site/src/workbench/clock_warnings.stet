@@ -8,7 +8,7 @@ pub fn Workbench.overruled_in(self, batch: Batch) -> List<Overruled> {
   if batch.switch is not none { return [] }
   corrections = @corrections()
   var found = Set<Overruled>()
-  for (written, correction) in Set.of(exports.stated_corrections(Sheet.parse(batch.text))) {
+  for (written, correction) in Set.of(held_file.stated_corrections(Sheet.parse(batch.text))) {
     stated = correction else continue
     switch = @name_for_written(batch, written)
     used = corrections.get(switch) else 0

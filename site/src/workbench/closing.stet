@@ -54,7 +54,7 @@ pub fn Workbench.close_run(edit self) fails StillWaiting | NotCarriedOver {
     @closed_runs.size == old @closed_runs.size + 1
       and @closed_runs.last() is some(kept)
       and kept.balance == closed.balance
-      and kept.billable_file == exports.billable_file(closed.outcome)
+      and kept.billable_file == billable_file.write(closed.outcome)
   }
 
   // The next run begins with the seconds that this one held, and no fragment that came is lost.
@@ -71,8 +71,8 @@ pub fn Workbench.close_run(edit self) fails StillWaiting | NotCarriedOver {
   finished = ClosedRun {
     number,
     balance,
-    billable_file: exports.billable_file(outcome),
-    held_file: exports.held_file(outcome, @corrections()),
+    billable_file: billable_file.write(outcome),
+    held_file: held_file.write(outcome, @corrections()),
   }
 
   var next = Workbench { ..self, batches: [] }

@@ -11,7 +11,7 @@ fn Workbench.renamed_owners(self, batch: Batch, decided: Map<Text, Text>) -> Map
   }
 
   sheet = Sheet.parse(batch.text)
-  for written in exports.names_in_held_file(sheet) {
+  for written in held_file.names_in(sheet) {
     owner = match decided.get(written) {
       some(name) => @name_for_noted(name)
       none => @likeliest_owner(written, sheet)
@@ -29,7 +29,7 @@ fn Workbench.likeliest_owner(self, written: Str, sheet: Sheet) -> Text {
   var holders = @former_holders_of(written)
   if @name_for_typed(written) is some(present) { holders.insert(0, present) }
   if holders.size <= 1 { return holders.first() else written }
-  rows = keys_from(written, exports.read_held_file(sheet, "", name => name))
+  rows = keys_from(written, held_file.entries_in(sheet, "", name => name))
   holders.min_by(switch => -@count_known(switch, rows)) else written
 }
 

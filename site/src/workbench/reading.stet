@@ -77,8 +77,7 @@ pub fn Workbench.entries_in(self, batch: Batch) -> List<Entry> {
 
   sheet = Sheet.parse(batch.text)
   name = batch.switch else {
-    carried =
-      exports.read_held_file(sheet, batch.name, written => @name_for_written(batch, written))
+    carried = held_file.entries_in(sheet, batch.name, written => @name_for_written(batch, written))
     return carried.map(entry => @judged_again(entry))
   }
 

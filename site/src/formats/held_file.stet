@@ -1,102 +1,12 @@
-// The two files that a run gives out. The held file can be read back in as a batch.
+// The file of all that a run holds, which can be read back in as a batch.
 import csv
-import ../rules/billing { Line }
 import ../rules/fragments { CallId, Fragment, Marker, Origin }
-import ../rules/stitch { Call, Outcome }
+import ../rules/stitch { Outcome }
 import ../rules/unreadable { Unreadable }
 import ./mapping { Entry, Field, Mapping, read_seconds }
 import ./reasons
 import ./sheet { Row, Sheet }
 import ./times { Correction, stamp }
-
-const billable_columns: List<Text> = [
-  "switch", "reference", "caller", "called", "line", "band", "from", "to", "seconds", "rounding",
-  "billable_seconds", "call_start",
-]
-
-pub fn billable_file(outcome: Outcome) -> Text {
-  csv_file(billable_columns, billable_rows(outcome))
-}
-
-// The total of the column billable_seconds, over the rows that name a call by its id and its start.
-pub spec fn charged_in(rows: [List<Text>], id: CallId, start: Text) -> Int {
-  rows.sum(row => {
-    is_named =
-      row.size == 12 and row[0] == id.switch and row[1] == id.reference and row[11] == start
-    if is_named { parsed_int(row[10]) else 0 } else { 0 }
-  })
-}
-
-spec fn charged_to(call: Call, id: CallId, start: Text) -> Int {
-  if call.is_billed() and call.id == id and stamp(call.start()) == start {
-    call.charged()
-  } else {
-    0
-  }
-}
-
-pub fn billable_rows(outcome: Outcome) -> List<List<Text>> {
-  // The file charges for each call what the run does, and so nothing for one that's held.
-  claim every id: CallId {
-    every start: Text {
-      charged_in(result, id, start) == outcome.calls.sum(call => charged_to(call, id, start))
-    }
-  }
-
-  var rows = List<List<Text>>()
-  for call in outcome.calls { rows.append(rows_for(call)) }
-  rows
-}
-
-fn rows_for(call: Call) -> List<List<Text>> {
-  claim every id: CallId {
-    every start: Text { charged_in(result, id, start) == charged_to(call, id, start) }
-  }
-
-  claim result.size == call.lines().size
-  claim every i, line in call.lines() {
-    shows(result[i], line) and parsed_int(result[i][4]) == i + 1
-  }
-
-  var rows = List<List<Text>>()
-  :billed(lines) = call.fate else return rows
-  call_start = stamp(call.start())
-  for i, line in lines {
-    invariant every id: CallId {
-      every start: Text {
-        charged_in(rows, id, start)
-          == if call.id == id and call_start == start {
-            lines[..i].sum(done => done.to - done.from + done.added)
-          } else {
-            0
-          }
-      }
-    }
-
-    rows.push([
-      call.id.switch, call.id.reference, call.caller(), call.called(), "{i + 1}", line.band.name,
-      stamp(line.from), stamp(line.to), "{line.seconds()}", "{line.added}", "{line.billable()}",
-      call_start,
-    ])
-  }
-
-  rows
-}
-
-spec fn shows(row: [Text], line: Line) -> Bool {
-  row.size == 12
-    and row[5] == line.band.name
-    and parsed_int(row[8]) == line.to - line.from
-    and parsed_int(row[9]) == line.added
-    and parsed_int(row[10]) == line.to - line.from + line.added
-}
-
-fn csv_file(columns: [Text], rows: [List<Text>]) -> Text {
-  var file = csv.Writer.for_people(',')
-  file.write_row(columns)
-  for row in rows { file.write_row(row) }
-  file.take_text()
-}
 
 // Starts stay on the switch's own clock, so that no number of retries can correct one twice.
 const held_columns: List<Text> = [
@@ -108,7 +18,7 @@ const held_columns: List<Text> = [
 // seconds, but neither is ever billed.
 const later_columns: List<Text> = ["marker", "marker_column", "jumbled", "held_under", "counted_as"]
 
-pub fn held_file(outcome: Outcome, corrections: Map<Text, Int>) -> Text {
+pub fn write(outcome: Outcome, corrections: Map<Text, Int>) -> Text {
   var file = csv.Writer.for_people(',')
   file.write_row(held_columns + later_columns)
   for call in outcome.calls {
@@ -185,7 +95,7 @@ const held_fields: List<(Field, Text)> = [
 ]
 
 // `respell` turns the file's name for a switch into the one that it has here.
-pub fn read_held_file(sheet: Sheet, batch: Str, respell: fn(Text) -> Text) -> List<Entry> {
+pub fn entries_in(sheet: Sheet, batch: Str, respell: fn(Text) -> Text) -> List<Entry> {
   claim result.size == sheet.rows.size
   claim every i, row in sheet.rows { result[i].origin() == Origin { batch, line: row.line } }
 
@@ -242,7 +152,7 @@ fn still_jumbled(sheet: Sheet, row: Row, switch: Str, batch: Str, problem: Str) 
 // The switches that a held file names, each with the correction that it had at the time. One
 // whose correction can't be read is still listed, or a later batch could bill its calls again under
 // another spelling.
-pub fn switches_in_held_file(sheet: Sheet) -> Map<Text, Correction> {
+pub fn switches_in(sheet: Sheet) -> Map<Text, Correction> {
   var switches = Map<Text, Correction>()
   for (name, stated) in stated_corrections(sheet) {
     edit correction = switches.get_or_insert(name, 0)
@@ -253,7 +163,7 @@ pub fn switches_in_held_file(sheet: Sheet) -> Map<Text, Correction> {
 }
 
 // Each name in a held file's column for the switch, even if it's only in a row that's spoiled.
-pub fn names_in_held_file(sheet: Sheet) -> List<Text> {
+pub fn names_in(sheet: Sheet) -> List<Text> {
   Set.of(sheet.rows.map(row => csv.unescape_formula(sheet.cell(row, "switch")))).keys()
 }
 
