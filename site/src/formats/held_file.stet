@@ -1,6 +1,7 @@
 // The file of all that a run holds, which can be read back in as a batch.
 import csv
-import ../rules/fragments { CallId, Fragment, Marker, Origin }
+import ../rules/chain { Flaw }
+import ../rules/fragments { CallId, Marker, Origin, Record }
 import ../rules/stitch { Outcome }
 import ../rules/unreadable { Unreadable }
 import ./mapping { Entry, Field, Mapping, read_seconds }
@@ -8,144 +9,183 @@ import ./reasons
 import ./sheet { Row, Sheet }
 import ./times { Correction, stamp }
 
-// Starts stay on the switch's own clock, so that no number of retries can correct one twice.
-const held_columns: List<Text> = [
-  "switch", "reference", "fragment", "last", "switch_start", "seconds", "caller", "called",
-  "clock_correction", "held_because", "unreadable_row",
-]
+// The file's columns, in order. Those with a `field` make up a fragment, as a switch's own would.
+// The first held files had only those that are `in_every_file`.
+//
+// - Starts stay on the switch's own clock, so that no number of retries can correct one twice.
+// - A marker may be blank, so it's `marker_column` that tells whether one was kept.
+// - A `jumbled` row is `held_under` a reference and `counted_as` some seconds, but neither is ever
+//   billed.
+table Column       | field: Field? | in_every_file: Bool {
+  switch           | none          | true
+  reference        | :reference    | true
+  fragment         | :number       | true
+  last             | :ending       | true
+  switch_start     | :start        | true
+  seconds          | :seconds      | true
+  caller           | :caller       | true
+  called           | :called       | true
+  clock_correction | none          | true
+  held_because     | none          | true
+  unreadable_row   | none          | true
+  marker           | none          | false
+  marker_column    | none          | false
+  jumbled          | none          | false
+  held_under       | none          | false
+  counted_as       | none          | false
+}
 
-// Older held files lack these. A jumbled row is held under a reference and counted for some
-// seconds, but neither is ever billed.
-const later_columns: List<Text> = ["marker", "marker_column", "jumbled", "held_under", "counted_as"]
+const fragment_columns: List<(Field, Column)> =
+  Column.all.filter_map(column => column.field.map(field => (field, column)))
 
 pub fn write(outcome: Outcome, corrections: Map<Text, Int>) -> Text {
   var file = csv.Writer.for_people(',')
-  file.write_row(held_columns + later_columns)
+  file.write_row(Column.all.map(column => "{column.name}"))
   for call in outcome.calls {
     :held(flaw) = call.fate else continue
     for record in call.records {
-      notes: List<Text> = ["{call.correction}", reasons.reason(flaw), ""]
-      file.write_row(fragment_cells(record.fragment) + notes + later_cells(record.marker))
+      file.write_row(Column.all.map(column => fragment_cell(column, record, call.correction, flaw)))
     }
   }
 
   for row in outcome.unreadable {
     correction = corrections.get(row.call.switch) else 0
-    notes: List<Text> = ["{correction}", row.problem, row.text]
-    later = if row.is_jumbled() { jumble_cells(row) } else { later_cells(row.marker) }
-    file.write_row(unreadable_cells(row) + notes + later)
+    cell = if row.is_jumbled() { jumbled_cell } else { unreadable_cell }
+    file.write_row(Column.all.map(column => cell(column, row, correction)))
   }
 
   file.take_text()
 }
 
-fn fragment_cells(fragment: Fragment) -> List<Text> {
-  [
-    fragment.call.switch, fragment.call.reference, "{fragment.number}", yes_or_no(fragment.is_last),
-    stamp(fragment.start), "{fragment.seconds}", fragment.caller, fragment.called,
-  ]
+fn fragment_cell(column: Column, record: Record, correction: Int, flaw: Flaw) -> Text {
+  fragment = record.fragment
+  match column {
+    :switch => fragment.call.switch
+    :reference => fragment.call.reference
+    :fragment => "{fragment.number}"
+    :last => yes_or_no(fragment.is_last)
+    :switch_start => stamp(fragment.start)
+    :seconds => "{fragment.seconds}"
+    :caller => fragment.caller
+    :called => fragment.called
+    :clock_correction => "{correction}"
+    :held_because => reasons.reason(flaw)
+    :marker => record.marker?.text else ""
+    :marker_column => record.marker?.column else ""
+    :unreadable_row | :jumbled | :held_under | :counted_as => ""
+  }
 }
 
 // What couldn't be read is left blank, so the row stays held until someone fills that in.
-fn unreadable_cells(row: Unreadable) -> List<Text> {
-  if row.is_jumbled() {
-    return ["{row.call.switch}"]
-      + held_fields.map(((_, column)) => "{row.typed.get(column) else ""}")
+fn unreadable_cell(column: Column, row: Unreadable, correction: Int) -> Text {
+  match column {
+    :switch => row.call.switch
+    :reference => row.call.reference
+    :fragment => row.number.map(found => "{found}") else ""
+    :last => yes_or_no(row.is_last)
+    :switch_start => row.start.map(found => stamp(found)) else ""
+    :seconds => row.seconds.map(found => "{found}") else ""
+    :caller => row.caller
+    :called => row.called
+    :clock_correction => "{correction}"
+    :held_because => row.problem
+    :unreadable_row => row.text
+    :marker => row.marker?.text else ""
+    :marker_column => row.marker?.column else ""
+    :jumbled | :held_under | :counted_as => ""
   }
-
-  number = row.number.map(found => "{found}") else ""
-  start = row.start.map(found => stamp(found)) else ""
-  seconds = row.seconds.map(found => "{found}") else ""
-  [
-    row.call.switch,
-    row.call.reference,
-    number,
-    yes_or_no(row.is_last),
-    start,
-    seconds,
-    row.caller,
-    row.called,
-  ]
 }
 
-// A marker may be blank, so it's the column's name that tells whether one was kept.
-fn later_cells(marker: Marker?) -> List<Text> {
-  [marker?.text else "", marker?.column else "", "", "", ""]
-}
-
-fn kept_marker(sheet: Sheet, row: Row) -> Marker? {
-  column = sheet.cell(row, "marker_column")
-  if column.is_empty() { return none }
-  Marker { text: sheet.cell(row, "marker"), column }
-}
-
-fn jumble_cells(row: Unreadable) -> List<Text> {
-  ["", "", "yes", row.call.reference, row.seconds.map(found => "{found}") else ""]
+// None of a jumbled row's own cells can be trusted, so its fragment has only what has been typed.
+fn jumbled_cell(column: Column, row: Unreadable, correction: Int) -> Text {
+  match column {
+    :switch => row.call.switch
+    :reference | :fragment | :last | :switch_start | :seconds | :caller | :called =>
+      row.typed.get(column.name) else ""
+    :clock_correction => "{correction}"
+    :held_because => row.problem
+    :unreadable_row => row.text
+    :marker | :marker_column => ""
+    :jumbled => "yes"
+    :held_under => row.call.reference
+    :counted_as => row.seconds.map(found => "{found}") else ""
+  }
 }
 
 fn yes_or_no(answer: Bool) -> Text {
   if answer { "yes" } else { "no" }
 }
 
-pub fn is_held_file(sheet: Sheet) -> Bool { held_columns.all(name => sheet.columns.has(name)) }
+pub fn is_held_file(sheet: Sheet) -> Bool {
+  Column.all.all(column => not column.in_every_file or sheet.columns.has(column.name))
+}
 
-const held_fields: List<(Field, Text)> = [
-  (:reference, "reference"), (:number, "fragment"), (:ending, "last"), (:start, "switch_start"),
-  (:seconds, "seconds"), (:caller, "caller"), (:called, "called"),
-]
+// Returns "" if the file lacks the column.
+fn read_cell(sheet: Sheet, row: Row, column: Column) -> Text { sheet.cell(row, column.name) }
 
 // `respell` turns the file's name for a switch into the one that it has here.
 pub fn entries_in(sheet: Sheet, batch: Str, respell: fn(Text) -> Text) -> List<Entry> {
   claim result.size == sheet.rows.size
   claim every i, row in sheet.rows { result[i].origin() == Origin { batch, line: row.line } }
 
-  mapping = Mapping { columns: Map.of(held_fields, pair => pair), last_marks: ["yes"] }
+  columns = Map.of(fragment_columns, ((field, column)) => (field, "{column.name}"))
+  mapping = Mapping { columns, last_marks: ["yes"] }
   sheet.rows.map(escaped => {
     row = unescape(escaped)
-    var entry = mapping.read_row(sheet, row, respell(sheet.cell(row, "switch")), batch)
+    var entry = mapping.read_row(sheet, row, respell(read_cell(sheet, row, :switch)), batch)
     if not sheet.fits(row) { return entry }
     match edit entry {
       :record(record) => record.marker = kept_marker(sheet, row)
       :unreadable(found) => found.marker = kept_marker(sheet, row)
     }
 
-    if not sheet.cell(row, "jumbled").is_empty()
+    if not read_cell(sheet, row, :jumbled).is_empty()
         and left_to_mend(sheet, row, entry) is some(problem) {
       entry = :unreadable(still_jumbled(sheet, row, entry.call().switch, batch, problem))
     }
 
-    original = sheet.cell(row, "unreadable_row")
+    original = read_cell(sheet, row, :unreadable_row)
     if edit entry is :unreadable(found) and not original.is_empty() { found.text = original }
     entry
   })
 }
 
+fn kept_marker(sheet: Sheet, row: Row) -> Marker? {
+  column = read_cell(sheet, row, :marker_column)
+  if column.is_empty() { return none }
+  Marker { text: read_cell(sheet, row, :marker), column }
+}
+
 // Says why a jumbled row isn't a fragment yet. `entry` is what its cells make as they are.
 fn left_to_mend(sheet: Sheet, row: Row, entry: Entry) -> Text? {
-  blank = held_fields.filter(
-    ((field, column)) => field.is_required and sheet.cell(row, column).is_empty()
+  blank = fragment_columns.filter(
+    ((field, column)) => field.is_required and read_cell(sheet, row, column).is_empty()
   )
   if not blank.is_empty() {
-    return "The row is jumbled, so fill in: {blank.map(((_, column)) => "{column}").join(", ")}"
+    names = blank.map(((_, column)) => "{column.name}")
+    return "The row is jumbled, so fill in: {names.join(", ")}"
   }
 
   if entry is :unreadable(found) { return found.problem }
-  if sheet.cell(row, "last") is not "yes" | "no" { return "“last” has to be yes or no" }
+  if read_cell(sheet, row, :last) is not "yes" | "no" { return "“last” has to be yes or no" }
   none
 }
 
 fn still_jumbled(sheet: Sheet, row: Row, switch: Str, batch: Str, problem: Str) -> Unreadable {
-  reference = sheet.cell(row, "reference")
+  reference = read_cell(sheet, row, :reference)
   Unreadable {
     call: CallId {
       switch,
-      reference: if reference.is_empty() { sheet.cell(row, "held_under") } else { reference },
+      reference: if reference.is_empty() { read_cell(sheet, row, :held_under) } else { reference },
     },
     origin: Origin { batch, line: row.line },
     problem,
     text: row.text,
-    seconds: read_seconds(sheet.cell(row, "counted_as")),
-    typed: Map.of(held_fields, ((_, column)) => (column, sheet.cell(row, column))),
+    seconds: read_seconds(read_cell(sheet, row, :counted_as)),
+    typed: Map.of(
+      fragment_columns,
+      ((_, column)) => ("{column.name}", read_cell(sheet, row, column)),
+    ),
   }
 }
 
@@ -164,7 +204,7 @@ pub fn switches_in(sheet: Sheet) -> Map<Text, Correction> {
 
 // Each name in a held file's column for the switch, even if it's only in a row that's spoiled.
 pub fn names_in(sheet: Sheet) -> List<Text> {
-  Set.of(sheet.rows.map(row => csv.unescape_formula(sheet.cell(row, "switch")))).keys()
+  Set.of(sheet.rows.map(row => csv.unescape_formula(read_cell(sheet, row, :switch)))).keys()
 }
 
 // The switch that each row of a held file names, and its correction if that can be read.
@@ -172,9 +212,9 @@ pub fn stated_corrections(sheet: Sheet) -> List<(Text, Correction?)> {
   var stated = List<(Text, Correction?)>()
   for escaped in sheet.rows {
     row = unescape(escaped)
-    name = sheet.cell(row, "switch")
+    name = read_cell(sheet, row, :switch)
     if name.is_empty() or not sheet.fits(row) { continue }
-    stated.push((name, read_correction(sheet.cell(row, "clock_correction"))))
+    stated.push((name, read_correction(read_cell(sheet, row, :clock_correction))))
   }
 
   stated
