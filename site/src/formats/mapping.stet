@@ -163,20 +163,20 @@ pub fn Mapping.start_text(self, sheet: Sheet, row: Row) -> Text {
   "{@cell(sheet, row, :start)} {@cell(sheet, row, :start_time)}".trim()
 }
 
+// A batch that lacks a column fails in every row, so that's said before a row's own width.
 fn Mapping.shape_problem(self, sheet: Sheet, row: Row) -> Text? {
-  if row.has_stray_quote { return "A quote is out of place" }
-  if sheet.under_other_header.has(row.line) {
-    return "The header has changed, so this needs a batch of its own"
+  match sheet.misfit(row) {
+    some(:stray_quote) => "A quote is out of place"
+    some(:under_other_header) => "The header has changed, so this needs a batch of its own"
+    some(:tied_widths) => {
+      widths = sheet.tied_widths.map(width => "{width}").join(" and ")
+      "The batch has no header, and rows of {widths} cells are equally common"
+    }
+    _ if @lacking(sheet) is some(field) => "No column is mapped to “{field.label}”"
+    some(:wrong_width) =>
+      "The row has {row.cells.size.with_noun("cell", "cells")}, not {sheet.columns.size}"
+    none => none
   }
-
-  if not sheet.tied_widths.is_empty() {
-    widths = sheet.tied_widths.map(width => "{width}").join(" and ")
-    return "The batch has no header, and rows of {widths} cells are equally common"
-  }
-
-  if @lacking(sheet) is some(field) { return "No column is mapped to “{field.label}”" }
-  if row.cells.size == sheet.columns.size { return none }
-  "The row has {row.cells.size.with_noun("cell", "cells")}, not {sheet.columns.size}"
 }
 
 fn Mapping.read_number(self, text: Str) -> Ordinal? {

@@ -53,3 +53,16 @@ test "a missing column is named" {
   mapping.columns[field] = "flag"
   expect refusal("A,1,Y,2027-01-04 09:30:05,5,", mapping).0 == "No column is mapped to “{label}”"
 }
+
+test "a missing column is named before a wrong number of cells, and after any other misfit" {
+  (text, problem) = each(
+    ("a,b\nA,5,6", "No column is mapped to “Call reference”"),
+    ("a,b\nA,\"5,6", "A quote is out of place"),
+    ("a,b\nb,a\nA,\"5", "A quote is out of place"),
+    ("a,b\nb,a\nA,5,6", "The header has changed, so this needs a batch of its own"),
+    ("A,5\nB,5,6", "The batch has no header, and rows of 2 and 3 cells are equally common"),
+    ("A,5\nB,5\na,b,c\nB,5,6", "The header has changed, so this needs a batch of its own"),
+  )
+  entries = plain_mapping().read(Sheet.parse(text), "North", "n.csv")
+  expect entries.last() is some(:unreadable(row)) and row.problem == problem
+}

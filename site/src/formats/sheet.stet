@@ -17,6 +17,24 @@ pub data Sheet {
   tied_widths: List<Int> = [],
 }
 
+// Returns "" if there's no such column, or the row is too short to have it.
+pub fn Sheet.cell(self, row: Row, column: Str) -> Text {
+  row.cells.get(@columns.find(column) else return "") else ""
+}
+
+// Why a row's cells can't be trusted to lie in their own columns.
+pub type Misfit = stray_quote | under_other_header | tied_widths | wrong_width
+
+pub fn Sheet.misfit(self, row: Row) -> Misfit? {
+  if row.has_stray_quote { return :stray_quote }
+  if @under_other_header.has(row.line) { return :under_other_header }
+  if not @tied_widths.is_empty() { return :tied_widths }
+  if row.cells.size != @columns.size { return :wrong_width }
+  none
+}
+
+pub fn Sheet.fits(self, row: Row) -> Bool { @misfit(row) is none }
+
 // Drops byte-order marks, and ends every line in the same way.
 pub fn plain_text(text: Str) -> Text {
   text.replace("\u{feff}", "").replace("\r\n", "\n").replace("\r", "\n")
@@ -48,86 +66,6 @@ fn rows_in(plain: Str) -> List<Row> {
   rows
 }
 
-pub fn Sheet.parse(text: Str) -> Sheet {
-  // Nothing is left out but a header and its copies.
-  spec all = rows_in(plain_text(text))
-  claim result.rows == all
-    or (all.size > 0
-      and is_header(all[0].cells)
-      and result.rows == all.filter(row => not repeats(row.cells, all[0].cells)))
-
-  // A line with a date is never taken for a header.
-  claim every row in all {
-    result.rows.has(row) or not row.cells.any(cell => times.has_date(cell))
-  }
-
-  var rows = rows_in(plain_text(text))
-  first = copy (rows.first() else return Sheet { columns: [], rows }).cells
-  if rows[0].has_stray_quote or not is_header(first) { return without_header(rows) }
-
-  under_other_header = lines_under_other_header(rows, first)
-
-  // A batch that's pasted twice has its header twice.
-  rows.retain(row => not repeats(row.cells, first))
-  Sheet { columns: told_apart(first), rows, under_other_header }
-}
-
-fn without_header(take rows: List<Row>) -> Sheet {
-  by_width = rows.map(row => row.cells.size).group_by(width => width)
-  most = by_width.map((_, alike) => alike.size).max()
-  widths = by_width.keys().filter(width => by_width.get(width)?.size == most).sorted()
-
-  // In a tie, the widest has any column that a mapping could name.
-  columns = List.filled_by(widths.last() else 0, i => "Column {i + 1}")
-  var under_other_header = Set<Int>(), is_under_header = false
-  for i, row in rows {
-    if i > 0 and is_all_names(row.cells, columns.size) { is_under_header = true }
-    if is_under_header { under_other_header.add(row.line) }
-  }
-
-  Sheet {
-    columns,
-    rows,
-    under_other_header,
-    tied_widths: if widths.size > 1 { widths } else { [] },
-  }
-}
-
-// Another header has to share half of this one's names, or have a name for each of its columns.
-// Otherwise any remark in a batch would count.
-fn lines_under_other_header(rows: [Row], header: [Text]) -> Set<Int> {
-  names = header.filter(name => not name.is_empty())
-  var lines = Set<Int>(), is_under_other = false
-  for row in rows {
-    if is_header(row.cells) {
-      shared = names.count(name => row.cells.any(cell => unicode.equals_no_case(cell, name)))
-      if shared * 2 >= names.size or is_all_names(row.cells, header.size) {
-        is_under_other = not repeats(row.cells, header)
-      }
-    }
-
-    if is_under_other { lines.add(row.line) }
-  }
-
-  lines
-}
-
-fn is_all_names(cells: [Text], width: Int) -> Bool {
-  cells.size == width and is_header(cells) and cells.all(cell => cell.chars.any(unicode.is_letter))
-}
-
-// Whether a line is the header again, capitals aside.
-fn repeats(cells: [Text], header: [Text]) -> Bool {
-  is_header(cells)
-    and cells.size == header.size
-    and every i, name in header { unicode.equals_no_case(cells[i], name) }
-}
-
-// Returns "" if there's no such column, or the row is too short to have it.
-pub fn Sheet.cell(self, row: Row, column: Str) -> Text {
-  row.cells.get(@columns.find(column) else return "") else ""
-}
-
 // A line with a stray quote is split as if it had no quotes, so that it can still hold its call.
 fn split(line: Int, text: Str, separator: csv.Separator) -> Row {
   claim result.line == line and result.text == text
@@ -142,16 +80,78 @@ fn split(line: Int, text: Str, separator: csv.Separator) -> Row {
   Row { line, text, cells: reader.row.map(cell => "{cell.trim()}") }
 }
 
-// Whether each of the row's cells can be trusted to lie in its own column.
-pub fn Sheet.fits(self, row: Row) -> Bool {
-  not row.has_stray_quote
-    and row.cells.size == @columns.size
-    and not @under_other_header.has(row.line)
-    and @tied_widths.is_empty()
+pub fn Sheet.parse(text: Str) -> Sheet {
+  // Nothing is left out but a header and its copies.
+  spec all = rows_in(plain_text(text))
+  claim result.rows == all
+    or (all.size > 0
+      and could_be_header(all[0].cells)
+      and result.rows == all.filter(row => not repeats(row.cells, all[0].cells)))
+
+  // A line with a date is never taken for a header.
+  claim every row in all {
+    result.rows.has(row) or not row.cells.any(cell => times.has_date(cell))
+  }
+
+  var rows = rows_in(plain_text(text))
+  first = copy (rows.first() else return Sheet { columns: [], rows }).cells
+  if rows[0].has_stray_quote or not could_be_header(first) { return without_header(rows) }
+
+  under_other_header = lines_under_other_header(rows, first, first.size)
+
+  // A batch that's pasted twice has its header twice.
+  rows.retain(row => not repeats(row.cells, first))
+  Sheet { columns: told_apart(first), rows, under_other_header }
 }
 
-// Every record has a number, a time or a date in some cell, and a header has none.
-fn is_header(cells: [Text]) -> Bool {
+fn without_header(take rows: List<Row>) -> Sheet {
+  by_width = rows.map(row => row.cells.size).group_by(width => width)
+  most = by_width.map((_, alike) => alike.size).max()
+  widths = by_width.keys().filter(width => by_width.get(width)?.size == most).sorted()
+
+  // In a tie, the widest has any column that a mapping could name.
+  columns = List.filled_by(widths.last() else 0, i => "Column {i + 1}")
+  under_other_header = lines_under_other_header(rows, [], columns.size)
+  Sheet {
+    columns,
+    rows,
+    under_other_header,
+    tied_widths: if widths.size > 1 { widths } else { [] },
+  }
+}
+
+// `header` is empty if the batch begins with none, and `width` is the batch's number of columns.
+fn lines_under_other_header(rows: [Row], header: [Text], width: Int) -> Set<Int> {
+  var lines = Set<Int>(), is_under_other = false
+  for row in rows[1..] {
+    if is_later_header(row.cells, header, width) { is_under_other = not repeats(row.cells, header) }
+    if is_under_other { lines.add(row.line) }
+  }
+
+  lines
+}
+
+// A later header has to have a name for each column, or share half of the first one's names.
+// Otherwise any remark in a batch would count.
+fn is_later_header(cells: [Text], first: [Text], width: Int) -> Bool {
+  if not could_be_header(cells) { return false }
+  if cells.size == width and cells.all(cell => cell.chars.any(unicode.is_letter)) { return true }
+  if first.is_empty() { return false }
+  names = first.filter(name => not name.is_empty())
+  shared = names.count(name => cells.any(cell => unicode.equals_no_case(cell, name)))
+  shared * 2 >= names.size
+}
+
+// Whether a line is the header again, capitals aside.
+fn repeats(cells: [Text], header: [Text]) -> Bool {
+  could_be_header(cells)
+    and cells.size == header.size
+    and every i, name in header { unicode.equals_no_case(cells[i], name) }
+}
+
+// Every record has a number, a time or a date in some cell, and a header has none. But a remark may
+// have none either, so this is enough only for a batch's first line.
+fn could_be_header(cells: [Text]) -> Bool {
   not cells.is_empty()
     and not cells.any(cell => is_figure(cell))
     and not cells.any(cell => times.has_date(cell))
