@@ -5,7 +5,7 @@ import ./editors { Editor }
 import ./state
 import ./views/batch_editor { BatchEditor }
 import ./views/call { CallPanel }
-import ./views/closing { CloseRun }
+import ./views/closing { ClosingDialog }
 import ./views/ledger { Ledger }
 import ./views/results { Results }
 import ./views/sidebar { Sidebar }
@@ -66,7 +66,7 @@ view OpenEditor(editor: Editor) {
     />
     :tariff => <TariffEditor/>
     // Another tab may have closed the run meanwhile.
-    :closing(run) => if run == state.bench.run_number() { <CloseRun number={run}/> }
+    :closing(run) => if run == state.bench.run_number() { <ClosingDialog number={run}/> }
     // A draft lasts through another tab's rename, but isn't handed to a switch that takes the name.
     :switch(name) => for place, switch in state.bench.switches key place {
       if switch.name == state.bench.name_for_noted(name) {

@@ -8,6 +8,7 @@ import widgets/toasts
 import ./changes { Change }
 import ./diagram
 import ./finding { Bookmark }
+import ./renaming { Refusal }
 import ./rules/fragments { CallId }
 import ./rules/stitch { Call }
 import ./sample
@@ -64,9 +65,9 @@ pub fn change(wanted: Change) {
   keep(next)
 }
 
-pub fn close_run() {
+pub fn close_and_save() {
   var next = copy @bench
-  changes.apply(edit next, :close_run)
+  changes.apply(edit next, :close_run) catch Refusal(_) { panic("a close renames no switch") }
   await save_ahead(next)
   @history.record(@bench)
   keep(next)

@@ -219,7 +219,7 @@ test "a run isn't closed if its held file would lose a fragment" {
   // The page can't name a switch like this, which splits each of its held rows in two.
   var bench = Workbench {}
   put_mapped(edit bench, Batch { ..batch("monday", opening), switch: "No\nrth" })
-  expect bench.close_run() fails NotCarriedOver {}
+  expect bench.close_run() fails Obstacle.not_carried_over
   expect bench.run_number() == 1 and bench.run().balance.input == 107
 }
 
@@ -270,7 +270,7 @@ test "a call isn't billed to nobody because its batch has renamed the caller's c
 
   expect bench.run().outcome.calls.map(call => call.caller()) == ["0100"]
   expect bench.run().balance == Balance { input: 14, billed: 7, held: 7 }
-  expect bench.unmapped_batch() == "B"
+  expect bench.obstacle() == Obstacle.unmapped("B")
 }
 
 test "a call isn't billed to the party that it called because a second header swaps the two" {
@@ -299,9 +299,9 @@ test "a switch's own rows wait for its mapping, though a held file's don't" {
     bench.put_batch(batch("tuesday", "C,1,Y,2027-01-04 09:00:00,7"))
   }
 
-  expect bench.waiting_switches() == ["North"]
+  expect bench.waiting_switches() == ["North"] and bench.obstacle() == Obstacle.waiting
   expect bench.run().balance == Balance { input: 144, billed: 130, held: 14 }
-  expect bench.close_run() fails StillWaiting {}
+  expect bench.close_run() fails Obstacle.waiting
 }
 
 test "a guess isn't billed by way of an open run's held file" {
@@ -715,7 +715,7 @@ test "with no header, the row with a cell too many is held, wherever it comes" {
 test "with no header and no commonest number of cells, nothing is billed, even after a close" {
   var bench = without_header(if each(true, false) { [long_a, good_b] } else { [good_b, long_a] })
   why = "The batch has no header, and rows of 5 and 6 cells are equally common"
-  expect problems(bench) == ["1: {why}", "2: {why}"] and bench.unmapped_batch() is none
+  expect problems(bench) == ["1: {why}", "2: {why}"] and bench.obstacle() is none
   for _ in 0..2 {
     expect bench.run().balance == Balance { input: 4081, held: 4081 }
     bench.close_run()
@@ -727,7 +727,7 @@ test "a first row with a date and no readable number isn't taken for a header" {
   var bench = without_header([spoiled, good_b, good_c])
   expect bench.run().balance == Balance { input: 90, billed: 90 }
   expect problems(bench) == ["1: The fragment number can't be read"]
-  expect bench.unmapped_batch() is none
+  expect bench.obstacle() is none
   bench.close_run()
   expect cells_of(bench.closed_runs[0].held_file, ["reference", "seconds", "unreadable_row"])
     == ["A", "", spoiled]

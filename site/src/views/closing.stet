@@ -7,6 +7,7 @@ import ../formats/billable_file
 import ../formats/held_file
 import ../formats/times { in_seconds }
 import ../state
+import ../workbench { Obstacle }
 import ./editor { EditorDialog }
 import ./warnings { ClockWarnings, WaitingSwitches }
 
@@ -40,18 +41,15 @@ fn ask_to_close() {
   editors.open(:closing(state.bench.run_number()))
 }
 
-action close_run(number: Int) {
+action confirm_close(number: Int) {
   skip if running
 
   @refusal = none
-  await state.close_run() catch failure {
+  await state.close_and_save() catch failure {
     match failure {
       state.NotSaved(cause) =>
         refuse("Run {number} wasn't closed, since it couldn't be saved. {cause.why}")
-      else => toasts.show(
-        "The run stays open, since its held file wouldn't keep all that's held.",
-        kind: :error,
-      )
+      Obstacle(obstacle) => toasts.show(explain(obstacle), kind: :error)
     }
 
     return
@@ -59,6 +57,15 @@ action close_run(number: Int) {
 
   toasts.show("Run {number} is closed. Its files are under Closed runs.", kind: :success)
   if is_asking() { editors.close() }
+}
+
+fn explain(obstacle: Obstacle) -> Text {
+  match obstacle {
+    :waiting => "The run stays open, since a switch is waiting for its mapping."
+    :unmapped(name) =>
+      "“{name}” isn't fully mapped. Finish its switch's mapping, or remove the batch."
+    :not_carried_over => "The run stays open, since its held file wouldn't keep all that's held."
+  }
 }
 
 // The dialog may have been left while the run was being saved.
@@ -88,18 +95,17 @@ pub view RunButtons() {
   </div>
 }
 
-pub view CloseRun(number: Int) {
+pub view ClosingDialog(number: Int) {
   live balance = state.run.balance
   live billed = state.run.outcome.calls.count(call => call.is_billed())
   live unreadable = state.run.outcome.unreadable.size
-  live is_waiting = not state.bench.waiting_switches().is_empty()
-  live unmapped = state.bench.unmapped_batch()
+  live obstacle = state.bench.obstacle()
 
   <EditorDialog
     title="Close run {number}?"
     accept="Close the run"
-    can_accept={@unmapped is none and not @is_waiting}
-    on.accept={close_run(number)}
+    can_accept={@obstacle is none}
+    on.accept={confirm_close(number)}
   >
     <ul class="consequences">
       <li>
@@ -118,16 +124,14 @@ pub view CloseRun(number: Int) {
     </ul>
     <WaitingSwitches/>
     for batch in state.bench.batches { <ClockWarnings batch={batch}/> }
-    if @unreadable > 0 and not @is_waiting {
+    if @unreadable > 0 and @obstacle is not some(:waiting) {
       <p class="alert warning">
         "{@unreadable.with_noun("row", "rows")} can't be read. If a mapping is at fault, correct "
         "it first, since only its end markers will apply to rows that are carried over."
       </p>
     }
-    if @unmapped is some(name) and not @is_waiting {
-      <p class="alert danger" role="alert">
-        "“{name}” isn't fully mapped. Finish its switch's mapping, or remove the batch."
-      </p>
+    if @obstacle is some(obstacle) and obstacle is :unmapped(_) {
+      <p class="alert danger" role="alert">{explain(obstacle)}</p>
     }
     if @refusal is some(message) { <p class="alert danger" role="alert">{message}</p> }
   </EditorDialog>

@@ -1,6 +1,8 @@
 import json
 import test_tabs { BrowserTab, css, open_tab }
-import ../pages { add_north_batch, figures, open_empty, sample_figures, set_reuse }
+import ../pages {
+  add_north_batch, figures, open_empty, paste_north_batch, sample_figures, set_reuse,
+}
 import ../sample
 import ../workbench { Batch }
 
@@ -97,6 +99,21 @@ test "a run can't be closed while a batch is unmapped" {
   tab.click("Save switch")
   tab.click("Close run 1")
   expect tab.is_disabled("Close the run") and tab.has_text(css(".alert.danger"), "valley-0107.txt")
+}
+
+test "while a switch is waiting, the dialog warns of that alone" {
+  set_time_limit(5m)
+  tab = open_empty()
+  paste_north_batch(tab, "A,1,N,2027-01-04 10:00:00,90")
+  for button in ["Cancel", "Close run 1"] { tab.click(button) }
+  expect tab.count(css("dialog .alert")) == 1 and tab.count(css("dialog .waiting")) == 1
+
+  // The guess has no last marker, so it's unfinished even once it's saved.
+  tab.click(css("dialog .waiting button"))
+  for button in ["Save switch", "Close run 1"] { tab.click(button) }
+  expect tab.texts(css("dialog .alert"))
+    == ["“Pasted batch” isn't fully mapped. Finish its switch's mapping, or remove the batch."]
+  expect tab.is_disabled("Close the run")
 }
 
 test "two tabs can't both close a run, and closing can be undone" {

@@ -1,32 +1,39 @@
-// What keeps a run open, and what closing it does.
+// What keeps a run open, and what closing it does. The one other thing that can keep it open is a
+// failure to save the close, which is `NotSaved` in state.stet.
 part of workbench
 
+// A batch may be `waiting` for its switch's mapping to be saved, or be `unmapped` in some column.
+// What's held is `not_carried_over` if the held file doesn't read back as it should.
+pub type Obstacle = waiting | unmapped(batch: Text) | not_carried_over
+
+// The obstacle that's known before a close is tried, if any. The page offers no close while there
+// is one. Only `close_run` can find out whether what's held is carried over.
+pub fn Workbench.obstacle(self) -> Obstacle? {
+  if @has_waiting_batch() { return :waiting }
+  :unmapped(try @batches.first_where(batch => @is_unmapped(batch))?.name)
+}
+
 // Whether a batch comes from a switch whose mapping has yet to be saved. A held file needs none.
-pub fn Workbench.is_waiting(self, batch: Batch) -> Bool {
+fn Workbench.is_waiting(self, batch: Batch) -> Bool {
   name = batch.switch else return false
   not (@switch_named(name)?.has_saved_mapping() else false)
 }
+
+fn Workbench.has_waiting_batch(self) -> Bool { @batches.any(batch => @is_waiting(batch)) }
 
 pub fn Workbench.waiting_switches(self) -> List<Text> {
   Set.of(@batches.filter_map(batch => if @is_waiting(batch) { batch.switch } else { none })).keys()
 }
 
-// The held file has only the cells that are mapped, so a run with such a batch shouldn't be closed.
-pub fn Workbench.unmapped_batch(self) -> Text? {
-  for batch in @batches {
-    switch = @switch_named(batch.switch else continue) else return batch.name
-    if not switch.mapping.is_finished() { return batch.name }
-    if switch.mapping.lacking(Sheet.parse(batch.text)) is not none { return batch.name }
-  }
-
-  none
+// The held file has only the cells that are mapped, so closing would lose the rest of such a batch.
+fn Workbench.is_unmapped(self, batch: Batch) -> Bool {
+  switch = @switch_named(batch.switch else return false) else return true
+  not switch.mapping.is_finished() or switch.mapping.lacking(Sheet.parse(batch.text)) is not none
 }
 
-pub data StillWaiting {}
-pub data NotCarriedOver {}
-
-// Keeps the run's files, and begins the next run with just what was held.
-pub fn Workbench.close_run(edit self) fails StillWaiting | NotCarriedOver {
+// Keeps the run's files, and begins the next run with just what was held. It doesn't look for an
+// unmapped batch, which is left to `obstacle`.
+pub fn Workbench.close_run(edit self) fails Obstacle {
   spec closed = (old self).run()
   claim if fails { identical(self, old self) }
   claim identical(@switches, old @switches) and @tariff == old @tariff
@@ -64,7 +71,7 @@ pub fn Workbench.close_run(edit self) fails StillWaiting | NotCarriedOver {
       or any carried in @input().records { carried.fragment == record.fragment }
   }
 
-  if @batches.any(batch => @is_waiting(batch)) { fail StillWaiting {} }
+  if @has_waiting_batch() { fail Obstacle.waiting }
 
   number = @run_number()
   Run { outcome, balance } = @run()
@@ -84,7 +91,7 @@ pub fn Workbench.close_run(edit self) fails StillWaiting | NotCarriedOver {
   next.closed_runs.push(finished)
 
   // No proof follows a cell through the file's text, so it's read back before the batches go.
-  if not carries_over(next.input(), outcome) { fail NotCarriedOver {} }
+  if not carries_over(next.input(), outcome) { fail Obstacle.not_carried_over }
   self = next
 }
 
