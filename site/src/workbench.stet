@@ -42,6 +42,13 @@ Switch is Json
 // Older work doesn't say whether a mapping was saved or only guessed, so a finished one counts.
 pub fn Switch.has_saved_mapping(self) -> Bool { @is_confirmed else @mapping.is_finished() }
 
+pub type MappingState = unfinished | unsaved | ready
+
+pub fn Switch.mapping_state(self) -> MappingState {
+  if not @mapping.is_finished() { return :unfinished }
+  if @has_saved_mapping() { :ready } else { :unsaved }
+}
+
 // A held file has no `switch`, since each of its rows names its own. If one of those has been
 // renamed since, `renamed` leads from the name as it's written to the present one.
 pub data Batch { key name: Text, switch: Text?, text: Text, renamed: Map<Text, Text> = Map() }

@@ -52,9 +52,7 @@ pub view BatchEditor(batch: Batch?, line: Int?) {
       text: @text,
     }
 
-    is_mapped = state.bench.switch_named(source else "") is some(known)
-      and known.has_saved_mapping()
-      and known.mapping.is_finished()
+    is_mapped = state.bench.switch_named(source else "")?.mapping_state() is some(:ready)
     state.change(match @opened {
       some(original) => :edit_batch(original, saved)
       none => :add_batch(saved, clears_sample: @offers_to_clear and @clears_sample)

@@ -98,9 +98,7 @@ view Switches() {
             on.click={editors.open(:switch(switch.name))}
           >
             <strong>{switch.name}</strong>
-            <small class.danger={not (switch.mapping.is_finished() and switch.has_saved_mapping())}>
-              {summary(switch)}
-            </small>
+            <small class.danger={switch.mapping_state() is not :ready}>{summary(switch)}</small>
             if switch.reuse_after is some(minutes) {
               <small>"Reuses a reference after {minutes.with_noun("minute", "minutes")}"</small>
             }
@@ -113,10 +111,15 @@ view Switches() {
 }
 
 fn summary(switch: Switch) -> Text {
-  if not switch.mapping.is_finished() { return "Its mapping isn't finished" }
-  if not switch.has_saved_mapping() { return "Its mapping isn't saved" }
-  if switch.correction == 0 { return "Clock is on time" }
-  "Clock is {times.clock_length(switch.correction.abs())} {if switch.correction < 0 { "ahead" } else { "behind" }}"
+  match switch.mapping_state() {
+    :unfinished => "Its mapping isn't finished"
+    :unsaved => "Its mapping isn't saved"
+    :ready if switch.correction == 0 => "Clock is on time"
+    :ready => {
+      drift = if switch.correction < 0 { "ahead" } else { "behind" }
+      "Clock is {times.clock_length(switch.correction.abs())} {drift}"
+    }
+  }
 }
 
 const usual_roundings: List<Rounding> = [

@@ -1,4 +1,5 @@
 import test_tabs { css, open_tab }
+import ../pages { open_empty, paste_north_batch }
 
 with test_tabs
 
@@ -13,6 +14,23 @@ test "each batch's bar shows its own seconds" {
     "4,325 s billed, 0 s held, 0 s duplicate",
     "7,677 s billed, 183 s held, 0 s duplicate",
   ]
+}
+
+test "a switch is marked, and its next batch opens its dialog, until its mapping is ready" {
+  set_time_limit(5m)
+  (marker, button, warning) = each(
+    ("N", "Cancel", "Its mapping isn't finished"),
+    ("N", "Save switch", "Its mapping isn't finished"),
+    ("Y", "Cancel", "Its mapping isn't saved"),
+    ("Y", "Save switch", ""),
+  )
+  row = "A,1,{marker},2027-01-04 10:00:00,90"
+  tab = open_empty()
+  paste_north_batch(tab, row)
+  tab.click(button)
+  expect tab.texts(css(".switches .danger")).join("") == warning
+  paste_north_batch(tab, row)
+  expect tab.is_visible("Save switch") != warning.is_empty()
 }
 
 test "Monday's peak hours are drawn from 8 to 18" {
