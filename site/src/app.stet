@@ -2,6 +2,7 @@ import widgets/dialog
 import widgets/toasts
 import widgets/tooltips
 import ./editors { Editor }
+import ./on_show
 import ./state
 import ./views/batch_editor { BatchEditor }
 import ./views/call { CallPanel }
@@ -48,7 +49,7 @@ view Bench() {
         <Welcome/>
       } else {
         <Ledger/>
-        if state.shown_call is some(shown) { <CallPanel call={shown}/> }
+        if on_show.call is some(shown) { <CallPanel call={shown}/> }
         <Results/>
       }
     </main>

@@ -1,4 +1,4 @@
-// The saved workbench, and the run that follows from it.
+// The saved workbench, the run that follows from it, and the steps that can be undone.
 import browser
 import json
 import storage
@@ -6,11 +6,8 @@ import tasks
 import extra/undo
 import widgets/toasts
 import ./changes { Change }
-import ./diagram
-import ./finding { Bookmark }
+import ./on_show
 import ./renaming { Refusal }
-import ./rules/fragments { CallId }
-import ./rules/stitch { Call }
 import ./sample
 import ./workbench { Workbench }
 
@@ -119,32 +116,8 @@ fn save_ahead(next: Workbench) fails NotSaved {
   }
 }
 
-// The call that's on show stays there, whatever its switch is called next.
 fn keep(take next: Workbench) {
-  if edit @chosen is some(bookmark) {
-    bookmark.id.switch = @bench.name_after_step(bookmark.id.switch, next)
-  }
-
+  on_show.follow_step(next)
   @steps_taken += 1
   @saved.set(storage_key, next)
-}
-
-var chosen: Bookmark? = none
-
-// Another tab may have renamed the chosen call's switch.
-live sought: Bookmark? = @chosen.map(marked => Bookmark {
-  ..marked,
-  id: CallId { ..marked.id, switch: @bench.name_for_noted(marked.id.switch) },
-})
-
-pub live shown_call: Call? = find_call(@run.outcome.calls, @sought)
-
-fn find_call(calls: [Call], bookmark: Bookmark?) -> Call? {
-  if bookmark is some(wanted) and finding.marked(calls, wanted) is some(found) { return found }
-  diagram.most_telling(calls)
-}
-
-pub fn show_call(bookmark: Bookmark) {
-  @chosen = bookmark
-  Window.scroll_into_view("call")
 }

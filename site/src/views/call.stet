@@ -5,6 +5,7 @@ import ../editors
 import ../finding
 import ../formats/reasons
 import ../formats/times { in_seconds }
+import ../on_show
 import ../rules/billing { Line }
 import ../rules/fragments { total_seconds }
 import ../rules/stitch { Call }
@@ -73,7 +74,7 @@ view Heading(call: Call) {
 
 // Leads to the run's other calls with the same switch and reference.
 view Steps(calls: [Call], place: Int) {
-  fn show(other: Int) { state.show_call(finding.bookmark_of(calls[other])) }
+  fn show(other: Int) { on_show.choose(finding.bookmark_of(calls[other])) }
 
   shown = calls.get(place) else return
 

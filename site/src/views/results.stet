@@ -5,6 +5,7 @@ import ../editors
 import ../finding { Bookmark }
 import ../formats/times { in_seconds }
 import ../listings { LineRow, UnbilledRow }
+import ../on_show
 import ../rules/bands { Band }
 import ../rules/fragments { CallId }
 import ../state
@@ -192,8 +193,8 @@ view CallLink(switch: Str, reference: Str, start: Int) {
 
   <button
     class="link call-link"
-    class.is-shown={state.shown_call.map(call => finding.bookmark_of(call)) == @bookmark}
-    on.click={state.show_call(@bookmark)}
+    class.is-shown={on_show.call.map(call => finding.bookmark_of(call)) == @bookmark}
+    on.click={on_show.choose(@bookmark)}
   >
     {reference}
   </button>

@@ -1,6 +1,7 @@
 // What a newcomer is told, with the sample and without it.
 import icons { Icon }
 import ../editors
+import ../on_show
 import ../sample
 import ../state
 
@@ -9,7 +10,7 @@ pub view SampleNotice() {
 
   fn add_late_batch() {
     state.change(:add_batch(sample.late_batch(), clears_sample: false))
-    state.show_call(sample.late_call)
+    on_show.choose(sample.late_call)
   }
 
   <div class="notice sample">
