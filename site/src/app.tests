@@ -1,5 +1,6 @@
 import test_tabs { css, open_tab }
-import ./pages { add_north_batch, billable_lines, figures, open_empty, opening, sample_figures }
+import ./inputs { opening_and_b }
+import ./pages { add_north_batch, billable_lines, figures, open_empty, sample_figures }
 
 with test_tabs
 
@@ -88,7 +89,7 @@ test "the page and its dialogs fit a phone" {
 test "everything is erased only once that's confirmed" {
   set_time_limit(5m)
   tab = open_empty()
-  add_north_batch(tab, opening)
+  add_north_batch(tab, opening_and_b)
   for button in ["Erase everything", "Cancel"] { tab.click(button) }
   expect figures(tab)[0] == "107 s"
   for button in ["Erase everything", "Erase"] { tab.click(button) }

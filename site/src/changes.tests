@@ -1,15 +1,14 @@
+import ./benches { add_mapped, batch }
 import ./rules/billing { Tariff }
 
-const rows = "ref,seq,last,start,secs\nA,1,N,2027-01-04 10:00:00,90"
+const row = "A,1,N,2027-01-04 10:00:00,90"
 
 // North has a carried batch and one of its own, and South has one.
 fn set_up() -> Workbench {
   var bench = Workbench {}
-  for switch in ["North", "South"] { bench.put_batch(Batch { name: switch, switch, text: rows }) }
-  for edit switch in bench.switches { switch.is_confirmed = true }
-  bench.batches.truncate(1)
+  add_mapped(edit bench, batch("North", row))
   bench.close_run()
-  for switch in ["North", "South"] { bench.put_batch(Batch { name: switch, switch, text: rows }) }
+  for switch in ["North", "South"] { add_mapped(edit bench, batch(switch, row, from: switch)) }
   bench
 }
 
@@ -33,10 +32,8 @@ fn Meanwhile.change(self, bench: Workbench) -> Change {
       bench.switches[place].name,
     )
     :set_slack(seconds) => :set_tariff(Tariff { ..bench.tariff, tolerance: Int(seconds) })
-    :add_batch(place) => :add_batch(
-      Batch { name: "North", switch: bench.switches[place].name, text: rows },
-      clears_sample: false,
-    )
+    :add_batch(place) =>
+      :add_batch(batch("North", row, from: bench.switches[place].name), clears_sample: false)
   }
 }
 
@@ -88,7 +85,7 @@ test "a correction goes beside a batch that another tab has given another text, 
   var bench = set_up()
   opened = copy bench.batches[1]
   theirs = each(
-    Batch { ..opened, text: "{rows}0" },
+    Batch { ..opened, text: "{opened.text}0" },
     Batch { ..opened, name: "Monday" },
     Batch { ..opened, switch: "South" },
   )

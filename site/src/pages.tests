@@ -67,7 +67,3 @@ pub fn download(tab: BrowserTab, button: Str) -> Text {
   tab.click(button)
   (tab.downloads().last() else panic("nothing was downloaded")).text()
 }
-
-// Call B is whole, and call A waits for its ending.
-pub const opening = "A,1,N,2027-01-04 17:59:00,100\nB,1,Y,2027-01-04 09:00:00,7"
-pub const ending = "A,2,Y,2027-01-04 18:00:40,30"

@@ -1,11 +1,8 @@
+import ./benches { add_mapped }
+
 fn own_batch(switch: Str, marker: Str) -> Batch {
   text = "call_ref,seq,last,start,duration,a_number,b_number\nA,1,{marker},2027-01-04 09:00:00,7,,"
   Batch { name: "mine", switch, text }
-}
-
-fn add_mapped(edit to: Workbench, batch: Batch) {
-  to.put_batch(batch)
-  for edit switch in to.switches { switch.is_confirmed = true }
 }
 
 test "nothing is left of a sample that has only been tried out" {

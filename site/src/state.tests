@@ -1,6 +1,7 @@
 import json
 import test_tabs { BrowserTab, css, open_tab }
-import ./pages { add_north_batch, figures, open_empty, opening }
+import ./inputs { opening_and_b }
+import ./pages { add_north_batch, figures, open_empty }
 
 with test_tabs
 
@@ -27,7 +28,7 @@ fn stored(tab: BrowserTab) -> List<u8> {
 test "saved work that can't be read is kept until everything is erased" {
   set_time_limit(5m)
   tab = open_empty()
-  add_north_batch(tab, opening)
+  add_north_batch(tab, opening_and_b)
   for button in ["Close run 1", "Close the run"] { tab.click(button) }
   damaged = stored(tab)[1..].list()
   tab.store_file("workbench/current", damaged)
@@ -43,7 +44,7 @@ test "saved work that can't be read is kept until everything is erased" {
   expect stored(tab) == damaged
   for button in ["Erase everything", "Erase"] { tab.click(button) }
   expect tab.is_visible("Load the sample") and tab.is_disabled("Undo")
-  add_north_batch(tab, opening)
+  add_north_batch(tab, opening_and_b)
   tab.reload()
   expect figures(tab) == ["107 s", "7 s", "100 s", "0 s"] and tab.count(css(".alert")) == 0
 }
@@ -103,7 +104,7 @@ test "however a run comes to be closed, the page lists it only once that has bee
   set_time_limit(5m)
   closing = each(Closing.all)
   tab = open_empty()
-  add_north_batch(tab, opening)
+  add_north_batch(tab, opening_and_b)
   for button in closing.before { tab.click(button) }
   tab.set_storage_full(true)
   if closing is :close and each(false, true) { tab.click("30/6") }

@@ -2,18 +2,8 @@ import csv
 import ./formats/mapping { Field }
 import ./formats/reasons
 import ./rules/balance { Balance }
-
-fn batch(name: Str, rows: Str) -> Batch {
-  Batch { name, switch: "North", text: "ref,seq,last,start,secs\n{rows}" }
-}
-
-// Adds a batch, and saves whatever mapping was guessed for it.
-fn put_mapped(edit bench: Workbench, added: Batch) {
-  bench.put_batch(added)
-  for edit switch in bench.switches {
-    if added.switch == switch.name { switch.is_confirmed = true }
-  }
-}
+import ./benches { add_mapped, add_rows, batch }
+import ./inputs { ending, monday, one_call_billed, opening_and_b, scrawl, tuesday }
 
 // The cells of the last row in a held file.
 fn cells_of(file: Str, columns: [Text]) -> List<Text> {
@@ -37,13 +27,10 @@ fn billed_lines(bench: Workbench) -> List<Text> {
   lines.map(line => "{line.band.name} {line.seconds()}+{line.added}")
 }
 
-const opening = "A,1,N,2027-01-04 17:59:00,100\nB,1,Y,2027-01-04 09:00:00,7"
-const ending = "A,2,Y,2027-01-04 18:00:40,30"
-
 test "batches get different names, and an edited one keeps its place" {
   var bench = Workbench {}
-  for _ in 0..3 { bench.put_batch(batch("a", opening)) }
-  bench.put_batch(batch("a", ending), replacing: batch("a", opening))
+  for _ in 0..3 { bench.put_batch(batch("a", opening_and_b)) }
+  bench.put_batch(batch("a", ending), replacing: batch("a", opening_and_b))
   expect bench.batches.map(each_batch => "{each_batch.name}") == ["a", "a (2)", "a (3)"]
   expect bench.batches[0] == batch("a", ending)
 }
@@ -51,25 +38,25 @@ test "batches get different names, and an edited one keeps its place" {
 test "an edit of a batch that has changed meanwhile is added beside it" {
   var bench = Workbench {}
   bench.put_batch(batch("a", ending))
-  bench.put_batch(batch("a", "mended"), replacing: batch("a", opening))
+  bench.put_batch(batch("a", "mended"), replacing: batch("a", opening_and_b))
   expect bench.batches == [batch("a", ending), batch("a (2)", "mended")]
 }
 
 test "a held file brings its switch's correction to another workbench" {
   var first = Workbench {}, second = Workbench {}
-  put_mapped(edit first, batch("monday", opening))
+  add_mapped(edit first, batch("monday", opening_and_b))
   first.switches[0].correction = -20
   text = held_file.write(first.run().outcome, first.corrections())
 
   second.put_batch(Batch { name: "held", switch: none, text })
   expect second.run().balance == Balance { input: 100, held: 100 }
-  put_mapped(edit second, batch("tuesday", ending))
+  add_mapped(edit second, batch("tuesday", ending))
   expect second.run().outcome.calls[0].lines().map(line => line.billable()) == [80, 100]
 }
 
 test "a held file doesn't undo a correction that was made since" {
   var bench = Workbench {}
-  put_mapped(edit bench, batch("monday", opening))
+  add_mapped(edit bench, batch("monday", opening_and_b))
   text = held_file.write(bench.run().outcome, bench.corrections())
   bench.switches[0].correction = 30
   bench.put_batch(Batch { name: "held", switch: none, text })
@@ -79,10 +66,10 @@ test "a held file doesn't undo a correction that was made since" {
 
 test "a closed run hands on what's held, and knows what it billed" {
   var bench = Workbench {}
-  put_mapped(edit bench, batch("monday", opening))
+  add_mapped(edit bench, batch("monday", opening_and_b))
   bench.close_run()
   expect bench.run().balance == Balance { input: 100, held: 100 }
-  put_mapped(edit bench, batch("tuesday", "{opening}\n{ending}"))
+  add_mapped(edit bench, batch("tuesday", "{opening_and_b}\n{ending}"))
   expect bench.run().balance == Balance { input: 237, billed: 130, duplicate: 107 }
   bench.close_run()
   expect bench.batches.is_empty() and bench.run_number() == 3
@@ -90,7 +77,7 @@ test "a closed run hands on what's held, and knows what it billed" {
 
 test "an unreadable row is held from run to run" {
   var bench = Workbench {}
-  put_mapped(edit bench, batch("monday", "A,1,Y,noon,40\nB,1,Y,2027-01-04 09:00:00,2,extra\n\"C,1"))
+  add_mapped(edit bench, batch("monday", "A,1,Y,noon,40\nB,1,Y,2027-01-04 09:00:00,2,extra\n\"C,1"))
   for _ in 0..2 { bench.close_run() }
   expect bench.run().balance == Balance { input: 42, held: 42 }
   expect bench.run().outcome.unreadable[2].text == "\"C,1"
@@ -106,7 +93,7 @@ test "however fragments are resent and spread over runs, each whole call is bill
   var bench = Workbench {}, seen = Set<(Int, Int)>()
   bench.put_switch(Switch {
     name: "North",
-    mapping: guess.mapping_for(Sheet.parse(batch("", opening).text)),
+    mapping: guess.mapping_for(Sheet.parse(batch("", opening_and_b).text)),
   })
 
   for step in steps.first_items(30) {
@@ -117,7 +104,7 @@ test "however fragments are resent and spread over runs, each whole call is bill
 
     if number > call { continue }
     start = times.stamp(1_799_085_540 + number * 25)
-    put_mapped(
+    add_mapped(
       edit bench,
       batch("rows", "{call},{number},{if number == call { "Y" } else { "N" }},{start},25"),
     )
@@ -137,8 +124,8 @@ test "however fragments are resent and spread over runs, each whole call is bill
 
 test "an old held file bills nothing again, however it spells the switch" {
   var bench = Workbench {}
-  for rows in [opening, ending] {
-    put_mapped(edit bench, batch("rows", rows))
+  for rows in [opening_and_b, ending] {
+    add_mapped(edit bench, batch("rows", rows))
     bench.close_run()
   }
 
@@ -155,7 +142,7 @@ test "a row with a stray quote holds its call, in this run and the next" {
     `"A",2,Y,2027-01-04 10:00:09,9"`,
   )
   var bench = Workbench {}
-  put_mapped(edit bench, batch("monday", "A,1,Y,2027-01-04 10:00:00,9\n{spoiled}"))
+  add_mapped(edit bench, batch("monday", "A,1,Y,2027-01-04 10:00:00,9\n{spoiled}"))
   for _ in 0..2 {
     run = bench.run()
     expect run.balance == Balance { input: 18, held: 18 }
@@ -166,11 +153,11 @@ test "a row with a stray quote holds its call, in this run and the next" {
 
 test "a held file's row that's spoiled in editing holds its call, and keeps its text" {
   var bench = Workbench {}
-  put_mapped(edit bench, batch("monday", opening))
+  add_mapped(edit bench, batch("monday", opening_and_b))
   bench.close_run()
   spoiled = each(`North,A,1,no,"2027-01-04 17:59:00`, "North,A,1,no,2027-01-04,17:59:00")
   bench.batches[0].text = bench.batches[0].text.replace("North,A,1,no,2027-01-04 17:59:00", spoiled)
-  put_mapped(edit bench, batch("tuesday", "A,1,Y,2027-01-04 09:00:00,7"))
+  add_mapped(edit bench, batch("tuesday", "A,1,Y,2027-01-04 09:00:00,7"))
   bench.close_run()
   outcome = bench.run().outcome
   expect outcome.calls.map(call => call.fate) == [:held(:unreadable_row)]
@@ -182,13 +169,13 @@ test "a row whose reference has slipped out of its column holds its call, and no
   whole = ["A", "AB"].map(reference => "1,Y,2027-01-04 10:00:00,{reference},9").join("\n")
   header = "seq,last,start,ref,secs"
   var bench = Workbench {}
-  put_mapped(edit bench, Batch {
+  add_mapped(edit bench, Batch {
     name: "north",
     switch: "North",
     text: "{header}\n{whole}\n{slipped}",
   })
 
-  put_mapped(edit bench, Batch { name: "south", switch: "South", text: "{header}\n{whole}" })
+  add_mapped(edit bench, Batch { name: "south", switch: "South", text: "{header}\n{whole}" })
   expect bench.run().outcome.calls.map(call => call.is_billed()) == [false, true, true, true]
   bench.close_run()
   expect bench.run().outcome.calls.map(call => call.fate) == [:held(:unreadable_row)]
@@ -197,13 +184,13 @@ test "a row whose reference has slipped out of its column holds its call, and no
 test "a row whose cells are in place doesn't hold a call that's named like one of them" {
   var bench = Workbench {}
   spoiled = each("7,1,Y,noon,9", "7,?,Y,2027-01-04 10:00:00,9")
-  put_mapped(edit bench, batch("monday", "9,1,Y,2027-01-04 10:00:00,5\n{spoiled}"))
+  add_mapped(edit bench, batch("monday", "9,1,Y,2027-01-04 10:00:00,5\n{spoiled}"))
   expect bench.run().balance == Balance { input: 14, billed: 5, held: 9 }
 }
 
 test "a switch that's known only from a held file with no correction isn't billed twice" {
   var first = Workbench {}, bench = Workbench {}
-  put_mapped(edit first, batch("monday", "{opening}\n{ending}\nA,?,Y,noon,1"))
+  add_mapped(edit first, batch("monday", "{opening_and_b}\n{ending}\nA,?,Y,noon,1"))
   rows = held_file.write(first.run().outcome, first.corrections()).lines()[..3].join("\n")
   bench.put_batch(Batch { name: "held", switch: none, text: rows.replace(",0,A row", ",,A row") })
   bench.close_run()
@@ -211,32 +198,23 @@ test "a switch that's known only from a held file with no correction isn't bille
 
   // This is how the page names the switch of a new batch.
   switch: Text = bench.name_for_typed("north") else "north"
-  put_mapped(edit bench, Batch { ..batch("resent", "{opening}\n{ending}"), switch })
+  add_mapped(edit bench, batch("resent", "{opening_and_b}\n{ending}", from: switch))
   expect bench.run().balance == Balance { input: 137, billed: 7, duplicate: 130 }
 }
 
 test "a run isn't closed if its held file would lose a fragment" {
   // The page can't name a switch like this, which splits each of its held rows in two.
   var bench = Workbench {}
-  put_mapped(edit bench, Batch { ..batch("monday", opening), switch: "No\nrth" })
+  add_mapped(edit bench, batch("monday", opening_and_b, from: "No\nrth"))
   expect bench.close_run() fails Obstacle.not_carried_over
   expect bench.run_number() == 1 and bench.run().balance.input == 107
-}
-
-const scraps: List<Text> = [
-  "A", "7", ",", ";", "|", "\t", "\"", "'", "=", "+", "-", "@", " ", "\u{a0}", "\u{feff}", "\u{0}",
-  "\u{b}", "\u{2028}", "é", "\r", "\n", "＝",
-]
-
-fn scrawl(picks: [u8]) -> Text {
-  picks.first_items(12).map(pick => "{scraps[Int(pick) % scraps.size]}").join("")
 }
 
 test "whatever is pasted, all that's held is carried over" (
   rows: List<(List<u8>, List<u8>, Bool)>,
 ) {
   var bench = Workbench {}
-  put_mapped(edit bench, batch("first", opening))
+  add_mapped(edit bench, batch("first", opening_and_b))
   for (reference, loose, is_quoted) in rows.first_items(8) {
     cell: Text = if is_quoted {
       "\"{scrawl(reference).replace("\"", "\"\"")}\""
@@ -244,7 +222,7 @@ test "whatever is pasted, all that's held is carried over" (
       scrawl(reference)
     }
 
-    put_mapped(edit bench, batch("more", "{cell},2,N,2027-01-04 09:00:00,30\n{scrawl(loose)}"))
+    add_mapped(edit bench, batch("more", "{cell},2,N,2027-01-04 09:00:00,30\n{scrawl(loose)}"))
   }
 
   held = bench.run().balance.held
@@ -257,7 +235,7 @@ test "whatever is pasted, all that's held is carried over" (
 test "a first fragment isn't billed as a whole call because it's marked not_last" {
   text = "ref,seq,not_last,start,secs\nA,1,Y,2027-01-04 09:00:00,900"
   var bench = Workbench {}
-  put_mapped(edit bench, Batch { name: "monday", switch: "North", text })
+  add_mapped(edit bench, Batch { name: "monday", switch: "North", text })
   expect bench.run().balance == Balance { input: 900, held: 900 }
 }
 
@@ -265,7 +243,7 @@ test "a call isn't billed to nobody because its batch has renamed the caller's c
   var bench = Workbench {}
   for (reference, caller) in [("A", "a_number"), ("B", "A_Number")] {
     text = "ref,seq,last,start,secs,{caller}\n{reference},1,Y,2027-01-04 09:00:00,7,0100"
-    put_mapped(edit bench, Batch { name: reference, switch: "North", text })
+    add_mapped(edit bench, Batch { name: reference, switch: "North", text })
   }
 
   expect bench.run().outcome.calls.map(call => call.caller()) == ["0100"]
@@ -281,14 +259,14 @@ test "a call isn't billed to the party that it called because a second header sw
     B,1,Y,2027-01-04 09:00:00,9,0200,0100
     """
   var bench = Workbench {}
-  put_mapped(edit bench, Batch { name: "two days", switch: "North", text })
+  add_mapped(edit bench, Batch { name: "two days", switch: "North", text })
   expect bench.run().outcome.calls.map(call => call.caller()) == ["0100"]
   expect bench.run().balance == Balance { input: 16, billed: 7, held: 9 }
 }
 
 test "a switch's own rows wait for its mapping, though a held file's don't" {
   var first = Workbench {}, bench = Workbench {}
-  put_mapped(edit first, batch("monday", "{opening}\n{ending}\nA,?,Y,noon,1"))
+  add_mapped(edit first, batch("monday", "{opening_and_b}\n{ending}\nA,?,Y,noon,1"))
   rows = held_file.write(first.run().outcome, first.corrections()).lines()[..3].join("\n")
   bench.put_batch(Batch { name: "held", switch: none, text: rows })
   expect bench.waiting_switches().is_empty()
@@ -306,7 +284,7 @@ test "a switch's own rows wait for its mapping, though a held file's don't" {
 
 test "a guess isn't billed by way of an open run's held file" {
   var first = Workbench {}, second = Workbench {}
-  first.put_batch(batch("monday", opening))
+  first.put_batch(batch("monday", opening_and_b))
   text = held_file.write(first.run().outcome, first.corrections())
   second.put_batch(Batch { name: "held", switch: none, text })
   expect second.run().balance == Balance { input: 107, held: 107 }
@@ -327,7 +305,7 @@ const five_cells: List<Text> = ["reference", "fragment", "last", "switch_start",
 test "a row with a cell too many isn't billed for its extension's number" {
   row = "A,1,Y,2027-01-04 10:00:00,4021,900"
   var bench = Workbench {}
-  put_mapped(edit bench, batch("monday", row))
+  add_mapped(edit bench, batch("monday", row))
   for run in 0..2 {
     bench.close_run()
     closed = bench.closed_runs[run]
@@ -366,7 +344,7 @@ test "however a jumbled row is mended, it's held as it was until all five cells 
   jumble = each(Jumble.all)
   named = "A,1,Y,2027-01-04 10:00:00,5\n4021,1,Y,2027-01-04 10:00:00,6"
   var bench = Workbench {}, typed: List<Text> = ["", "", "", "", ""]
-  put_mapped(edit bench, batch("monday", "{named}\n{jumble.rows}"))
+  add_mapped(edit bench, batch("monday", "{named}\n{jumble.rows}"))
   the_rest = List.filled_by(5, i => Mending.fill((first + i) % 5))
   for step in [Mending.close] + steps.first_items(8) + the_rest {
     expect bench.run().balance == Balance { input: 11 + jumble.seconds, held: 11 + jumble.seconds }
@@ -393,7 +371,7 @@ test "a jumbled row that's filled in wrongly stays as it was, and says why" {
     ("seconds", "", "The row is jumbled, so fill in: seconds"),
   )
   var bench = Workbench {}
-  put_mapped(edit bench, batch("monday", Jumble.too_many.rows))
+  add_mapped(edit bench, batch("monday", Jumble.too_many.rows))
   bench.close_run()
   for i, cell in typed_cells { fill_in(edit bench, five_cells[i], cell) }
   fill_in(edit bench, column, value)
@@ -405,7 +383,7 @@ test "a jumbled row that's filled in wrongly stays as it was, and says why" {
 test "a jumbled row holds a call whose reference has a comma in it, from run to run" {
   var bench = Workbench {}
   row = `"A,B",1,Y,2027-01-04 10:00:00,5`
-  put_mapped(edit bench, batch("monday", "{row}\n{row},extra"))
+  add_mapped(edit bench, batch("monday", "{row}\n{row},extra"))
   for _ in 0..3 { bench.close_run() }
   expect bench.run().balance == Balance { input: 10, held: 10 }
 }
@@ -424,7 +402,7 @@ test "an older held file's jumbled row is read as before, and is blank in the ne
 }
 
 fn with_north(last_marks: List<Text>) -> Workbench {
-  mapping = Mapping { ..guess.mapping_for(Sheet.parse(batch("", opening).text)), last_marks }
+  mapping = Mapping { ..guess.mapping_for(Sheet.parse(batch("", opening_and_b).text)), last_marks }
   Workbench { switches: [Switch { name: "North", mapping, is_confirmed: true }] }
 }
 
@@ -499,9 +477,6 @@ test "an unreadable row keeps its marker, and no other correction reaches it" {
   expect billed_lines(bench) == ["peak 90+30"]
 }
 
-// The page saved this when its register had one call for each reference.
-const one_call_billed: Str = embed "one_call_billed.json"
-
 test "older work keeps its register and its files, also once it's saved again" {
   var bench = json.decode<Workbench>(one_call_billed)
   if each(false, true) { bench = json.decode<Workbench>(json.encode(bench)) }
@@ -517,11 +492,9 @@ test "older work keeps its register and its files, also once it's saved again" {
 fn reusing(minutes: Minutes?, rows: [Text]) -> Workbench {
   var bench = with_north(["Y"])
   bench.switches[0].reuse_after = minutes
-  add_rows(edit bench, rows)
+  add_rows(edit bench, "North", rows)
   bench
 }
-
-fn add_rows(edit bench: Workbench, rows: [Text]) { bench.put_batch(batch("rows", rows.join("\n"))) }
 
 // Each call's seconds, and why it's held if it is.
 fn fates(bench: Workbench) -> List<Text> {
@@ -534,9 +507,6 @@ fn fates(bench: Workbench) -> List<Text> {
 fn file_lines(bench: Workbench) -> List<Text> {
   billable_file.write(bench.run().outcome).lines()[1..].map(line => "{line}")
 }
-
-const monday = "A,1,Y,2027-01-04 10:00:00,90"
-const tuesday = "A,1,Y,2027-01-05 10:00:00,30"
 
 test "calls that share a reference are held with never, and billed apart with a setting" {
   var bench = reusing(none, [monday, "A,1,Y,2027-01-05 19:00:00,30"])
@@ -553,7 +523,7 @@ test "a call begins the setting's length after the last one ended, and no sooner
     == ["90: Billed", "30: Billed"]
   var bench = reusing(60, [monday, "A,1,Y,2027-01-04 11:01:29,30"])
   expect bench.run().balance == Balance { input: 120, held: 120 }
-  add_rows(edit bench, ["A,1,Y,2027-01-04 12:01:59,10"])
+  add_rows(edit bench, "North", ["A,1,Y,2027-01-04 12:01:59,10"])
   expect bench.run().balance == Balance { input: 130, billed: 10, held: 120 }
 }
 
@@ -580,7 +550,7 @@ test "a call with a long hole is two held calls, until the missing piece joins t
     "45: Billed",
   ]
   bench.close_run()
-  add_rows(edit bench, ["A,2,N,2027-01-04 17:00:00,3600"])
+  add_rows(edit bench, "North", ["A,2,N,2027-01-04 17:00:00,3600"])
   expect file_lines(bench) == [
     "North,A,,,1,peak,2027-01-04 16:00:00,2027-01-04 18:00:00,7200,0,7200,2027-01-04 16:00:00",
     "North,A,,,2,off_peak,2027-01-04 18:00:00,2027-01-04 18:00:30,30,30,60,2027-01-04 16:00:00",
@@ -590,10 +560,10 @@ test "a call with a long hole is two held calls, until the missing piece joins t
 test "every billed call is remembered, and the present setting says what falls in with it" {
   var bench = reusing(60, [monday])
   bench.close_run()
-  add_rows(edit bench, [tuesday])
+  add_rows(edit bench, "North", [tuesday])
   bench.close_run()
   bench = json.decode<Workbench>(json.encode(bench))
-  add_rows(edit bench, [
+  add_rows(edit bench, "North", [
     monday,
     tuesday,
     "A,1,Y,2027-01-05 10:20:00,20",
@@ -611,10 +581,10 @@ test "every billed call is remembered, and the present setting says what falls i
 test "a held call names the run that billed the earliest fragment, and not the earliest run" {
   var bench = reusing(60, [tuesday])
   bench.close_run()
-  add_rows(edit bench, [monday])
+  add_rows(edit bench, "North", [monday])
   bench.close_run()
   bench.switches[0].reuse_after = each(none, some(1440))
-  add_rows(edit bench, ["A,1,Y,2027-01-06 09:00:00,5"])
+  add_rows(edit bench, "North", ["A,1,Y,2027-01-06 09:00:00,5"])
   expect fates(bench) == ["5: Run 2 billed this call with other fragments"]
 }
 
@@ -629,7 +599,7 @@ test "a setting that's shorter than the slack splits no whole call" {
 
 test "a switch's setting reaches no other switch, and no held file" {
   var bench = reusing(60, [monday, tuesday]), other = Workbench {}
-  put_mapped(edit bench, Batch { ..batch("south", "{monday}\n{tuesday}"), switch: "South" })
+  add_mapped(edit bench, batch("south", "{monday}\n{tuesday}", from: "South"))
   expect bench.run().balance == Balance { input: 240, billed: 120, held: 120 }
 
   bench.close_run()
@@ -665,7 +635,7 @@ test "an unreadable row holds the same calls in the next run" {
   expect bench.run().balance == Balance { input: 125, billed, held: 125 - billed }
   bench.close_run()
   expect bench.run().balance == Balance { input: 125 - billed, held: 125 - billed }
-  add_rows(edit bench, ["A,1,Y,2027-01-06 10:00:00,7"])
+  add_rows(edit bench, "North", ["A,1,Y,2027-01-06 10:00:00,7"])
   expect bench.run().balance.billed == if billed == 0 { 0 } else { 7 }
 }
 
@@ -680,7 +650,7 @@ test "30,000 rows that share 30 references are each billed once, and then known"
   var bench = reusing(60, rows)
   bench.close_run()
   expect bench.closed_runs[0].balance == Balance { input: 2_700_000, billed: 2_700_000 }
-  add_rows(edit bench, rows)
+  add_rows(edit bench, "North", rows)
   expect bench.run().balance == Balance { input: 2_700_000, duplicate: 2_700_000 }
 }
 

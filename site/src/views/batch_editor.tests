@@ -1,7 +1,8 @@
 import test_tabs { BrowserTab, css, open_tab }
+import ../inputs { ending, opening_and_b }
 import ../pages {
-  billable_lines, download, paste_batch, rename, add_north_batch, ending, figures, open_empty,
-  opening, sample_figures,
+  add_north_batch, billable_lines, download, figures, open_empty, paste_batch, rename,
+  sample_figures,
 }
 
 with test_tabs
@@ -9,9 +10,9 @@ with test_tabs
 test "a batch is pasted, resent, completed and removed" {
   set_time_limit(5m)
   tab = open_empty()
-  add_north_batch(tab, opening)
+  add_north_batch(tab, opening_and_b)
   expect figures(tab) == ["107 s", "7 s", "100 s", "0 s"]
-  add_north_batch(tab, opening)
+  add_north_batch(tab, opening_and_b)
   add_north_batch(tab, ending)
   expect figures(tab) == ["244 s", "137 s", "0 s", "107 s"]
   expect tab.texts(css(".batches small")) == ["North · 107 s", "North · 107 s", "North · 30 s"]
@@ -23,7 +24,7 @@ test "a batch is pasted, resent, completed and removed" {
 test "a person's own batch replaces the sample" {
   set_time_limit(5m)
   tab = open_tab("/")
-  add_north_batch(tab, opening)
+  add_north_batch(tab, opening_and_b)
   expect figures(tab) == ["107 s", "7 s", "100 s", "0 s"]
   expect not tab.is_visible("Clear the sample")
 }
@@ -31,9 +32,9 @@ test "a person's own batch replaces the sample" {
 test "a switch is known by its columns, and by its name in any case" {
   set_time_limit(5m)
   tab = open_empty()
-  add_north_batch(tab, opening)
+  add_north_batch(tab, opening_and_b)
   tab.click("Add batch")
-  tab.paste("Records", "ref,seq,last,start,secs\n{opening}")
+  tab.paste("Records", "ref,seq,last,start,secs\n{opening_and_b}")
   expect tab.value("From switch") == "North"
   tab.type("From switch", " NORTH ")
   tab.click("Save batch")
@@ -94,7 +95,7 @@ test "a dropped file gives the batch its text and its name, if it's text" {
 test "a fragment in the drawing opens its line, far down a long batch" {
   set_time_limit(5m)
   tab = open_empty()
-  add_north_batch(tab, "B,1,Y,2027-01-04 09:00:00,7\n".repeat(200) + "{opening}\n{ending}")
+  add_north_batch(tab, "B,1,Y,2027-01-04 09:00:00,7\n".repeat(200) + "{opening_and_b}\n{ending}")
   tab.click("#2: 30 s, from Pasted batch, line 204")
   (frame, text) = (tab.bounding_box(css(".records")), tab.bounding_box("Records"))
   expect text.height > 2000.0 and text.y + text.height < frame.y + frame.height + 20.0
@@ -124,7 +125,7 @@ test "Escape and then Tab leave the records, and keep them" {
 test "an editor that was left open doesn't overwrite another tab's batch of the same name" {
   set_time_limit(5m)
   (first, second) = (open_empty(), open_tab("/"))
-  add_north_batch(first, opening)
+  add_north_batch(first, opening_and_b)
   first.click("Edit Pasted batch")
   for button in ["Close run 1", "Close the run"] { second.click(button) }
   add_north_batch(second, ending)
@@ -171,7 +172,7 @@ test "after any two steps, a batch has the name that was typed, or else its file
 test "a switch's old name makes a new switch, after a warning" {
   set_time_limit(5m)
   tab = open_empty()
-  add_north_batch(tab, opening)
+  add_north_batch(tab, opening_and_b)
   rename(tab, "North", "MAN-01")
   tab.click("Add batch")
   tab.paste("Records", "ref,seq,last,start,secs\n{ending}")
@@ -187,7 +188,7 @@ test "a switch's old name makes a new switch, after a warning" {
 test "rows that were held under an old name are the renamed switch's, and their dialog says so" {
   set_time_limit(5m)
   tab = open_empty()
-  add_north_batch(tab, opening)
+  add_north_batch(tab, opening_and_b)
   for button in ["Close run 1", "Close the run"] { tab.click(button) }
   rename(tab, "North", "MAN-01")
   tab.reload()
@@ -213,7 +214,7 @@ test "a dialog that's open while another tab renames its switch saves under the 
     ("Set up North", "Switch name", "Save switch"),
   )
   (first, second) = (open_empty(), open_tab("/"))
-  add_north_batch(first, opening)
+  add_north_batch(first, opening_and_b)
   first.click(opener)
   rename(second, "North", "MAN-01")
   expect first.value(field) == "MAN-01"
@@ -225,8 +226,8 @@ test "a dialog that's open while another tab renames its switch saves under the 
 test "two tabs can't give two switches one name" {
   set_time_limit(5m)
   (first, second) = (open_empty(), open_tab("/"))
-  add_north_batch(first, opening)
-  paste_batch(first, "South", opening)
+  add_north_batch(first, opening_and_b)
+  paste_batch(first, "South", opening_and_b)
   first.type("Switch name", "East")
   rename(second, "North", "EAST")
   expect first.is_disabled("Save switch")
@@ -236,7 +237,7 @@ test "two tabs can't give two switches one name" {
 test "a dialog that's open while another tab swaps two names saves nothing to the wrong switch" {
   set_time_limit(5m)
   (first, second) = (open_empty(), open_tab("/"))
-  add_north_batch(first, opening)
+  add_north_batch(first, opening_and_b)
   paste_batch(first, "South", "C,1,Y,2027-01-04 09:00:00,5")
   first.type("By", "30")
   first.click("Save switch")

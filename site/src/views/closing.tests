@@ -1,5 +1,6 @@
 import json
 import test_tabs { BrowserTab, css, open_tab }
+import ../inputs { monday, tuesday }
 import ../pages {
   add_north_batch, figures, open_empty, paste_north_batch, sample_figures, set_reuse,
 }
@@ -152,7 +153,6 @@ test "the message that a run is closed doesn't cover Save switch" {
 
 test "calls that two runs billed under one reference are both known after a reload" {
   set_time_limit(5m)
-  (monday, tuesday) = ("A,1,Y,2027-01-04 10:00:00,90", "A,1,Y,2027-01-05 10:00:00,30")
   tab = open_empty()
   add_north_batch(tab, monday)
   set_reuse(tab, "60")

@@ -1,4 +1,5 @@
 import test_tabs { BrowserTab, becomes_true, css, open_tab, role, wait }
+import ../inputs { monday, one_call_billed }
 import ../pages {
   add_north_batch, billable_lines, paste_batch, rename, download, figures, only_line, open_empty,
   paste_north_batch, sample_figures, set_reuse,
@@ -198,9 +199,6 @@ test "only never or whole minutes can be saved, and the setting is one step to u
   expect figures(tab) == ["120 s", "0 s", "120 s", "0 s"]
 }
 
-// The page saved this before a switch had the setting.
-const one_call_billed: Str = embed "../one_call_billed.json"
-
 test "older work has never, and a setting is kept and listed until it's never again" {
   set_time_limit(5m)
   tab = open_tab("/")
@@ -274,8 +272,6 @@ test "Cancel and Save switch stay in view, and the rest scrolls clear of them" {
   expect rows > 0 or is_clear_of_buttons(tab, "Remove this switch")
   expect_buttons_in_view(tab)
 }
-
-const monday = "A,1,Y,2027-01-04 10:00:00,90"
 
 const monday_line =
   "A,,,1,peak,2027-01-04 10:00:00,2027-01-04 10:01:30,90,30,120,2027-01-04 10:00:00"

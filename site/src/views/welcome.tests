@@ -1,5 +1,6 @@
 import test_tabs { BrowserTab, css, open_tab }
-import ../pages { add_north_batch, figures, open_empty, opening }
+import ../inputs { opening_and_b }
+import ../pages { add_north_batch, figures, open_empty }
 
 with test_tabs
 
@@ -13,7 +14,7 @@ fn begin_batch(tab: BrowserTab, switch: Str, rows: Str) {
 test "a call that was billed beside the sample isn't billed again once that's cleared" {
   set_time_limit(5m)
   tab = open_tab("/")
-  begin_batch(tab, "North", opening)
+  begin_batch(tab, "North", opening_and_b)
   for control in ["Clear the sample first", "Save batch", "Save switch"] { tab.click(control) }
   for button in ["Close run 1", "Close the run"] { tab.click(button) }
   if each(true, false) {
@@ -23,7 +24,7 @@ test "a call that was billed beside the sample isn't billed again once that's cl
     for button in ["Save batch", "Save switch"] { tab.click(button) }
   }
 
-  add_north_batch(tab, opening)
+  add_north_batch(tab, opening_and_b)
   expect figures(tab)[1] == "0 s" and figures(tab)[3] == "107 s"
   expect tab.is_visible("Billable lines of run 1") and not tab.is_visible("Clear the sample")
 }
