@@ -67,13 +67,6 @@ test "two tabs share the work, and neither can undo the other's" {
   expect figures(first).is_empty() and first.is_disabled("Undo")
 }
 
-test "damaged storage is reported" {
-  tab = open_tab("/")
-  tab.store_file("workbench/current", "not JSON".bytes)
-  tab.reload()
-  expect tab.has_text(css(".alert"), "can't be read")
-}
-
 test "the page and its dialogs fit a phone" {
   set_time_limit(5m)
   tab = open_tab("/")

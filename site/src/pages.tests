@@ -1,5 +1,5 @@
 // Steps that the page tests share.
-import test_tabs { BrowserTab, css, open_tab }
+import test_tabs { BrowserTab, TestFile, css, open_tab }
 
 // The input, billed, held and duplicate seconds.
 pub fn figures(tab: BrowserTab) -> List<Text> { tab.texts(css(".ledger .amount")) }
@@ -12,12 +12,17 @@ pub fn open_empty() -> BrowserTab {
   tab
 }
 
-// Pastes rows from a switch. If it isn't mapped yet, that leaves its dialog open.
-pub fn paste_batch(tab: BrowserTab, switch: Str, rows: Str) {
+// Fills in the dialog for a new batch, and doesn't save it yet.
+pub fn begin_batch(tab: BrowserTab, switch: Str, rows: Str) {
   tab.click("Add batch")
   tab.paste("Records", "ref,seq,last,start,secs\n{rows}")
   tab.type("From switch", switch)
   tab.focus("Name")
+}
+
+// Pastes rows from a switch. If it isn't mapped yet, that leaves its dialog open.
+pub fn paste_batch(tab: BrowserTab, switch: Str, rows: Str) {
+  begin_batch(tab, switch, rows)
   tab.click("Save batch")
 }
 
@@ -62,8 +67,10 @@ pub fn only_line(tab: BrowserTab) -> Text {
   tab.texts(css(".results tbody tr")).join("\n")
 }
 
-// Returns the text of the file that a button downloads.
-pub fn download(tab: BrowserTab, button: Str) -> Text {
+// Returns the file that a button downloads.
+pub fn download_file(tab: BrowserTab, button: Str) -> TestFile {
   tab.click(button)
-  (tab.downloads().last() else panic("nothing was downloaded")).text()
+  tab.downloads().last() else panic("nothing was downloaded")
 }
+
+pub fn download(tab: BrowserTab, button: Str) -> Text { download_file(tab, button).text() }

@@ -1,26 +1,19 @@
 import json
-import test_tabs { BrowserTab, css, open_tab }
+import test_tabs { css, open_tab }
 import ../inputs { monday, tuesday }
 import ../pages {
-  add_north_batch, figures, open_empty, paste_north_batch, sample_figures, set_reuse,
+  add_north_batch, download_file, figures, open_empty, paste_north_batch, sample_figures, set_reuse,
 }
 import ../sample
 import ../workbench { Batch }
 
 with test_tabs
 
-fn latest_file(tab: BrowserTab) -> (Text, Text) {
-  files = tab.downloads()
-  file = files.last() else panic("nothing was downloaded")
-  (file.name, file.body.utf8_lossy())
-}
-
 test "the billable file has the lines that are shown" {
   tab = open_tab("/")
-  tab.click("Export billable lines")
-  (name, text) = latest_file(tab)
-  expect name == "run-1-billable.csv" and text.lines().size == 20
-  expect text.lines().filter(line => line.contains("V-90")) == [
+  file = download_file(tab, "Export billable lines")
+  expect file.name == "run-1-billable.csv" and file.text().lines().size == 20
+  expect file.text().lines().filter(line => line.contains("V-90")) == [
     "Valley,V-90,01134960893,07700900828,1,off_peak,2027-01-07 06:48:00,2027-01-07 08:00:00,4320,0,4320,2027-01-07 06:48:00",
     "Valley,V-90,01134960893,07700900828,2,peak,2027-01-07 08:00:00,2027-01-07 08:05:10,310,50,360,2027-01-07 06:48:00",
   ]
@@ -28,22 +21,20 @@ test "the billable file has the lines that are shown" {
 
 test "exporting an open run's lines gives a warning, and doesn't count them as billed" {
   set_time_limit(5m)
-  row = "A,1,Y,2027-01-04 10:00:00,90"
   tab = open_empty()
-  add_north_batch(tab, row)
+  add_north_batch(tab, monday)
   tab.click("Export billable lines")
   expect tab.is_visible(
     "If you bill these lines, close the run, so that they can't be billed again."
   )
   tab.click("Remove Pasted batch")
-  add_north_batch(tab, row)
+  add_north_batch(tab, monday)
   expect figures(tab) == ["90 s", "90 s", "0 s", "0 s"]
 }
 
 test "the next run bills just the calls that were held, and the closed one doesn't change" {
   tab = open_tab("/")
-  tab.click("Export billable lines")
-  first_file = latest_file(tab)
+  first_file = download_file(tab, "Export billable lines")
   tab.click("Close run 1")
   expect tab.texts(css(".consequences strong"))
     == ["Billed: 18,964 s in 14 calls.", "Held: 4,127 s."]
@@ -56,10 +47,9 @@ test "the next run bills just the calls that were held, and the closed one doesn
   tab.click("Add the late batch")
   expect figures(tab) == ["5,618 s", "5,435 s", "183 s", "0 s"]
   tab.click("1/1")
-  tab.click("Billable lines of run 1")
-  expect latest_file(tab) == first_file
-  tab.click("Held file of run 1")
-  expect latest_file(tab).0 == "run-1-held.csv" and latest_file(tab).1.lines().size == 7
+  expect download_file(tab, "Billable lines of run 1") == first_file
+  held = download_file(tab, "Held file of run 1")
+  expect held.name == "run-1-held.csv" and held.text().lines().size == 7
 }
 
 test "a batch that's resent after its run has closed isn't billed again" {
@@ -77,11 +67,10 @@ test "a batch that's resent after its run has closed isn't billed again" {
 
 test "a held file is retried in another browser" {
   set_time_limit(5m)
-  first = open_tab("/", browser: "office")
-  first.click("Export held file")
+  held = download_file(open_tab("/", browser: "office"), "Export held file")
   tab = open_empty()
   tab.click("Add batch")
-  tab.paste("Records", latest_file(first).1)
+  tab.paste("Records", held.text())
   expect tab.is_visible("This is a held file with 6 rows, and needs no mapping.")
   tab.click("Save batch")
   tab.click("Add batch")
@@ -176,9 +165,8 @@ test "calls that two runs billed under one reference are both known after a relo
 
 test "a run whose close can't be saved stays open in every tab, until there's room" {
   set_time_limit(5m)
-  row = "A,1,Y,2027-01-04 10:00:00,90"
   tab = open_empty()
-  add_north_batch(tab, row)
+  add_north_batch(tab, monday)
   tab.set_storage_full(true)
   for button in ["Close run 1", "Close the run"] { tab.click(button) }
   expect not tab.has_text(css("body"), "Run 1 is closed")
@@ -195,14 +183,14 @@ test "a run whose close can't be saved stays open in every tab, until there's ro
   expect tab.has_text(css("body"), "Run 1 is closed")
   later = open_tab("/")
   expect later.texts(css(".closed-run small")) == ["90 s billed, 0 s held"]
-  add_north_batch(later, row)
+  add_north_batch(later, monday)
   expect figures(later) == ["90 s", "0 s", "0 s", "90 s"]
 }
 
 test "the dialog forgets that a close couldn't be saved, once it's opened again" {
   set_time_limit(5m)
   tab = open_empty()
-  add_north_batch(tab, "A,1,Y,2027-01-04 10:00:00,90")
+  add_north_batch(tab, monday)
   tab.set_storage_full(true)
   for button in ["Close run 1", "Close the run"] { tab.click(button) }
   expect tab.has_text(css("dialog .alert"), "Run 1 wasn't closed")

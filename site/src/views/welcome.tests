@@ -1,15 +1,8 @@
-import test_tabs { BrowserTab, css, open_tab }
+import test_tabs { css, open_tab }
 import ../inputs { opening_and_b }
-import ../pages { add_north_batch, figures, open_empty }
+import ../pages { add_north_batch, begin_batch, figures, open_empty }
 
 with test_tabs
-
-fn begin_batch(tab: BrowserTab, switch: Str, rows: Str) {
-  tab.click("Add batch")
-  tab.paste("Records", "ref,seq,last,start,secs\n{rows}")
-  tab.type("From switch", switch)
-  tab.focus("Name")
-}
 
 test "a call that was billed beside the sample isn't billed again once that's cleared" {
   set_time_limit(5m)
