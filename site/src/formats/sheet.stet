@@ -123,8 +123,11 @@ fn without_header(take rows: List<Row>) -> Sheet {
 // `header` is empty if the batch begins with none, and `width` is the batch's number of columns.
 fn lines_under_other_header(rows: [Row], header: [Text], width: Int) -> Set<Int> {
   var lines = Set<Int>(), is_under_other = false
-  for row in rows[1..] {
-    if is_later_header(row.cells, header, width) { is_under_other = not repeats(row.cells, header) }
+  for i, row in rows {
+    if i > 0 and is_later_header(row.cells, header, width) {
+      is_under_other = not repeats(row.cells, header)
+    }
+
     if is_under_other { lines.add(row.line) }
   }
 
